@@ -1,0 +1,19 @@
+// Small patterns for the tests to share.
+import ./pattern { Pattern, Spot }
+import ./units { Point }
+
+// Reads corners such as "0 0; 10 0; 0 10".
+pub fn points(text: Str) -> List<Point> {
+  text.split(';').map(pair => units.read_point(pair) catch _ { panic("{pair} isn't a point") })
+}
+
+pub fn spot(piece: Size, corner: Size) -> Spot { Spot { piece, corner } }
+
+// A Front and a Back, each 100 mm wide and 150 mm tall. Their edges are the bottom, the right, the
+// top and the left.
+pub fn two_panels() -> Pattern {
+  var panels = Pattern.new()
+  panels.add_piece("Front", points("0 0; 100 0; 100 150; 0 150"))
+  panels.add_piece("Back", points("0 0; 100 0; 100 150; 0 150"))
+  panels
+}
