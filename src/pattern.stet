@@ -1,5 +1,6 @@
 // A whole garment, and every change that can be made to it.
-import ./piece { Corner, EdgeId, Name, Piece }
+import unicode
+import ./piece { Corner, EdgeId, End, Name, Piece }
 import ./refusal { Refusal }
 import ./units { Point, Shift }
 
@@ -12,7 +13,7 @@ pub type Pattern {
   // The size that's drawn, which stays as it is when a corner is graded.
   pub readonly base: Size = 2,
   pub readonly pieces: List<Piece> = [],
-}
+} where base < sizes.size, "the base has to be one of the sizes"
 
 pub fn Pattern.new() -> Pattern { Pattern {} }
 
@@ -52,3 +53,62 @@ pub fn Pattern.remove_piece(edit self, index: Size) { _ = @pieces.remove(index) 
 pub fn Pattern.move_corner(edit self, spot: Spot, shift: Shift) {
   @pieces[spot.piece].corners[spot.corner].move_by(shift)
 }
+
+// Sets how far a corner moves from one size to the next: at one step, or with none at all of them.
+pub fn Pattern.grade(edit self, spot: Spot, only_step: Size?, shift: Shift) {
+  edit corner = @pieces[spot.piece].corners[spot.corner]
+  growth = List.filled_by(corner.places.size - 1, step => {
+    if only_step is none or only_step == step { shift } else { corner.growth(step) }
+  })
+
+  corner.grade(@base, growth)
+}
+
+// A size's name with all that a file's name can't safely hold left out, as in "1.5-kg".
+pub fn file_word(size: Str) -> Text {
+  var spaced = ""
+  for char in unicode.lower(size).chars {
+    spaced.push_char(
+      if unicode.is_letter(char) or char.is_digit() or char == '.' { char } else { ' ' }
+    )
+  }
+
+  spaced.words().list().join("-")
+}
+
+// Two sizes with the same file word would be printed over each other.
+fn Pattern.size_named(self, name: Str) -> Size? {
+  @sizes.find_where(size => file_word(size) == file_word(name))
+}
+
+pub fn Pattern.add_size(edit self, end: End, name: Name) {
+  if @size_named(name) is not none { fail Refusal.size_name_taken }
+  var pieces = copy @pieces
+  for edit each in pieces {
+    for edit corner in each.corners { corner.extend(end) }
+  }
+
+  self = match end {
+    :smallest => Pattern { ..self, pieces, sizes: [name] + @sizes, base: @base + 1 }
+    :largest => Pattern { ..self, pieces, sizes: @sizes + [name] }
+  }
+}
+
+pub fn Pattern.rename_size(edit self, size: Size, name: Name) {
+  if @size_named(name) is some(holder) and holder != size { fail Refusal.size_name_taken }
+  @sizes[size] = name
+}
+
+// The other sizes keep their shapes.
+pub fn Pattern.remove_size(edit self, size: Size) {
+  if size == @base { fail Refusal.removes_base }
+  var sizes = copy @sizes, pieces = copy @pieces
+  _ = sizes.remove(size)
+  for edit each in pieces {
+    for edit corner in each.corners { _ = corner.places.remove(size) }
+  }
+
+  self = Pattern { ..self, sizes, pieces, base: if size < @base { @base - 1 } else { @base } }
+}
+
+pub fn Pattern.set_base(edit self, size: Size) { @base = size }

@@ -18,3 +18,50 @@ test "a corner moves in every size, or in none" {
   expect pattern.move_corner(spot(0, 1), Shift { x: 1900, y: 0 }) fails :off_the_board
   expect pattern.corner(spot(0, 1)).places == List.filled(4, Point { x: 105, y: -0.5 })
 }
+
+test "a graded corner stays put in the base size, and moves from there both ways" {
+  var pattern = two_panels()
+  pattern.grade(spot(0, 2), none, Shift { x: 5, y: 10 })
+  expect pattern.corner(spot(0, 2)).places == points("90 130; 95 140; 100 150; 105 160")
+
+  pattern.grade(spot(0, 2), 0, Shift { x: 2.5, y: 0 })
+  expect pattern.corner(spot(0, 2)).places == points("92.5 140; 95 140; 100 150; 105 160")
+}
+
+test "a grade that would leave the board in any size changes nothing" {
+  var pattern = two_panels()
+  expect pattern.grade(spot(0, 0), none, Shift { x: 1001, y: 0 }) fails :off_the_board
+  expect pattern == two_panels()
+}
+
+test "a new size carries on the step next to it" {
+  var pattern = two_panels()
+  pattern.grade(spot(0, 1), 0, Shift { x: 3, y: 0 })
+  pattern.grade(spot(0, 1), 2, Shift { x: 7, y: 0 })
+  pattern.add_size(:smallest, "400 g")
+  pattern.add_size(:largest, "Newborn")
+  expect pattern.corner(spot(0, 1)).places == points("94 0; 97 0; 100 0; 100 0; 107 0; 114 0")
+  expect pattern.sizes[pattern.base] == "1500 g"
+}
+
+test "removing a size leaves the others as they were, down to the base size alone" {
+  var pattern = two_panels()
+  pattern.grade(spot(0, 1), none, Shift { x: 5, y: 0 })
+  pattern.remove_size(1)
+  expect pattern.corner(spot(0, 1)).places == points("90 0; 100 0; 105 0")
+
+  pattern.remove_size(0)
+  pattern.remove_size(1)
+  expect pattern.sizes == ["1500 g"] and pattern.remove_size(0) fails :removes_base
+
+  pattern.add_size(:smallest, "Tiny")
+  expect pattern.corner(spot(0, 1)).places == points("100 0; 100 0")
+}
+
+test "no two sizes would be printed to the same file" {
+  var pattern = two_panels()
+  expect file_word("../Größe 1.5/2 kg") == "..-größe-1.5-2-kg"
+  expect pattern.add_size(:largest, "500 G") fails :size_name_taken
+  expect pattern.rename_size(1, "<500 g") fails :size_name_taken
+  pattern.rename_size(0, "<500 g")
+}

@@ -5,4 +5,6 @@ pub table Refusal | message: Str {
   off_the_board   | "That's off the board, which reaches 2000 mm each way."
   blank_name      | "It needs a name."
   too_few_corners | "A piece needs at least three corners."
+  size_name_taken | "Another size has that name, or one with the same letters and digits."
+  removes_base    | "That's the base size. Make another size the base first."
 }
