@@ -1,4 +1,5 @@
 // Small patterns for the tests to share.
+import ./curve { Curve, Handle }
 import ./pattern { Pattern, Spot }
 import ./units { Point }
 
@@ -8,6 +9,9 @@ pub fn points(text: Str) -> List<Point> {
 }
 
 pub fn spot(piece: Size, corner: Size) -> Spot { Spot { piece, corner } }
+
+// Bows an upright edge out to the right.
+pub const bulge = Curve { start: Handle { x: 0.2, y: 0.3 }, end: Handle { x: 0.2, y: -0.3 } }
 
 // A Front and a Back, each 100 mm wide and 150 mm tall. Their edges are the bottom, the right, the
 // top and the left.

@@ -1,5 +1,6 @@
 // A whole garment, and every change that can be made to it.
 import unicode
+import ./curve { Curve }
 import ./piece { Corner, EdgeId, End, Name, Piece }
 import ./refusal { Refusal }
 import ./units { Point, Shift }
@@ -52,6 +53,20 @@ pub fn Pattern.remove_piece(edit self, index: Size) { _ = @pieces.remove(index) 
 
 pub fn Pattern.move_corner(edit self, spot: Spot, shift: Shift) {
   @pieces[spot.piece].corners[spot.corner].move_by(shift)
+}
+
+// With none, the edge is made straight.
+pub fn Pattern.set_curve(edit self, spot: Spot, shape: Curve?) {
+  @pieces[spot.piece].corners[spot.corner].curve = shape
+}
+
+pub fn Pattern.split_edge(edit self, spot: Spot) {
+  new_edge = @unused_edge_ids(1)[0]
+  @pieces[spot.piece].split_edge(spot.corner, @base, new_edge)
+}
+
+pub fn Pattern.remove_corner(edit self, spot: Spot) {
+  @pieces[spot.piece].remove_corner(spot.corner)
 }
 
 // Sets how far a corner moves from one size to the next: at one step, or with none at all of them.

@@ -1,4 +1,4 @@
-import ./fixtures { points, spot, two_panels }
+import ./fixtures { bulge, points, spot, two_panels }
 
 test "a piece needs three corners" {
   var pattern = Pattern.new()
@@ -64,4 +64,23 @@ test "no two sizes would be printed to the same file" {
   expect pattern.add_size(:largest, "500 G") fails :size_name_taken
   expect pattern.rename_size(1, "<500 g") fails :size_name_taken
   pattern.rename_size(0, "<500 g")
+}
+
+test "splitting a curve keeps its length, and the new corner is graded with its neighbors" {
+  var pattern = two_panels()
+  pattern.grade(spot(0, 2), none, Shift { x: 0, y: 20 })
+  pattern.set_curve(spot(0, 1), bulge)
+  expect pattern.pieces[0].edge_length(1, 2) == 158.9
+
+  pattern.split_edge(spot(0, 1))
+  expect pattern.corner(spot(0, 2)).places == points("116.5 55; 119.5 65; 122.5 75; 125.5 85")
+  expect pattern.pieces[0].edge_length(each(1, 2), 2) == 79.4
+}
+
+test "removing a corner joins its neighbors with a straight edge, down to three corners" {
+  var pattern = two_panels()
+  pattern.set_curve(spot(0, 3), bulge)
+  pattern.remove_corner(spot(0, 0))
+  expect pattern.pieces[0].edge_length(2, 0) == 180.3
+  expect pattern.remove_corner(spot(0, 0)) fails :too_few_corners
 }

@@ -1,7 +1,9 @@
 // One flat piece of a garment. Its outline is the stitching line.
 import unicode
+import ./curve { Bezier, Curve }
+import ./path { Vec }
 import ./refusal { Refusal }
-import ./units { Point, Shift }
+import ./units { Coordinate, Mm, Point, Shift }
 
 pub type Name = Text where not it.is_blank(), "can't be blank"
 
@@ -9,7 +11,7 @@ pub type Name = Text where not it.is_blank(), "can't be blank"
 pub type EdgeId = distinct Int
 
 // A corner, and the edge from it to the next corner. It has a place in each size, smallest first.
-pub data Corner { places: List<Point>, edge: EdgeId }
+pub data Corner { places: List<Point>, edge: EdgeId, curve: Curve? = none }
 
 pub data Piece { name: Name, corners: List<Corner> }
   where corners.size >= 3, "needs at least three corners"
@@ -65,3 +67,44 @@ pub fn Corner.extend(edit self, end: End) {
 
 pub fn Piece.after(self, corner: Size) -> Size { (corner + 1) % @corners.size }
 pub fn Piece.before(self, corner: Size) -> Size { (corner + @corners.size - 1) % @corners.size }
+
+// The edge that leaves a corner, in one size.
+pub fn Piece.edge(self, corner: Size, size: Size) -> Bezier {
+  start = path.of_point(@corners[corner].places[size])
+  end = path.of_point(@corners[@after(corner)].places[size])
+  Bezier.between(start, end, @corners[corner].curve)
+}
+
+// An edge's length along the stitching line, to the nearest tenth of a millimeter.
+pub fn Piece.edge_length(self, corner: Size, size: Size) -> Mm {
+  path.nearest_tenth(path.length(@edge(corner, size).flatten()))
+}
+
+fn nearest_point(at: Vec) -> Point {
+  x = Coordinate.of(path.nearest_tenth(at.x)) else fail Refusal.off_the_board
+  y = Coordinate.of(path.nearest_tenth(at.y)) else fail Refusal.off_the_board
+  Point { x, y }
+}
+
+// Puts a corner in the middle of an edge, in every size. A curve keeps its shape in the base size.
+pub fn Piece.split_edge(edit self, corner: Size, base: Size, new_edge: EdgeId) {
+  var added = Corner { places: [], edge: new_edge }
+  for size in 0..@corners[corner].places.size {
+    added.places.push(nearest_point(@edge(corner, size).halves().0.end))
+  }
+
+  if @corners[corner].curve is not none {
+    (first, second) = @edge(corner, base).halves()
+    added.curve = second.to_curve()
+    @corners[corner].curve = first.to_curve()
+  }
+
+  @corners.insert(corner + 1, added)
+}
+
+// The edge before the corner becomes a straight line to the corner after it.
+pub fn Piece.remove_corner(edit self, corner: Size) {
+  if @corners.size == 3 { fail Refusal.too_few_corners }
+  @corners[@before(corner)].curve = none
+  _ = @corners.remove(corner)
+}

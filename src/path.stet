@@ -1,0 +1,39 @@
+// Lines on the fabric, as chains of short straight segments, in millimeters.
+import vectors { Vec2 }
+import ./units { Mm, Point }
+
+pub type Vec = Vec2<F64>
+
+pub fn vec(x: F64, y: F64) -> Vec { vectors.vec2(x, y) }
+
+pub fn of_point(point: Point) -> Vec { vec(F64(point.x), F64(point.y)) }
+
+// A quarter turn clockwise, which points out of an outline that runs counterclockwise.
+pub fn right_of(heading: Vec) -> Vec { vec(heading.y, -heading.x) }
+
+pub fn nearest_tenth(length: F64) -> Mm {
+  Mm.from_float(length, :half_up) else panic("a length on the board is finite")
+}
+
+pub fn length(line: [Vec]) -> F64 {
+  var total = 0.0
+  for i in 1..line.size { total += (line[i] - line[i - 1]).length() }
+  total
+}
+
+// A place on a line, and the unit vector along the line there.
+pub data Station { at: Vec, heading: Vec }
+
+// The place that's this fraction of the way along a line, by distance.
+pub fn station(line: [Vec], fraction: F64) -> Station {
+  require line.size >= 2
+
+  var left = length(line) * fraction, i = 1
+  while i < line.size - 1 and left >= (line[i] - line[i - 1]).length() {
+    left -= (line[i] - line[i - 1]).length()
+    i += 1
+  }
+
+  heading = (line[i] - line[i - 1]).normalize_or_zero()
+  Station { at: line[i - 1] + heading * left, heading }
+}
