@@ -9,4 +9,11 @@ pub table Refusal    | message: Str {
   removes_base       | "That's the base size. Make another size the base first."
   edge_has_no_length | "That edge has no length. Move its corners apart first."
   handle_too_far     | "A handle can't reach further than twice the distance between the corners."
+  same_edge          | "An edge can't be sewn to itself."
+  edge_is_paired     | "That edge is in a seam. Unpair it first."
+  edge_is_not_paired | "That edge isn't in a seam. Pair it first."
+  fold_is_not_sewn   | "That edge is on a fold, so it isn't sewn."
+  fold_has_no_margin | "An edge on a fold never gets a margin."
+  seam_needs_margin  | "A seam needs a margin of more than 0."
+  notch_count        | "A seam has from 0 to 99 notches."
 }

@@ -10,6 +10,8 @@ pub type Coordinate = Mm where -2000 <= it <= 2000
 // As far as one point of the board can be from another, along one axis.
 pub type Distance = Mm where -4000 <= it <= 4000
 
+pub type Length = Distance where it >= 0
+
 pub data Point { x: Coordinate, y: Coordinate }
 pub data Shift { x: Distance, y: Distance }
 

@@ -1,0 +1,51 @@
+const side = EdgeId(1)
+const other_side = EdgeId(2)
+const center = EdgeId(3)
+const hem = EdgeId(4)
+
+fn one_seam_and_a_fold() -> Sewing {
+  var sewing = Sewing.new()
+  sewing.pair(side, other_side)
+  sewing.place_on_fold(center)
+  sewing
+}
+
+test "an edge is in one seam or on a fold, and never both" {
+  var sewing = one_seam_and_a_fold()
+  expect sewing.pair(hem, hem) fails :same_edge
+  expect sewing.pair(hem, other_side) fails :edge_is_paired
+  expect sewing.pair(center, hem) fails :fold_is_not_sewn
+  expect sewing.place_on_fold(side) fails :edge_is_paired
+}
+
+test "a margin set on one edge of a seam is its partner's too" {
+  var sewing = one_seam_and_a_fold()
+  sewing.set_margin(side, 4)
+  sewing.set_usual_margin(8)
+  expect [side, other_side, center, hem].map(edge => sewing.margin(edge)) == [4, 4, 0, 8]
+
+  sewing.set_margin(other_side, none)
+  expect sewing.margin(side) == 8
+}
+
+test "a free edge may have no margin, a sewn one must, and a fold can't" {
+  var sewing = one_seam_and_a_fold()
+  sewing.set_margin(hem, 0)
+  expect sewing.margin(hem) == 0
+  expect sewing.set_margin(side, 0) fails :seam_needs_margin
+  expect sewing.set_usual_margin(0) fails :seam_needs_margin
+  expect sewing.set_margin(center, 6) fails :fold_has_no_margin
+}
+
+test "notches come and go on both edges together" {
+  var sewing = one_seam_and_a_fold()
+  sewing.add_notches(side, 1)
+  expect sewing.notch_count(other_side) == 2
+  expect sewing.add_notches(side, -3) fails :notch_count
+  expect sewing.add_notches(hem, 1) fails :edge_is_not_paired
+
+  sewing.release(other_side)
+  expect sewing.notch_count(side) == 0
+}
+
+expect [0, 25, 26, 701, 702].map(i => letter(i)) == ["A", "Z", "AA", "ZZ", "AAA"]
