@@ -21,3 +21,10 @@ pub fn two_panels() -> Pattern {
   panels.add_piece("Back", points("0 0; 100 0; 100 150; 0 150"))
   panels
 }
+
+// The Front's right edge is sewn to the Back's left.
+pub fn sewn_panels() -> Pattern {
+  var panels = two_panels()
+  panels.pair(spot(0, 1), spot(1, 3))
+  panels
+}

@@ -3,7 +3,8 @@ import unicode
 import ./curve { Curve }
 import ./piece { Corner, EdgeId, End, Name, Piece }
 import ./refusal { Refusal }
-import ./units { Point, Shift }
+import ./sewing { Sewing }
+import ./units { Length, Mm, Point, Shift }
 
 // A corner, or the edge that leaves it, by its position in the pattern.
 pub data Spot { piece: Size, corner: Size }
@@ -14,11 +15,65 @@ pub type Pattern {
   // The size that's drawn, which stays as it is when a corner is graded.
   pub readonly base: Size = 2,
   pub readonly pieces: List<Piece> = [],
-} where base < sizes.size, "the base has to be one of the sizes"
+  pub readonly sewing: Sewing = Sewing.new(),
+}
+  where base < sizes.size, "the base has to be one of the sizes",
+    is_placed_in_each_size(pieces, sizes.size), "each corner needs one place for each size",
+    has_unique_edges(pieces), "two edges have the same number",
+    has_edges_of(pieces, sewing), "the sewing names an edge that no piece has",
+    has_straight_folds(pieces, sewing), "a fold is curved",
+    has_distinct_names(sizes), "two sizes have the same name"
+
+fn is_placed_in_each_size(pieces: [Piece], size_count: Size) -> Bool {
+  pieces.all(each => each.corners.all(corner => corner.places.size == size_count))
+}
+
+fn has_unique_edges(pieces: [Piece]) -> Bool {
+  ids = edge_ids(pieces)
+  Set.of(ids).size == ids.size
+}
+
+fn has_edges_of(pieces: [Piece], sewn: Sewing) -> Bool {
+  ids = Set.of(edge_ids(pieces))
+  sewn.edges().all(edge => ids.has(edge))
+}
+
+fn has_straight_folds(pieces: [Piece], sewn: Sewing) -> Bool {
+  pieces.all(
+    each => each.corners.all(corner => corner.curve is none or not sewn.folds.has(corner.edge))
+  )
+}
+
+fn has_distinct_names(sizes: [Name]) -> Bool {
+  Set.of(sizes.map(size => file_word(size))).size == sizes.size
+}
 
 pub fn Pattern.new() -> Pattern { Pattern {} }
 
 pub fn Pattern.corner(self, spot: Spot) -> read Corner { @pieces[spot.piece].corners[spot.corner] }
+
+pub fn Pattern.edge_at(self, spot: Spot) -> EdgeId { @corner(spot).edge }
+
+pub fn Pattern.spot_of(self, edge: EdgeId) -> Spot {
+  for index, each in @pieces {
+    if each.corners.find_where(corner => corner.edge == edge) is some(corner) {
+      return Spot { piece: index, corner }
+    }
+  }
+
+  panic("the sewing only names edges that exist")
+}
+
+pub fn Pattern.edge_length(self, edge: EdgeId, size: Size) -> Mm {
+  spot = @spot_of(edge)
+  @pieces[spot.piece].edge_length(spot.corner, size)
+}
+
+// Names an edge by its piece and its corners, as in "Front 2-3".
+pub fn Pattern.edge_name(self, edge: EdgeId) -> Text {
+  spot = @spot_of(edge)
+  "{@pieces[spot.piece].name} {spot.corner + 1}-{@pieces[spot.piece].after(spot.corner) + 1}"
+}
 
 fn edge_ids(pieces: [Piece]) -> List<EdgeId> {
   pieces.flat_map(each => each.corners.map(corner => corner.edge))
@@ -49,7 +104,11 @@ pub fn Pattern.add_piece(edit self, name: Name, points: [Point]) {
 
 pub fn Pattern.rename_piece(edit self, index: Size, name: Name) { @pieces[index].name = name }
 
-pub fn Pattern.remove_piece(edit self, index: Size) { _ = @pieces.remove(index) }
+// Its seams go with it.
+pub fn Pattern.remove_piece(edit self, index: Size) {
+  for edge in edge_ids(@pieces[index..index + 1]) { @sewing.release(edge) }
+  _ = @pieces.remove(index)
+}
 
 pub fn Pattern.move_corner(edit self, spot: Spot, shift: Shift) {
   @pieces[spot.piece].corners[spot.corner].move_by(shift)
@@ -57,16 +116,55 @@ pub fn Pattern.move_corner(edit self, spot: Spot, shift: Shift) {
 
 // With none, the edge is made straight.
 pub fn Pattern.set_curve(edit self, spot: Spot, shape: Curve?) {
+  if shape is not none and @sewing.folds.has(@edge_at(spot)) { fail Refusal.fold_is_straight }
   @pieces[spot.piece].corners[spot.corner].curve = shape
 }
 
+// A seam is never dropped or shortened on the way, since its check would silently go with it.
 pub fn Pattern.split_edge(edit self, spot: Spot) {
+  edge = @edge_at(spot)
+  if @sewing.seam_of(edge) is not none { fail Refusal.edge_is_paired }
   new_edge = @unused_edge_ids(1)[0]
   @pieces[spot.piece].split_edge(spot.corner, @base, new_edge)
+  @sewing.treat_alike(edge, new_edge)
 }
 
 pub fn Pattern.remove_corner(edit self, spot: Spot) {
-  @pieces[spot.piece].remove_corner(spot.corner)
+  leaving = @edge_at(spot)
+  arriving = @edge_at(Spot { ..spot, corner: @pieces[spot.piece].before(spot.corner) })
+  if (@sewing.seam_of(leaving) else @sewing.seam_of(arriving)) is not none {
+    fail Refusal.corner_is_in_seam
+  }
+
+  var changed = copy @pieces[spot.piece]
+  changed.remove_corner(spot.corner)
+  @sewing.release(leaving)
+  @pieces[spot.piece] = changed
+}
+
+pub fn Pattern.pair(edit self, first: Spot, second: Spot) {
+  @sewing.pair(@edge_at(first), @edge_at(second))
+}
+
+pub fn Pattern.place_on_fold(edit self, spot: Spot) {
+  if @corner(spot).curve is not none { fail Refusal.fold_is_straight }
+  @sewing.place_on_fold(@edge_at(spot))
+}
+
+pub fn Pattern.release(edit self, spot: Spot) { @sewing.release(@edge_at(spot)) }
+
+pub fn Pattern.set_margin(edit self, spot: Spot, width: Length?) {
+  @sewing.set_margin(@edge_at(spot), width)
+}
+
+pub fn Pattern.set_usual_margin(edit self, width: Length) { @sewing.set_usual_margin(width) }
+
+pub fn Pattern.set_allowed_mismatch(edit self, spot: Spot, allowed: Length) {
+  @sewing.set_allowed_mismatch(@edge_at(spot), allowed)
+}
+
+pub fn Pattern.add_notches(edit self, spot: Spot, change: i8) {
+  @sewing.add_notches(@edge_at(spot), change)
 }
 
 // Sets how far a corner moves from one size to the next: at one step, or with none at all of them.

@@ -1,4 +1,4 @@
-import ./fixtures { bulge, points, spot, two_panels }
+import ./fixtures { bulge, points, sewn_panels, spot, two_panels }
 
 test "a piece needs three corners" {
   var pattern = Pattern.new()
@@ -83,4 +83,32 @@ test "removing a corner joins its neighbors with a straight edge, down to three 
   pattern.remove_corner(spot(0, 0))
   expect pattern.pieces[0].edge_length(2, 0) == 180.3
   expect pattern.remove_corner(spot(0, 0)) fails :too_few_corners
+}
+
+test "a seam stays on its edges as other corners and pieces come and go" {
+  var pattern = sewn_panels()
+  pattern.add_piece("Cuff", points("0 0; 50 0; 0 20"))
+  pattern.pair(spot(2, 0), spot(1, 2))
+  pattern.split_edge(spot(1, 0))
+  pattern.remove_piece(0)
+  [seam] = pattern.sewing.seams else panic("only the Front's seam goes")
+  expect pattern.edge_name(seam.first) == "Cuff 1-2"
+    and pattern.edge_name(seam.second) == "Back 4-5"
+}
+
+test "a sewn edge isn't split or merged" {
+  var pattern = sewn_panels()
+  expect pattern.split_edge(spot(0, 1)) fails :edge_is_paired
+  expect pattern.remove_corner(spot(0, each(1, 2))) fails :corner_is_in_seam
+}
+
+test "a fold is straight, and both halves of a split one are folds" {
+  var pattern = two_panels()
+  pattern.set_curve(spot(0, 1), bulge)
+  expect pattern.place_on_fold(spot(0, 1)) fails :fold_is_straight
+
+  pattern.place_on_fold(spot(0, 3))
+  expect pattern.set_curve(spot(0, 3), bulge) fails :fold_is_straight
+  pattern.split_edge(spot(0, 3))
+  expect pattern.sewing.folds.has(pattern.edge_at(spot(0, each(3, 4))))
 }
