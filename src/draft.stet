@@ -1,0 +1,128 @@
+// One piece worked out in one size: its stitching line, its notches and its cutting line. The
+// screen and the pages both draw from this.
+import ./cut_line { Stretch }
+import ./path { Station, Vec }
+import ./pattern { Pattern }
+import ./piece { EdgeId, Piece }
+import ./polygon { Dot, Side }
+import ./sewing { Sewing }
+import ./units { Length }
+
+// Why a piece can't be cut out in some size.
+pub table Fault  | message: Str {
+  crosses_itself | "its outline touches or crosses itself"
+  crosses_fold   | "part of it is beyond its fold"
+  inside_out     | "grading has turned it inside out"
+}
+
+pub data Edge { id: EdgeId, line: List<Vec>, margin: Length, is_fold: Bool, notches: List<Station> }
+
+pub type Draft {
+  // In the order of the piece's corners.
+  pub readonly edges: List<Edge>,
+  pub readonly fault: Fault?,
+  is_clockwise: Bool,
+}
+
+// Notches divide an edge into equal parts. So they meet their partners whichever way round the two
+// edges are laid, and any difference in length is shared out evenly between them.
+fn place_notches(line: [Vec], count: Size) -> List<Station> {
+  claim result.size == count
+
+  List.filled_by(count, i => path.station(line, F64(i + 1) / F64(count + 1)))
+}
+
+fn draft_edge(drawn: Piece, corner: Size, size: Size, sewn: Sewing) -> Edge {
+  claim result.id == drawn.corners[corner].edge
+  claim is_as_sewn(result, sewn)
+
+  id = drawn.corners[corner].edge
+  line = drawn.edge(corner, size).flatten()
+  notches = place_notches(line, sewn.notch_count(id))
+  Edge { id, line, margin: sewn.margin(id), is_fold: sewn.folds.has(id), notches }
+}
+
+// A fold has no margin, and each edge of a seam has that seam's notches and its margin.
+spec fn is_as_sewn(edge: Edge, sewn: Sewing) -> Bool {
+  (if sewn.folds.has(edge.id) { edge.is_fold and edge.margin == 0 } else { not edge.is_fold })
+    and every seam in sewn.seams {
+      if seam.first == edge.id or seam.second == edge.id {
+        edge.notches.size == seam.notches
+          and edge.margin > 0
+          and edge.margin == (seam.margin else sewn.usual_margin)
+      }
+    }
+}
+
+fn draft_edges(drawn: Piece, size: Size, sewn: Sewing) -> List<Edge> {
+  claim result.size == drawn.corners.size
+  claim every i, edge in result { edge.id == drawn.corners[i].edge and is_as_sewn(edge, sewn) }
+
+  List.filled_by(drawn.corners.size, corner => draft_edge(drawn, corner, size, sewn))
+}
+
+pub fn Draft.new(garment: Pattern, index: Size, size: Size) -> Draft {
+  claim result.edges.size == garment.pieces[index].corners.size
+  claim every i, edge in result.edges {
+    edge.id == garment.pieces[index].corners[i].edge and is_as_sewn(edge, garment.sewing)
+  }
+
+  edges = draft_edges(garment.pieces[index], size, garment.sewing)
+  base = draft_edges(garment.pieces[index], garment.base, garment.sewing)
+  Draft { edges, fault: find_fault(edges, base), is_clockwise: runs_clockwise(edges) }
+}
+
+fn stretches(edges: [Edge]) -> List<Stretch> {
+  var all = List<Stretch>()
+  for edge in edges {
+    var dots = edge.line.map(at => Dot.near(at))
+    dots.dedup()
+    for i in 1..dots.size {
+      side = Side { from: dots[i - 1], to: dots[i] }
+      all.push(Stretch { side, margin: F64(edge.margin), is_fold: edge.is_fold })
+    }
+  }
+
+  all
+}
+
+fn ring(edges: [Edge]) -> polygon.Ring { stretches(edges).map(stretch => stretch.side.from) }
+
+fn runs_clockwise(edges: [Edge]) -> Bool { polygon.area(ring(edges)) < 0.0 }
+
+fn Edge.chord(self) -> Vec { @line[@line.size - 1] - @line[0] }
+
+fn find_fault(edges: [Edge], base: [Edge]) -> Fault? {
+  dots = ring(edges)
+  if edges.any(edge => edge.chord().length() == 0.0) or not polygon.is_simple(dots) {
+    return :crosses_itself
+  }
+
+  // Shrinking a piece past nothing can leave a tidy outline, which is the mirror of the one drawn.
+  if runs_clockwise(edges) != runs_clockwise(base) { return :inside_out }
+  for i, edge in edges {
+    if edge.chord().dot(base[i].chord()) < 0.0 { return :inside_out }
+  }
+
+  for fold in stretches(edges).filter(stretch => stretch.is_fold) {
+    if dots.any(dot => fold.side.leftness(dot) > 0)
+        and dots.any(dot => fold.side.leftness(dot) < 0) {
+      return :crosses_fold
+    }
+  }
+
+  none
+}
+
+// The unit vector that points out of the piece from a place on one of its edges.
+pub fn Draft.outward(self, place: Station) -> Vec {
+  if @is_clockwise { -path.right_of(place.heading) } else { path.right_of(place.heading) }
+}
+
+// The outer one comes first. A piece that has a fault has none.
+pub fn Draft.cutting_lines(self) -> List<List<Vec>> {
+  if @fault is not none { return [] }
+  drawn = stretches(@edges)
+  if not @is_clockwise { return cut_line.around(drawn) }
+  cut_line.around(drawn.reversed().map(stretch => stretch.reversed()))
+}

@@ -1,0 +1,187 @@
+import math
+import random
+import ./curve { Curve, Handle }
+import ./fixtures { bulge, points, sewn_panels, spot, two_panels }
+import ./path { vec }
+import ./units { Coordinate, Point, Shift }
+
+fn one_piece(corners: Str) -> Pattern {
+  var garment = Pattern.new()
+  garment.add_piece("Piece", points(corners))
+  garment
+}
+
+fn cut(garment: Pattern) -> List<List<Vec>> { Draft.new(garment, 0, garment.base).cutting_lines() }
+
+// The corners of the outer cutting line, to a tenth of a millimeter and in a fixed order.
+fn cut_corners(garment: Pattern) -> List<Text> {
+  line = cut(garment)[0]
+  var corners = List<Text>()
+  for i, here in line {
+    (before, after) = (line[(i + line.size - 1) % line.size], line[(i + 1) % line.size])
+    if (here - before).normalize_or_zero().cross((after - here).normalize_or_zero()).abs() < 0.01 {
+      continue
+    }
+
+    corners.push_unique(
+      "{units.typed(path.nearest_tenth(here.x))} {units.typed(path.nearest_tenth(here.y))}"
+    )
+  }
+
+  corners.sorted()
+}
+
+test "the margin goes outside, whichever way round the piece was drawn" {
+  garment = one_piece(each("0 0; 100 0; 100 150; 0 150", "0 0; 0 150; 100 150; 100 0"))
+  expect cut_corners(garment) == ["-6 -6", "-6 156", "106 -6", "106 156"]
+}
+
+test "each edge has its own margin, and a fold has none" {
+  var garment = two_panels()
+  garment.set_margin(spot(0, 0), 15)
+  garment.place_on_fold(spot(0, 3))
+  expect cut_corners(garment) == ["0 -15", "0 156", "106 -15", "106 156"]
+}
+
+test "the margins beside a fold end on its line, at a blunt corner and at a sharp one" {
+  var garment = one_piece("0 0; 40 30; 40 130; 0 100")
+  garment.place_on_fold(spot(0, 3))
+  expect cut_corners(garment) == ["0 -7.5", "0 107.5", "46 142", "46 27"]
+}
+
+test "a sharp point is squared off" {
+  expect cut(one_piece("0 0; 200 5; 0 10"))[0].all(at => at.x < 213.0)
+}
+
+test "margins fill a slit that's just their width" {
+  garment = one_piece("0 0; 100 0; 100 100; 56 100; 56 40; 44 40; 44 100; 0 100")
+  expect cut_corners(garment) == ["-6 -6", "-6 106", "106 -6", "106 106"] and cut(garment).size == 1
+}
+
+test "a neck opening keeps its cutting line when the margins close the way in" {
+  bib = one_piece("0 0; 99 0; 99 99; 52 99; 52 80; 70 80; 70 40; 30 40; 30 80; 48 80; 48 99; 0 99")
+  [_, neck] = cut(bib) else panic("it has one opening")
+  expect polygon.area(neck.map(at => Dot.near(at))) == -28.0 * 28.0
+}
+
+test "notches divide both edges of a seam alike, though one is longer and runs the other way" {
+  var garment = sewn_panels()
+  garment.add_notches(spot(0, 1), 1)
+  garment.grade(spot(0, 2), none, Shift { x: 0, y: 3 })
+  (front, back) = (Draft.new(garment, 0, 3), Draft.new(garment, 1, 3))
+  expect front.edges[1].notches.map(notch => path.nearest_tenth(notch.at.y)) == [51, 102]
+  expect back.edges[3].notches.map(notch => path.nearest_tenth(notch.at.y)) == [100, 50]
+  expect front.outward(front.edges[1].notches[0]) == vec(1.0, 0.0)
+}
+
+test "a notch on a curve is on the curve" {
+  var garment = sewn_panels()
+  garment.set_curve(spot(0, 1), bulge)
+  expect (Draft.new(garment, 0, 0).edges[1].notches[0].at - vec(122.5, 75.0)).length() < 0.02
+}
+
+test "a piece that can't be cut out has a fault, and no cutting line" {
+  garment = one_piece(each("0 0; 50 50; 50 0; 0 50", "0 0; 0 0; 0 0", "0 0; 9 0; 9 0; 0 9"))
+  expect Draft.new(garment, 0, 0).fault == :crosses_itself and cut(garment).is_empty()
+
+  var stepped = one_piece("0 0; 100 0; 100 50; 50 50; 50 100; 0 100")
+  stepped.place_on_fold(spot(0, 2))
+  expect Draft.new(stepped, 0, 0).fault == :crosses_fold
+}
+
+test "a piece that's graded past nothing has a fault in just those sizes" {
+  var garment = two_panels()
+  for corner in [1, 2] { garment.grade(spot(0, corner), none, Shift { x: 60, y: 0 }) }
+  expect [0, 1, 2, 3].map(size => Draft.new(garment, 0, size).fault)
+    == [:inside_out, none, none, none]
+}
+
+fn distance_to(lines: [List<Vec>], at: Vec) -> F64 {
+  var nearest = F64.infinity()
+  for line in lines {
+    for i, from in line {
+      step = line[(i + 1) % line.size] - from
+      along = if step.length() == 0.0 { 0.0 } else { (at - from).dot(step) / step.dot(step) }
+      nearest = min(nearest, (from + step * along.clamp(0.0, 1.0) - at).length())
+    }
+  }
+
+  nearest
+}
+
+fn is_on_fabric(lines: [List<Vec>], at: Vec) -> Bool {
+  var crossings = 0
+  for line in lines {
+    for i, from in line {
+      to = line[(i + 1) % line.size]
+      if (from.y > at.y) == (to.y > at.y) { continue }
+      if from.x + (to.x - from.x) * (at.y - from.y) / (to.y - from.y) > at.x { crossings += 1 }
+    }
+  }
+
+  crossings % 2 == 1 or distance_to(lines, at) < 0.01
+}
+
+// Half of a ragged star, on a fold along x = 0. Its corners are on a 5 mm grid, so that lines often
+// coincide, and its edges have all sorts of margins and curves.
+fn half_star(seed: u64) -> Pattern {
+  var rng = random.new(seed), garment = Pattern.new()
+  count = 3 + rng.below(6)
+  var corners = List<Point>()
+  for i in 0..count {
+    angle = F64(i) / F64(count - 1) * math.pi
+    reach = F64(2 + rng.below(14))
+    corners.push(Point { x: on_grid(reach * angle.sin()), y: on_grid(reach * angle.cos()) })
+  }
+
+  garment.add_piece("Star", if rng.below(2) == 0 { corners } else { corners.reversed() })
+  garment.place_on_fold(spot(0, count - 1))
+  margins: List<Length> = [0, 0.1, 2.5, 5, 6, 10, 20]
+  for i in 0..count - 1 {
+    garment.set_margin(spot(0, i), margins[rng.below(margins.size)])
+    if rng.below(3) == 0 {
+      garment.set_curve(spot(0, i), Curve { start: handle(edit rng), end: handle(edit rng) })
+    }
+  }
+
+  garment
+}
+
+fn on_grid(steps: F64) -> Coordinate { path.nearest_tenth(steps.round() * 5.0) }
+
+fn handle(edit rng: random.Rng) -> Handle {
+  Handle.reaching(vec(F64(rng.below(9) - 4), F64(rng.below(9) - 4)), 10.0)
+}
+
+fn expect_whole_margins_and_none_at_the_fold(drafted: Draft) {
+  lines = drafted.cutting_lines()
+  expect lines.all(line => line.all(at => at.x > -1e-9))
+  for edge in drafted.edges {
+    for step in 1..10 {
+      place = path.station(edge.line, F64(step) / 10.0)
+      if edge.is_fold { expect distance_to(lines, place.at) < 1e-9 }
+      for share in [0.0, 0.5, 1.0] {
+        wanted = place.at + drafted.outward(place) * (F64(edge.margin) * share)
+        expect wanted.x < 0.0 or is_on_fabric(lines, wanted)
+      }
+    }
+  }
+
+  // Nor is there much more fabric than was asked for: a squared-off point is the furthest out.
+  widest = drafted.edges.map(edge => edge.margin).max() else 0
+  stitching: List<List<Vec>> = [drafted.edges.flat_map(edge => edge.line)]
+  expect lines[0].all(at => distance_to(stitching, at) < F64(widest) * 2.24 + 0.01)
+}
+
+test "on ragged pieces, every edge has its whole margin and nothing passes the fold" {
+  set_time_limit(120s)
+  var tried = 0
+  for seed in 0..400 {
+    drafted = Draft.new(half_star(u64(seed)), 0, 0)
+    if drafted.fault is not none { continue }
+    tried += 1
+    expect_whole_margins_and_none_at_the_fold(drafted)
+  }
+
+  expect tried > 150
+}
