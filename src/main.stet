@@ -6,9 +6,9 @@ import io
 import screen_io { ScreenIo }
 import terminal
 import extra/term_ui as ui
-import ./app { App }
+import ./ui/app { App }
 import ./pattern { Pattern }
-import ./view
+import ./ui/view
 
 // Draws sewing patterns, checks their seams in every size, and prints them.
 data Options is cli.Cli {}
@@ -19,7 +19,9 @@ const time_to_stop = 5s
 // Takes over the terminal, runs the view until it ends, and then puts the terminal back.
 fn run_on_screen(edit app: App) -> ui.Ending {
   (ending, received) = terminal.full_screen(time_to_stop, screen => with ScreenIo = screen.io() {
-    ui.run(edit app, (edit draft, edit provider) => with ui.View = edit provider {
+    // Esc and then a quick letter are two keys here, and never Alt.
+    screen_options = ui.Options { uses_mouse: false, uses_alt: false }
+    ui.run(edit app, screen_options, (edit draft, edit provider) => with ui.View = edit provider {
       view.show(edit draft)
     })
   })

@@ -37,3 +37,26 @@ pub fn station(line: [Vec], fraction: F64) -> Station {
   heading = (line[i] - line[i - 1]).normalize_or_zero()
   Station { at: line[i - 1] + heading * left, heading }
 }
+
+pub fn closed(ring: [Vec]) -> List<Vec> { ring + ring.first_items(1) }
+
+// An upright rectangle.
+pub data Bounds { low: Vec, high: Vec }
+
+pub fn Bounds.around(points: [Vec]) -> Bounds {
+  require points.size > 0
+
+  var box = Bounds { low: points[0], high: points[0] }
+  for at in points {
+    box = Bounds { low: box.low.min(at), high: box.high.max(at) }
+  }
+
+  box
+}
+
+pub fn Bounds.size(self) -> Vec { @high - @low }
+pub fn Bounds.center(self) -> Vec { @low.mix(@high, 0.5) }
+
+pub fn Bounds.grown(self, border: F64) -> Bounds {
+  Bounds { low: @low - vec(border, border), high: @high + vec(border, border) }
+}

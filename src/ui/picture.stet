@@ -1,0 +1,69 @@
+// The picture of the selected piece.
+import extra/tui { Frame, Style }
+import /src/draft { Draft, Edge }
+import /src/path { Bounds, Vec }
+import /src/piece { Piece }
+import /src/sewing
+import ./app { App }
+import ./plot { Plot }
+import ./styles
+
+pub fn draw(state: App, edit frame: Frame) {
+  if state.piece() is some(drawn) { draw_piece(state, drawn, edit frame) }
+}
+
+fn stitching_line(drawn: Piece, size: Size) -> List<Vec> {
+  edges = List.filled_by(drawn.corners.size, corner => drawn.edge(corner, size))
+  edges.flat_map(edge => edge.flatten())
+}
+
+fn draw_piece(state: App, drawn: Piece, edit frame: Frame) {
+  drafted = Draft.new(state.garment, state.spot.piece, state.size)
+  selected = drafted.edges[state.spot.corner]
+  cutting_lines = drafted.cutting_lines()
+
+  // There's room for every size, so that going through them shows the piece grow.
+  all_sizes = List.filled_by(state.garment.sizes.size, size => stitching_line(drawn, size))
+  box = Bounds.around((all_sizes + cutting_lines).flat_map(line => line))
+  var canvas = Plot.new(frame, box, if state.is_close_up { selected.line[0] } else { none })
+
+  if state.shows_all_sizes {
+    for line in all_sizes { canvas.line(line, styles.other_size) }
+  } else {
+    for line in cutting_lines { canvas.dotted(path.closed(line), styles.muted) }
+  }
+
+  for edge in drafted.edges { canvas.line(edge.line, edge_style(state, edge)) }
+  canvas.line(selected.line, styles.selected)
+  canvas.paint(edit frame)
+
+  for edge in drafted.edges { label_edge(state, drafted, edge, canvas, edit frame) }
+  for corner, edge in drafted.edges {
+    canvas.label(edit frame, edge.line[0], "{corner + 1}", styles.heading)
+  }
+
+  canvas.label(edit frame, selected.line[0], "[{state.spot.corner + 1}]", styles.cursor)
+}
+
+fn is_flagged(state: App, seam: Size) -> Bool {
+  state.found.value[state.size].seams[seam].is_flagged
+}
+
+fn edge_style(state: App, edge: Edge) -> Style {
+  if edge.is_fold { return styles.fold }
+  seam = state.garment.sewing.seam_of(edge.id) else return styles.plain
+  if is_flagged(state, seam) { styles.wrong } else { styles.sewn }
+}
+
+fn label_edge(state: App, drafted: Draft, edge: Edge, canvas: Plot, edit frame: Frame) {
+  style = edge_style(state, edge)
+  for notch in edge.notches { canvas.label(edit frame, notch.at, "◆", style) }
+
+  middle = path.station(edge.line, 0.5)
+  inside = middle.at - drafted.outward(middle) * (canvas.cell_width() * 2.5)
+  if edge.is_fold { canvas.label(edit frame, middle.at, "fold", style) }
+  if state.garment.sewing.seam_of(edge.id) is some(seam) {
+    mark = if is_flagged(state, seam) { "!" } else { "" }
+    canvas.label(edit frame, inside, "{sewing.letter(seam)}{mark}", style)
+  }
+}

@@ -1,0 +1,26 @@
+import /src/example
+import /src/fixtures { spot }
+import /src/units { Shift }
+import ./desk { Desk }
+
+test "the picture numbers the corners, letters the seams and marks the fold" {
+  var user = Desk(example.gown())
+  screen = user.screen("")
+  expect ["[1]", "6", "A", "C", "fold", "◆"].all(mark => screen.contains(mark))
+  expect user.screen("\t\t").contains("[3]") and user.screen("\x1b[Z").contains("[2]")
+  expect not user.screen("]").contains("fold")
+}
+
+test "a size with a mismatch is marked, whichever size is shown" {
+  var gown = example.gown()
+  gown.grade(spot(0, 1), 0, Shift { x: 7, y: 9 })
+  var user = Desk(gown)
+  expect user.screen("").lines()[1].trim() == "Size   500 g ✗  1000 g  1500 g (base)  2000 g"
+  expect not user.screen("").contains("A!") and user.screen("<<").contains("A!")
+}
+
+test "a screen of any size can be drawn" (columns: u8, rows: u8) {
+  var user = Desk(example.gown())
+  user.session.resize((Int(columns), Int(rows)))
+  for key in ["", "o", "z"] { user.press(key) }
+}
