@@ -18,4 +18,6 @@ pub table Refusal    | message: Str {
   notch_count        | "A seam has from 0 to 99 notches."
   fold_is_straight   | "A fold has to be straight."
   corner_is_in_seam  | "An edge at that corner is in a seam. Unpair it first."
+  nothing_to_undo    | "There's nothing to undo."
+  nothing_to_redo    | "There's nothing to redo."
 }

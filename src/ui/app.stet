@@ -1,7 +1,27 @@
 // The state of the editor. It knows nothing about the terminal or the disk.
 import /src/findings { SizeFindings }
 import /src/pattern { Pattern, Spot }
-import /src/piece { Piece }
+import /src/piece { Name, Piece }
+import /src/refusal { Refusal }
+import /src/units { Distance, Point, Shift }
+import ./questions { Prompt, Question }
+
+pub type Mode = selecting | drawing(Sketch)
+
+// A piece that's being drawn, and isn't in the pattern yet.
+pub data Sketch { name: Name, corners: List<Point> = [], pen: Point = Point { x: 0, y: 0 } }
+
+pub fn Sketch.place_corner(edit self) {
+  if @corners.last() != @pen { @corners.push(@pen) }
+}
+
+pub fn Sketch.take_back(edit self) { @pen = @corners.pop() else return }
+
+// A line that stays on the screen until the next key.
+pub data Notice { text: Text, is_warning: Bool }
+
+// A pattern that undo or redo can go back to, and what was selected in it.
+data Version { garment: Pattern, spot: Spot, size: Size }
 
 pub type App {
   pub readonly garment: Pattern,
@@ -13,6 +33,14 @@ pub type App {
   pub readonly size: Size,
   pub shows_all_sizes: Bool = false,
   pub is_close_up: Bool = false,
+  // How far an arrow key moves things.
+  pub step: Distance = 5,
+  pub mode: Mode = :selecting,
+  pub prompt: Prompt? = none,
+  pub notice: Notice? = none,
+  // These are frozen because the whole App is copied at every key.
+  past: List<Frozen<Version>> = [],
+  future: List<Frozen<Version>> = [],
 }
 
 pub fn App.new(garment: Pattern) -> App {
@@ -32,3 +60,81 @@ pub fn App.step_piece(edit self, step: Int) {
 }
 
 pub fn App.step_size(edit self, step: Int) { @size = (@size + step).floor_mod(@garment.sizes.size) }
+
+pub fn App.tell(edit self, text: Str) { @notice = Notice { text, is_warning: false } }
+pub fn App.warn(edit self, text: Str) { @notice = Notice { text, is_warning: true } }
+pub fn App.ask(edit self, question: Question) { @prompt = Prompt { question } }
+
+fn App.version(self) -> Frozen<Version> {
+  Frozen.of(Version { garment: @garment, spot: @spot, size: @size })
+}
+
+// The one place where the pattern is replaced, so the findings are never stale. A selection that's
+// no longer there moves to the nearest that is.
+fn App.show(edit self, version: Version) {
+  @garment = version.garment
+  @found = Frozen.of(findings.by_size(@garment))
+  @size = min(version.size, @garment.sizes.size - 1)
+  @spot = Spot { piece: min(version.spot.piece, max(@garment.pieces.size - 1, 0)), corner: 0 }
+  if @piece() is some(drawn) {
+    @spot.corner = min(version.spot.corner, drawn.corners.size - 1)
+  }
+}
+
+// Makes a change that can be undone. One that's refused partway leaves no trace.
+pub fn App.change(edit self, alter: fn(edit Pattern) fails Refusal) {
+  var changed = copy @garment
+  alter(edit changed)
+  if changed == @garment { return }
+  @past.push(@version())
+  @future.clear()
+  @show(Version { garment: changed, spot: @spot, size: @size })
+}
+
+pub fn App.undo(edit self) {
+  earlier = @past.pop() else fail Refusal.nothing_to_undo
+  @future.push(@version())
+  @show(earlier.value)
+}
+
+pub fn App.redo(edit self) {
+  later = @future.pop() else fail Refusal.nothing_to_redo
+  @past.push(@version())
+  @show(later.value)
+}
+
+pub fn App.finish_sketch(edit self) {
+  :drawing(sketch) = copy @mode else return
+
+  // The last edge draws itself, so going back to the first corner doesn't add another.
+  is_closed = sketch.corners.size > 1 and sketch.corners.first() == sketch.corners.last()
+  corners = sketch.corners[..sketch.corners.size - if is_closed { 1 } else { 0 }]
+  @change(garment => garment.add_piece(sketch.name, corners))
+  @spot = Spot { piece: @garment.pieces.size - 1, corner: 0 }
+  @mode = :selecting
+}
+
+pub fn App.remove_piece(edit self) {
+  (index, name) = (@spot.piece, copy @garment.pieces[@spot.piece].name)
+  @change(garment => garment.remove_piece(index))
+  @tell("Removed {name}, with any seams that it was in. Press u to bring it back.")
+}
+
+// Where the selected corner is in the size that's shown.
+pub fn App.corner_place(self) -> Point { @garment.corner(@spot).places[@size] }
+
+pub fn App.move_corner(edit self, shift: Shift) {
+  spot = @spot
+  @change(garment => garment.move_corner(spot, shift))
+}
+
+pub fn App.insert_corner(edit self) {
+  spot = @spot
+  @change(garment => garment.split_edge(spot))
+  @step_corner(1)
+}
+
+pub fn App.remove_corner(edit self) {
+  spot = @spot
+  @change(garment => garment.remove_corner(spot))
+}

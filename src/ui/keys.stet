@@ -1,13 +1,45 @@
 // What each key does.
 import extra/tui { Key, Mods }
+import /src/example
+import /src/units { Distance, Shift }
 import ./app { App }
 
 pub type Outcome = carry_on | quit
 
+// A key that's refused says why, and changes nothing.
 pub fn press(edit state: App, key: Key, mods: Mods) -> Outcome {
-  if key == :char('q') { return :quit }
-  _ = look_around(edit state, key, mods)
+  state.notice = none
+  if key == :char('q') and state.mode is :selecting { return :quit }
+  dispatch(edit state, key, mods) catch refusal { state.warn(refusal.message) }
   :carry_on
+}
+
+fn dispatch(edit state: App, key: Key, mods: Mods) {
+  if step_for(key) is some(step) {
+    state.step = step
+    return
+  }
+
+  match state.mode {
+    :selecting => select(edit state, key, mods)
+    :drawing(_) => draw(edit state, key)
+  }
+}
+
+table step_for(key: Key) -> Distance? {
+  :char('1') => 0.1
+  :char('2') => 1
+  :char('3') => 5
+  :char('4') => 20
+  else       => none
+}
+
+table arrow(key: Key, step: Distance) -> Shift? {
+  :left  | _ => Shift { x: -step, y: 0 }
+  :right | _ => Shift { x: step, y: 0 }
+  :up    | _ => Shift { x: 0, y: step }
+  :down  | _ => Shift { x: 0, y: -step }
+  _      | _ => none
 }
 
 // The keys that only change what's shown. Returns false for any other.
@@ -24,4 +56,40 @@ fn look_around(edit state: App, key: Key, mods: Mods) -> Bool {
   }
 
   true
+}
+
+fn select(edit state: App, key: Key, mods: Mods) {
+  if look_around(edit state, key, mods) { return }
+  match key {
+    :char('n') => state.ask(:new_piece)
+    :char('u') => state.undo()
+    :char('r') => state.redo()
+    :char('e') if state.piece() is none => state.change(garment => garment = example.gown())
+    else => if state.piece() is not none { change_piece(edit state, key) }
+  }
+}
+
+fn change_piece(edit state: App, key: Key) {
+  if arrow(key, state.step) is some(shift) { return state.move_corner(shift) }
+  match key {
+    :char('t') => state.ask(:corner_place)
+    :char('i') => state.insert_corner()
+    :char('x') => state.remove_corner()
+    :char('N') => state.ask(:piece_name)
+    :char('X') => state.remove_piece()
+    else => {}
+  }
+}
+
+fn draw(edit state: App, key: Key) {
+  :drawing(sketch) = edit state.mode else return
+  if arrow(key, state.step) is some(shift) { sketch.pen = sketch.pen.moved(shift) }
+  match key {
+    :char(' ') => sketch.place_corner()
+    :backspace => sketch.take_back()
+    :char('t') => state.ask(:pen_place)
+    :enter => state.finish_sketch()
+    :escape => state.mode = :selecting
+    else => {}
+  }
 }

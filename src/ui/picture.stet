@@ -1,15 +1,30 @@
 // The picture of the selected piece.
 import extra/tui { Frame, Style }
 import /src/draft { Draft, Edge }
-import /src/path { Bounds, Vec }
+import /src/path { Bounds, Vec, vec }
 import /src/piece { Piece }
 import /src/sewing
-import ./app { App }
+import ./app { App, Sketch }
 import ./plot { Plot }
 import ./styles
 
 pub fn draw(state: App, edit frame: Frame) {
+  if state.mode is :drawing(sketch) { return draw_sketch(sketch, edit frame) }
   if state.piece() is some(drawn) { draw_piece(state, drawn, edit frame) }
+}
+
+// A new piece starts with about the room that a small bodice takes.
+const first_view = [vec(-10.0, -10.0), vec(150.0, 150.0)]
+
+fn draw_sketch(sketch: Sketch, edit frame: Frame) {
+  corners = sketch.corners.map(corner => path.of_point(corner))
+  pen = path.of_point(sketch.pen)
+  var canvas = Plot.new(frame, Bounds.around(corners + [pen] + first_view), none)
+  canvas.dotted(corners.last_items(1) + [pen] + corners.first_items(1), styles.selected)
+  canvas.line(corners, styles.plain)
+  canvas.paint(edit frame)
+  for i, corner in corners { canvas.label(edit frame, corner, "{i + 1}", styles.heading) }
+  canvas.label(edit frame, pen, "+", styles.cursor)
 }
 
 fn stitching_line(drawn: Piece, size: Size) -> List<Vec> {

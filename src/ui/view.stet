@@ -1,23 +1,67 @@
 // What the screen shows.
 import extra/term_ui as ui
 import extra/tui { Event, Run }
-import ./app { App }
+import /src/units
+import ./app { App, Mode }
 import ./keys
 import ./picture
+import ./questions
 import ./styles
 
 pub fn show(edit state: App) {
   ui.intercept_keys(event => take_key(edit state, event))
   piece_tabs(state)
   size_tabs(state)
-  ui.canvas((edit frame) => picture.draw(state, edit frame))
-  ui.label("Tab corner  [ ] piece  < > size  q quit", style: styles.muted)
+  if state.piece() is none and state.mode is :selecting {
+    welcome()
+  } else {
+    ui.canvas((edit frame) => picture.draw(state, edit frame))
+  }
+
+  status_line(state)
+  ui.label(key_hints(state.mode), style: styles.muted)
+  prompt_dialog(edit state)
+}
+
+fn welcome() {
+  ui.column(height: :fill, gap: 1, padding: (4, 3), () => {
+    ui.label("Tiny Garment Patterns", style: styles.heading)
+    ui.text("Press n to draw your first piece, or e to start from an example gown.")
+    ui.text("Draw the stitching line, in millimeters. The margins are added for you.")
+  })
+}
+
+fn status_line(state: App) {
+  if state.notice is some(notice) {
+    ui.text(notice.text, style: if notice.is_warning { styles.wrong } else { styles.plain })
+  } else {
+    ui.label("Arrows move {units.typed(state.step)} mm. Keys 1 2 3 4 choose 0.1, 1, 5 or 20.")
+  }
+}
+
+table key_hints(mode: Mode) -> Str {
+  :selecting  => "Tab corner  [ ] piece  < > size  n new  u undo  q quit"
+  :drawing(_) => "Space corner  t type one  Backspace take back  Enter finish  Esc discard"
+}
+
+fn prompt_dialog(edit state: App) {
+  question = state.prompt?.question else return
+  ui.dialog(question.name, question.title, width: :fixed(60), () => {
+    current = questions.current_value(state, question)
+    edit prompt = state.prompt else return
+    ui.text(question.hint)
+    is_entered = ui.text_input("answer", edit prompt.answer, placeholder: current)
+    if not prompt.problem.is_empty() { ui.text(prompt.problem, style: styles.wrong) }
+    ui.label("Enter accepts, Esc cancels", style: styles.muted)
+    if is_entered { questions.submit(edit state) }
+    if ui.is_pressed(:escape) { state.prompt = none }
+  })
 }
 
 // Ctrl-C, Ctrl-Z and Ctrl-L are left to the library.
 fn take_key(edit state: App, event: Event) -> Bool {
   :key(key, mods) = event else return false
-  if mods is not :plain | :shift { return false }
+  if state.prompt is not none or mods is not :plain | :shift { return false }
   if keys.press(edit state, key, mods) is :quit { ui.quit() }
   true
 }
