@@ -20,4 +20,6 @@ pub table Refusal    | message: Str {
   corner_is_in_seam  | "An edge at that corner is in a seam. Unpair it first."
   nothing_to_undo    | "There's nothing to undo."
   nothing_to_redo    | "There's nothing to redo."
+  not_four_lengths   | "Type four lengths, two for each handle."
+  only_one_size      | "There's only one size. Add another with ( or )."
 }

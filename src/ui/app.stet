@@ -1,12 +1,23 @@
 // The state of the editor. It knows nothing about the terminal or the disk.
+import /src/curve { Bezier }
 import /src/findings { SizeFindings }
+import /src/path { Vec }
 import /src/pattern { Pattern, Spot }
-import /src/piece { Name, Piece }
+import /src/piece { End, Name, Piece }
 import /src/refusal { Refusal }
 import /src/units { Distance, Point, Shift }
 import ./questions { Prompt, Question }
 
-pub type Mode = selecting | drawing(Sketch)
+pub type Mode = selecting | drawing(Sketch) | bending(Grip)
+
+// Which of a curve's handles the arrows move.
+pub table Grip | has_start: Bool | has_end: Bool {
+  both         | true            | true
+  start        | true            | false
+  end          | false           | true
+}
+
+pub fn Grip.next(self) -> Grip { Grip.all[(Int(self) + 1) % Grip.all.size] }
 
 // A piece that's being drawn, and isn't in the pattern yet.
 pub data Sketch { name: Name, corners: List<Point> = [], pen: Point = Point { x: 0, y: 0 } }
@@ -137,4 +148,56 @@ pub fn App.insert_corner(edit self) {
 pub fn App.remove_corner(edit self) {
   spot = @spot
   @change(garment => garment.remove_corner(spot))
+}
+
+pub fn App.edge(self) -> Bezier { @garment.pieces[@spot.piece].edge(@spot.corner, @size) }
+
+// How far each of the selected edge's handles is from its corner, as it would be typed.
+pub fn App.handle_reaches(self) -> (Text, Text) {
+  (reach_text(@edge().start_reach), reach_text(@edge().end_reach))
+}
+
+fn reach_text(reach: Vec) -> Text {
+  "{units.typed(path.nearest_tenth(reach.x))} {units.typed(path.nearest_tenth(reach.y))}"
+}
+
+pub fn App.start_bending(edit self) {
+  if @garment.sewing.folds.has(@garment.edge_at(@spot)) { fail Refusal.fold_is_straight }
+  @mode = :bending(:both)
+}
+
+pub fn App.set_handles(edit self, start_reach: Vec, end_reach: Vec) {
+  (spot, shape) = (@spot, Bezier { ..@edge(), start_reach, end_reach }.to_curve())
+  @change(garment => garment.set_curve(spot, shape))
+}
+
+pub fn App.move_handles(edit self, grip: Grip, shift: Shift) {
+  (edge, move) = (@edge(), path.vec(F64(shift.x), F64(shift.y)))
+  @set_handles(
+    if grip.has_start { edge.start_reach + move } else { edge.start_reach },
+    if grip.has_end { edge.end_reach + move } else { edge.end_reach },
+  )
+}
+
+// The step from the size that's shown to the next, or into it if it's the largest.
+pub fn App.size_step(self) -> Size {
+  require @garment.sizes.size >= 2
+
+  min(@size, @garment.sizes.size - 2)
+}
+
+pub fn App.ask_growth(edit self, question: Question) {
+  if @garment.sizes.size < 2 { fail Refusal.only_one_size }
+  @ask(question)
+}
+
+pub fn App.add_size(edit self, end: End, name: Name) {
+  @change(garment => garment.add_size(end, name))
+  @size = if end is :smallest { 0 } else { @garment.sizes.size - 1 }
+}
+
+pub fn App.remove_size(edit self) {
+  (size, name) = (@size, copy @garment.sizes[@size])
+  @change(garment => garment.remove_size(size))
+  @tell("Removed the size {name}. Press u to bring it back.")
 }

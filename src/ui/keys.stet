@@ -2,7 +2,7 @@
 import extra/tui { Key, Mods }
 import /src/example
 import /src/units { Distance, Shift }
-import ./app { App }
+import ./app { App, Grip }
 
 pub type Outcome = carry_on | quit
 
@@ -23,6 +23,7 @@ fn dispatch(edit state: App, key: Key, mods: Mods) {
   match state.mode {
     :selecting => select(edit state, key, mods)
     :drawing(_) => draw(edit state, key)
+    :bending(grip) => bend(edit state, grip, key)
   }
 }
 
@@ -60,8 +61,14 @@ fn look_around(edit state: App, key: Key, mods: Mods) -> Bool {
 
 fn select(edit state: App, key: Key, mods: Mods) {
   if look_around(edit state, key, mods) { return }
+  size = state.size
   match key {
     :char('n') => state.ask(:new_piece)
+    :char('(') => state.ask(:smaller_size)
+    :char(')') => state.ask(:larger_size)
+    :char('R') => state.ask(:size_name)
+    :char('D') => state.remove_size()
+    :char('B') => state.change(garment => garment.set_base(size))
     :char('u') => state.undo()
     :char('r') => state.redo()
     :char('e') if state.piece() is none => state.change(garment => garment = example.gown())
@@ -71,10 +78,15 @@ fn select(edit state: App, key: Key, mods: Mods) {
 
 fn change_piece(edit state: App, key: Key) {
   if arrow(key, state.step) is some(shift) { return state.move_corner(shift) }
+  spot = state.spot
   match key {
     :char('t') => state.ask(:corner_place)
     :char('i') => state.insert_corner()
     :char('x') => state.remove_corner()
+    :char('g') => state.ask_growth(:growth)
+    :char('G') => state.ask_growth(:growth_at_step)
+    :char('c') => state.start_bending()
+    :char('l') => state.change(garment => garment.set_curve(spot, none))
     :char('N') => state.ask(:piece_name)
     :char('X') => state.remove_piece()
     else => {}
@@ -90,6 +102,16 @@ fn draw(edit state: App, key: Key) {
     :char('t') => state.ask(:pen_place)
     :enter => state.finish_sketch()
     :escape => state.mode = :selecting
+    else => {}
+  }
+}
+
+fn bend(edit state: App, grip: Grip, key: Key) {
+  if arrow(key, state.step) is some(shift) { return state.move_handles(grip, shift) }
+  match key {
+    :tab => state.mode = :bending(grip.next())
+    :char('t') => state.ask(:handles)
+    :enter | :escape | :char('c') => state.mode = :selecting
     else => {}
   }
 }

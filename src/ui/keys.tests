@@ -57,3 +57,28 @@ test "the example only fills an empty pattern" {
   user.press("XXe")
   expect user.state.garment == example.gown()
 }
+
+test "an edge is bent by both handles or by one, and made straight again" {
+  var user = Desk(two_panels())
+  screen = user.screen("\tc4{right}\t{up}")
+  expect screen.contains("First handle reaches 20 70") and screen.contains("Second reaches 20 -50")
+  expect user.screen("t30 45 30 -45\r\r").contains("curved, 158.9 mm")
+  expect user.screen("ct0 999 0 0\r").contains("can't reach further")
+  expect user.screen("{escape}{escape}l").contains("straight, 150 mm")
+}
+
+test "a corner is graded at every step or at one, and the base stays put in whatever size is shown" {
+  var user = Desk(two_panels())
+  expect user.screen("\t<<g5 0\r").contains("Moves 5 0 per size")
+  expect user.screen("G").contains("500 g to 1000 g")
+  expect user.screen("2 1\r").contains("Moves 2 1 to 1000 g")
+  expect user.state.garment.corner(spot(0, 1)).places == points("93 -1; 95 0; 100 0; 105 0")
+}
+
+test "sizes are added, renamed and removed" {
+  var user = Desk(two_panels())
+  user.press("(400 g\rB)Newborn\r<D<RSmall\r")
+  expect user.state.garment.sizes == ["400 g", "500 g", "1000 g", "Small", "Newborn"]
+  expect user.screen("DDDDD").contains("That's the base size")
+  expect user.screen("g").contains("only one size")
+}

@@ -1,5 +1,6 @@
 // The picture of the selected piece.
 import extra/tui { Frame, Style }
+import /src/curve { Bezier }
 import /src/draft { Draft, Edge }
 import /src/path { Bounds, Vec, vec }
 import /src/piece { Piece }
@@ -39,7 +40,8 @@ fn draw_piece(state: App, drawn: Piece, edit frame: Frame) {
 
   // There's room for every size, so that going through them shows the piece grow.
   all_sizes = List.filled_by(state.garment.sizes.size, size => stitching_line(drawn, size))
-  box = Bounds.around((all_sizes + cutting_lines).flat_map(line => line))
+  arms = if state.mode is :bending(_) { handle_arms(state.edge()) } else { [] }
+  box = Bounds.around((all_sizes + cutting_lines + arms).flat_map(line => line))
   var canvas = Plot.new(frame, box, if state.is_close_up { selected.line[0] } else { none })
 
   if state.shows_all_sizes {
@@ -49,6 +51,7 @@ fn draw_piece(state: App, drawn: Piece, edit frame: Frame) {
   }
 
   for edge in drafted.edges { canvas.line(edge.line, edge_style(state, edge)) }
+  for arm in arms { canvas.dotted(arm, styles.selected) }
   canvas.line(selected.line, styles.selected)
   canvas.paint(edit frame)
 
@@ -57,7 +60,21 @@ fn draw_piece(state: App, drawn: Piece, edit frame: Frame) {
     canvas.label(edit frame, edge.line[0], "{corner + 1}", styles.heading)
   }
 
-  canvas.label(edit frame, selected.line[0], "[{state.spot.corner + 1}]", styles.cursor)
+  if state.mode is :bending(grip) {
+    label_handle(canvas, edit frame, arms[0][1], grip.has_start)
+    label_handle(canvas, edit frame, arms[1][1], grip.has_end)
+  } else {
+    canvas.label(edit frame, selected.line[0], "[{state.spot.corner + 1}]", styles.cursor)
+  }
+}
+
+// A line from each of an edge's corners to its handle.
+fn handle_arms(edge: Bezier) -> List<List<Vec>> {
+  [[edge.start, edge.start + edge.start_reach], [edge.end, edge.end + edge.end_reach]]
+}
+
+fn label_handle(canvas: Plot, edit frame: Frame, at: Vec, is_held: Bool) {
+  canvas.label(edit frame, at, if is_held { "●" } else { "○" }, styles.selected)
 }
 
 fn is_flagged(state: App, seam: Size) -> Bool {

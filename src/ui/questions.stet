@@ -1,24 +1,41 @@
 // The questions that are answered by typing a name or some lengths, and what each answer does.
+import /src/path { vec }
 import /src/piece
+import /src/refusal { Refusal }
 import /src/units
 import ./app { App, Sketch }
 
-pub table Question | title: Str         | hint: Str {
-  new_piece        | "New piece"        | "Its name, such as Front or Sleeve (cut 2)."
-  piece_name       | "Rename the piece" | "Its new name."
-  pen_place        | "Next corner"      | "Where it is, in mm to the right and up, such as 75 120.5."
-  corner_place     | "Move the corner"  | "Where it goes in this size, in mm to the right and up, such as 75 120.5. It moves as far in the other sizes."
+pub table Question | title: Str          | hint: Str {
+  new_piece        | "New piece"         | "Its name, such as Front or Sleeve (cut 2)."
+  piece_name       | "Rename the piece"  | "Its new name."
+  pen_place        | "Next corner"       | "Where it is, in mm to the right and up, such as 75 120.5."
+  corner_place     | "Move the corner"   | "Where it goes in this size, in mm to the right and up, such as 75 120.5. It moves as far in the other sizes."
+  handles          | "Curve the edge"    | "How far each handle reaches from its own corner, right and up, such as 0 -15 12 0."
+  growth           | "Grade the corner"  | "How far it moves from each size to the next larger one, right and up, such as 5 12."
+  growth_at_step   | "Grade one step"    | "How far it moves at this step alone, right and up, such as 5 12."
+  smaller_size     | "New smallest size" | "Its name, such as 400 g."
+  larger_size      | "New largest size"  | "Its name, such as Newborn."
+  size_name        | "Rename the size"   | "Its new name."
 }
 
 // A question that's open. `problem` says why the last answer was refused.
 pub data Prompt { question: Question, answer: Text = "", problem: Text = "" }
 
+pub fn full_title(state: App, question: Question) -> Text {
+  if question is not :growth_at_step { return question.title }
+  sizes = state.garment.sizes
+  "{question.title}: {sizes[state.size_step()]} to {sizes[state.size_step() + 1]}"
+}
+
 // What the answer would replace.
 pub fn current_value(state: App, question: Question) -> Text {
   match question {
-    :new_piece | :pen_place => ""
+    :new_piece | :pen_place | :smaller_size | :larger_size => ""
     :piece_name => state.garment.pieces[state.spot.piece].name
     :corner_place => "{state.corner_place()}"
+    :handles => "{state.handle_reaches().0} {state.handle_reaches().1}"
+    :growth | :growth_at_step => "{state.garment.corner(state.spot).growth(state.size_step())}"
+    :size_name => state.garment.sizes[state.size]
   }
 }
 
@@ -36,7 +53,7 @@ pub fn submit(edit state: App) {
 }
 
 fn apply(edit state: App, question: Question, answer: Str) {
-  spot = state.spot
+  (spot, size) = (state.spot, state.size)
   match question {
     :new_piece => state.mode = :drawing(Sketch { name: piece.read_name(answer) })
     :piece_name =>
@@ -46,5 +63,17 @@ fn apply(edit state: App, question: Question, answer: Str) {
       sketch.place_corner()
     }
     :corner_place => state.move_corner(state.corner_place().shift_to(units.read_point(answer)))
+    :handles => {
+      [x1, y1, x2, y2] = units.read_lengths(answer) else fail Refusal.not_four_lengths
+      state.set_handles(vec(F64(x1), F64(y1)), vec(F64(x2), F64(y2)))
+    }
+    :growth => state.change(garment => garment.grade(spot, none, units.read_shift(answer)))
+    :growth_at_step => {
+      step = state.size_step()
+      state.change(garment => garment.grade(spot, step, units.read_shift(answer)))
+    }
+    :smaller_size => state.add_size(:smallest, piece.read_name(answer))
+    :larger_size => state.add_size(:largest, piece.read_name(answer))
+    :size_name => state.change(garment => garment.rename_size(size, piece.read_name(answer)))
   }
 }

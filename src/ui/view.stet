@@ -3,6 +3,7 @@ import extra/term_ui as ui
 import extra/tui { Event, Run }
 import /src/units
 import ./app { App, Mode }
+import ./details
 import ./keys
 import ./picture
 import ./questions
@@ -15,7 +16,10 @@ pub fn show(edit state: App) {
   if state.piece() is none and state.mode is :selecting {
     welcome()
   } else {
-    ui.canvas((edit frame) => picture.draw(state, edit frame))
+    ui.row(height: :fill, gap: 1, () => {
+      ui.canvas((edit frame) => picture.draw(state, edit frame))
+      ui.panel("", width: :fixed(36), () => details.show(state))
+    })
   }
 
   status_line(state)
@@ -42,11 +46,12 @@ fn status_line(state: App) {
 table key_hints(mode: Mode) -> Str {
   :selecting  => "Tab corner  [ ] piece  < > size  n new  u undo  q quit"
   :drawing(_) => "Space corner  t type one  Backspace take back  Enter finish  Esc discard"
+  :bending(_) => "Arrows bend  Tab both handles or one  t type them  Enter done"
 }
 
 fn prompt_dialog(edit state: App) {
   question = state.prompt?.question else return
-  ui.dialog(question.name, question.title, width: :fixed(60), () => {
+  ui.dialog(question.name, questions.full_title(state, question), width: :fixed(60), () => {
     current = questions.current_value(state, question)
     edit prompt = state.prompt else return
     ui.text(question.hint)
