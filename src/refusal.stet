@@ -22,4 +22,5 @@ pub table Refusal    | message: Str {
   nothing_to_redo    | "There's nothing to redo."
   not_four_lengths   | "Type four lengths, two for each handle."
   only_one_size      | "There's only one size. Add another with ( or )."
+  not_one_length     | "Type one length, of 0 or more."
 }

@@ -54,3 +54,8 @@ pub fn read_shift(text: Str) -> Shift {
 }
 
 pub fn read_point(text: Str) -> Point { Point { x: 0, y: 0 }.moved(read_shift(text)) }
+
+pub fn read_length(text: Str) -> Length {
+  [length] = read_lengths(text) else fail Refusal.not_one_length
+  Length.of(length) else fail Refusal.not_one_length
+}

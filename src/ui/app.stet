@@ -5,10 +5,17 @@ import /src/path { Vec }
 import /src/pattern { Pattern, Spot }
 import /src/piece { End, Name, Piece }
 import /src/refusal { Refusal }
+import /src/sewing { Seam }
 import /src/units { Distance, Point, Shift }
 import ./questions { Prompt, Question }
 
-pub type Mode = selecting | drawing(Sketch) | bending(Grip)
+pub type Mode =
+  | selecting
+  | drawing(Sketch)
+  | bending(Grip)
+  // Choosing a partner for this edge. The pattern can't be changed meanwhile.
+  | pairing(Spot)
+  | reading_report
 
 // Which of a curve's handles the arrows move.
 pub table Grip | has_start: Bool | has_end: Bool {
@@ -162,7 +169,7 @@ fn reach_text(reach: Vec) -> Text {
 }
 
 pub fn App.start_bending(edit self) {
-  if @garment.sewing.folds.has(@garment.edge_at(@spot)) { fail Refusal.fold_is_straight }
+  if @is_on_fold() { fail Refusal.fold_is_straight }
   @mode = :bending(:both)
 }
 
@@ -200,4 +207,33 @@ pub fn App.remove_size(edit self) {
   (size, name) = (@size, copy @garment.sizes[@size])
   @change(garment => garment.remove_size(size))
   @tell("Removed the size {name}. Press u to bring it back.")
+}
+
+pub fn App.is_on_fold(self) -> Bool { @garment.sewing.folds.has(@garment.edge_at(@spot)) }
+
+// The selected edge's seam, by its position among the seams.
+pub fn App.seam_index(self) -> Size? { @garment.sewing.seam_of(@garment.edge_at(@spot)) }
+
+pub fn App.seam(self) -> Seam? { @garment.sewing.seams[try @seam_index()] }
+
+pub fn App.start_pairing(edit self) {
+  if @garment.sewing.why_not_pair(@garment.edge_at(@spot)) is some(reason) { fail reason }
+  @mode = :pairing(@spot)
+}
+
+pub fn App.finish_pairing(edit self, first: Spot) {
+  second = @spot
+  @change(garment => garment.pair(first, second))
+  @mode = :selecting
+}
+
+pub fn App.unpair(edit self) {
+  if @seam() is none { fail Refusal.edge_is_not_paired }
+  spot = @spot
+  @change(garment => garment.release(spot))
+}
+
+pub fn App.toggle_fold(edit self) {
+  (spot, was_on_fold) = (@spot, @is_on_fold())
+  @change(garment => if was_on_fold { garment.release(spot) } else { garment.place_on_fold(spot) })
 }

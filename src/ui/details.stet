@@ -2,8 +2,10 @@
 import extra/term_ui as ui
 import /src/path
 import /src/piece { Corner, Piece }
+import /src/sewing
 import /src/units { Shift, typed }
 import ./app { App, Sketch }
+import ./report
 import ./styles
 
 pub fn show(state: App) {
@@ -22,6 +24,7 @@ pub fn show(state: App) {
 
   ui.label("")
   edge_details(state, drawn)
+  sewing_details(state)
 }
 
 fn sketch_details(sketch: Sketch) {
@@ -64,4 +67,20 @@ fn edge_details(state: App, drawn: Piece) {
     "Edge {corner + 1}-{drawn.after(corner) + 1}, {shape}, {typed(length)} mm",
     style: styles.selected,
   )
+}
+
+fn sewing_details(state: App) {
+  if state.is_on_fold() {
+    return ui.label("On the fold, so no margin", style: styles.fold)
+  }
+
+  edge = state.garment.edge_at(state.spot)
+  ui.label("Margin {typed(state.garment.sewing.margin(edge))} mm")
+  index = state.seam_index() else return ui.label("Not paired", style: styles.muted)
+  seam = state.garment.sewing.seams[index]
+  ui.label("")
+  names = "{state.garment.edge_name(seam.first)} to {state.garment.edge_name(seam.second)}"
+  ui.text("Seam {sewing.letter(index)}: {names}", style: styles.heading)
+  ui.label(report.terms(seam))
+  report.size_rows(state, index)
 }

@@ -1,6 +1,8 @@
 // What each key does.
 import extra/tui { Key, Mods }
 import /src/example
+import /src/pattern { Spot }
+import /src/refusal { Refusal }
 import /src/units { Distance, Shift }
 import ./app { App, Grip }
 
@@ -24,6 +26,8 @@ fn dispatch(edit state: App, key: Key, mods: Mods) {
     :selecting => select(edit state, key, mods)
     :drawing(_) => draw(edit state, key)
     :bending(grip) => bend(edit state, grip, key)
+    :pairing(first) => choose_partner(edit state, first, key, mods)
+    :reading_report => if key is :escape | :enter | :char('q' | 'v') { state.mode = :selecting }
   }
 }
 
@@ -69,6 +73,8 @@ fn select(edit state: App, key: Key, mods: Mods) {
     :char('R') => state.ask(:size_name)
     :char('D') => state.remove_size()
     :char('B') => state.change(garment => garment.set_base(size))
+    :char('M') => state.ask(:usual_margin)
+    :char('v') => state.mode = :reading_report
     :char('u') => state.undo()
     :char('r') => state.redo()
     :char('e') if state.piece() is none => state.change(garment => garment = example.gown())
@@ -89,6 +95,31 @@ fn change_piece(edit state: App, key: Key) {
     :char('l') => state.change(garment => garment.set_curve(spot, none))
     :char('N') => state.ask(:piece_name)
     :char('X') => state.remove_piece()
+    else => change_sewing(edit state, key)
+  }
+}
+
+fn change_sewing(edit state: App, key: Key) {
+  spot = state.spot
+  match key {
+    :char('s') => state.start_pairing()
+    :char('S') => state.unpair()
+    :char('f') => state.toggle_fold()
+    :char('m') if state.is_on_fold() => fail Refusal.fold_has_no_margin
+    :char('m') => state.ask(:margin)
+    :char('a') if state.seam() is none => fail Refusal.edge_is_not_paired
+    :char('a') => state.ask(:allowed_mismatch)
+    :char('+' | '=') => state.change(garment => garment.add_notches(spot, 1))
+    :char('-') => state.change(garment => garment.add_notches(spot, -1))
+    else => {}
+  }
+}
+
+fn choose_partner(edit state: App, first: Spot, key: Key, mods: Mods) {
+  if look_around(edit state, key, mods) { return }
+  match key {
+    :enter | :char('s') => state.finish_pairing(first)
+    :escape => state.mode = :selecting
     else => {}
   }
 }

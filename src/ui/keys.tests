@@ -82,3 +82,38 @@ test "sizes are added, renamed and removed" {
   expect user.screen("DDDDD").contains("That's the base size")
   expect user.screen("g").contains("only one size")
 }
+
+test "two edges are paired, and the seam's notches, margin and allowance are set from either" {
+  var user = Desk(two_panels())
+  expect user.screen("\ts").contains("Select the edge that Front 2-3 is sewn to")
+  expect user.screen("\r").contains("sewn to itself")
+  expect user.screen("]\x1b[Z\r").contains("Seam A: Front 2-3 to Back 4-1")
+
+  screen = user.screen("++-m4\ra0.5\r[\t")
+  expect screen.contains("2 notches, 0.5 mm allowed") and screen.contains("Margin 4 mm")
+  expect user.screen("mu\rM5\r").contains("Margin 5 mm")
+  expect user.screen("S").contains("Not paired")
+}
+
+test "no key gives a fold a margin, a curve or a seam" {
+  var user = Desk(two_panels())
+  expect user.screen("m10\rf").contains("On the fold, so no margin")
+  expect user.screen("m").contains("never gets a margin")
+  expect user.screen("c").contains("has to be straight")
+  expect user.screen("s").contains("isn't sewn")
+  expect user.screen("\ts\x1b[Z\r").contains("isn't sewn")
+}
+
+test "a mismatch is flagged as soon as it's made, and cleared when it's undone" {
+  var user = Desk(sewn_panels())
+  expect user.screen("\t\tg0 1.5\r").contains("Seams don't match (v lists them): A in 500 g\n")
+  rows = user.screen("v").lines().map(line => line.words().list().join(" "))
+  expect rows.has("│ 500 g 147.0 150.0 3.0 ✗ │") and rows.has("│ 2000 g 151.5 150.0 1.5 ✓ │")
+  expect not user.screen("qu").contains("✗")
+}
+
+test "the report scrolls to the last seam" {
+  var user = Desk(example.gown())
+  expect user.screen("v").contains("A: Front 2-3") and not user.screen("").contains("E: Sleeve")
+  expect user.screen("\x1b[F").contains("E: Sleeve 2-3 to Sleeve 5-1")
+}

@@ -82,6 +82,10 @@ fn is_flagged(state: App, seam: Size) -> Bool {
 }
 
 fn edge_style(state: App, edge: Edge) -> Style {
+  if state.mode is :pairing(first) and state.garment.edge_at(first) == edge.id {
+    return styles.waiting_for_partner
+  }
+
   if edge.is_fold { return styles.fold }
   seam = state.garment.sewing.seam_of(edge.id) else return styles.plain
   if is_flagged(state, seam) { styles.wrong } else { styles.sewn }

@@ -16,6 +16,9 @@ pub table Question | title: Str          | hint: Str {
   smaller_size     | "New smallest size" | "Its name, such as 400 g."
   larger_size      | "New largest size"  | "Its name, such as Newborn."
   size_name        | "Rename the size"   | "Its new name."
+  margin           | "Margin"            | "In mm, for this edge and its partner. Type u for the usual margin."
+  usual_margin     | "Usual margin"      | "In mm, for every edge that doesn't have its own."
+  allowed_mismatch | "Allowed mismatch"  | "How many mm this seam's two edges may differ by."
 }
 
 // A question that's open. `problem` says why the last answer was refused.
@@ -36,6 +39,10 @@ pub fn current_value(state: App, question: Question) -> Text {
     :handles => "{state.handle_reaches().0} {state.handle_reaches().1}"
     :growth | :growth_at_step => "{state.garment.corner(state.spot).growth(state.size_step())}"
     :size_name => state.garment.sizes[state.size]
+    :margin => units.typed(state.garment.sewing.margin(state.garment.edge_at(state.spot)))
+    :usual_margin => units.typed(state.garment.sewing.usual_margin)
+    :allowed_mismatch =>
+      units.typed(state.seam()?.allowed_mismatch else panic("it's only asked of a seam"))
   }
 }
 
@@ -75,5 +82,10 @@ fn apply(edit state: App, question: Question, answer: Str) {
     :smaller_size => state.add_size(:smallest, piece.read_name(answer))
     :larger_size => state.add_size(:largest, piece.read_name(answer))
     :size_name => state.change(garment => garment.rename_size(size, piece.read_name(answer)))
+    :margin if answer.trim() == "u" => state.change(garment => garment.set_margin(spot, none))
+    :margin => state.change(garment => garment.set_margin(spot, units.read_length(answer)))
+    :usual_margin => state.change(garment => garment.set_usual_margin(units.read_length(answer)))
+    :allowed_mismatch =>
+      state.change(garment => garment.set_allowed_mismatch(spot, units.read_length(answer)))
   }
 }

@@ -5,6 +5,7 @@ pub const plain = Style {}
 pub const muted = Style { dim: true }
 pub const heading = Style { bold: true }
 pub const selected = Style { color: :yellow, bold: true }
+pub const waiting_for_partner = Style { color: :magenta, bold: true }
 pub const sewn = Style { color: :green }
 pub const fold = Style { color: :cyan }
 pub const wrong = Style { color: :red, bold: true }

@@ -7,18 +7,25 @@ import ./details
 import ./keys
 import ./picture
 import ./questions
+import ./report
 import ./styles
 
 pub fn show(edit state: App) {
   ui.intercept_keys(event => take_key(edit state, event))
   piece_tabs(state)
   size_tabs(state)
-  if state.piece() is none and state.mode is :selecting {
+  if state.mode is :reading_report {
+    report.show(state)
+  } else if state.piece() is none and state.mode is :selecting {
     welcome()
   } else {
     ui.row(height: :fill, gap: 1, () => {
       ui.canvas((edit frame) => picture.draw(state, edit frame))
-      ui.panel("", width: :fixed(36), () => details.show(state))
+      ui.panel(
+        "Arrows move {units.typed(state.step)} mm (keys 1 to 4)",
+        width: :fixed(36),
+        () => details.show(state),
+      )
     })
   }
 
@@ -38,15 +45,20 @@ fn welcome() {
 fn status_line(state: App) {
   if state.notice is some(notice) {
     ui.text(notice.text, style: if notice.is_warning { styles.wrong } else { styles.plain })
+  } else if state.mode is :pairing(first) {
+    name = state.garment.edge_name(state.garment.edge_at(first))
+    ui.label("Select the edge that {name} is sewn to.", style: styles.waiting_for_partner)
   } else {
-    ui.label("Arrows move {units.typed(state.step)} mm. Keys 1 2 3 4 choose 0.1, 1, 5 or 20.")
+    ui.label(report.summary(state) else "", style: styles.wrong)
   }
 }
 
 table key_hints(mode: Mode) -> Str {
-  :selecting  => "Tab corner  [ ] piece  < > size  n new  u undo  q quit"
-  :drawing(_) => "Space corner  t type one  Backspace take back  Enter finish  Esc discard"
-  :bending(_) => "Arrows bend  Tab both handles or one  t type them  Enter done"
+  :selecting      => "Tab corner  [ ] piece  < > size  n new  u undo  q quit"
+  :drawing(_)     => "Space corner  t type one  Backspace take back  Enter finish  Esc discard"
+  :bending(_)     => "Arrows bend  Tab both handles or one  t type them  Enter done"
+  :pairing(_)     => "Tab next edge  [ ] piece  Enter pair them  Esc cancel"
+  :reading_report => "Up and Down scroll  Esc back"
 }
 
 fn prompt_dialog(edit state: App) {
@@ -63,10 +75,12 @@ fn prompt_dialog(edit state: App) {
   })
 }
 
-// Ctrl-C, Ctrl-Z and Ctrl-L are left to the library.
+// Ctrl-C, Ctrl-Z, Ctrl-L, scrolling and the typing of an answer are left to the library.
 fn take_key(edit state: App, event: Event) -> Bool {
   :key(key, mods) = event else return false
   if state.prompt is not none or mods is not :plain | :shift { return false }
+  is_scrolling = key is :up | :down | :page_up | :page_down | :home | :end
+  if is_scrolling and state.mode is :reading_report { return false }
   if keys.press(edit state, key, mods) is :quit { ui.quit() }
   true
 }
