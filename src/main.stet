@@ -1,44 +1,112 @@
-// tiny-patterns
+// tiny-patterns FOLDER
 //
-// Edits a sewing pattern on the terminal until the user quits.
+// Edits the sewing pattern in FOLDER on the terminal, and saves it as it changes.
 import cli
 import io
+import json
 import screen_io { ScreenIo }
 import terminal
 import extra/term_ui as ui
-import ./ui/app { App }
+import ./folder
 import ./pattern { Pattern }
+import ./ui/app { App }
 import ./ui/view
 
-// Draws sewing patterns, checks their seams in every size, and prints them.
-data Options is cli.Cli {}
+// Draws a sewing pattern, checks its seams in every size, and prints it. FOLDER holds one garment,
+// and is made if it's missing.
+data Options { folder: cli.File }
+
+Options is cli.Cli { folder as "FOLDER" }
 
 // How long the program has to finish after a signal such as SIGTERM.
 const time_to_stop = 5s
 
+const save_interval = 250ms
+
+type Failure { message: LogLine }
+
+// `saved` is the pattern that the folder holds.
+type State { editor: App, saved: Pattern }
+
+fn open(home: Path) -> Pattern {
+  found = folder.load(home) catch e {
+    fail match e {
+      io.Error(problem) => Failure { message: "can't read the pattern: {problem}" }
+      json.Error(problem) => Failure {
+        message: "pattern.json is damaged, so it's left alone: {problem}",
+      }
+    }
+  }
+
+  found else Pattern.new()
+}
+
+// Two editors on one folder would each save over the other's work.
+fn lock(home: Path) -> io.Lock {
+  {
+    io.make_folders(home)
+    io.lock("{home}/", 0s)
+  } catch e {
+    if e.reason is :busy {
+      fail Failure { message: "that pattern is already open in another window" }
+    }
+
+    fail Failure { message: "can't use that folder: {e}" }
+  }
+}
+
+fn save_changes(home: Path, edit state: State) {
+  if state.editor.garment == state.saved { return }
+  folder.save(home, state.editor.garment)
+  state.saved = state.editor.garment
+}
+
+// After a failure, the user is told and can carry on, and the save is tried again.
+fn autosave(home: Path, edit state: State) {
+  is_behind = state.editor.garment != state.saved or state.editor.save_failure is not none
+  if is_behind and ui.every("save", save_interval) {
+    state.editor.save_failure = none
+    save_changes(home, edit state) catch e { state.editor.save_failure = "{e}" }
+  }
+}
+
 // Takes over the terminal, runs the view until it ends, and then puts the terminal back.
-fn run_on_screen(edit app: App) -> ui.Ending {
+fn run_on_screen(home: Path, edit state: State) -> ui.Ending {
+  // Esc and then a quick letter are two keys here, and never Alt.
+  options = ui.Options { uses_mouse: false, uses_alt: false }
   (ending, received) = terminal.full_screen(time_to_stop, screen => with ScreenIo = screen.io() {
-    // Esc and then a quick letter are two keys here, and never Alt.
-    screen_options = ui.Options { uses_mouse: false, uses_alt: false }
-    ui.run(edit app, screen_options, (edit draft, edit provider) => with ui.View = edit provider {
-      view.show(edit draft)
+    ui.run(edit state, options, (edit draft, edit provider) => with ui.View = edit provider {
+      view.show(edit draft.editor)
+      autosave(home, edit draft)
     })
-  })
+  }) catch e {
+    fail Failure { message: "can't use the terminal: {e}" }
+  }
 
   // If a signal stopped the program, it exits by that signal once main has returned.
   if received is some(signal) { Signals.exit_with_signal(signal) }
   ending
 }
 
-fn main() -> u8 {
-  _ = cli.read<Options>("tiny-patterns") catch e { return cli.report(e) }
-  var app = App.new(Pattern.new())
-  ending = run_on_screen(edit app) catch e {
-    return io.report(1, "tiny-patterns: can't use the terminal: {e}")
+fn run(home: Path) -> ui.Ending {
+  _lock = lock(home)
+  saved = open(home)
+  var state = State { editor: App.new(saved), saved }
+  ending = run_on_screen(home, edit state)
+  save_changes(home, edit state) catch e {
+    Console.print(folder.to_json(state.editor.garment))
+    fail Failure { message: "can't save the pattern, so it's printed above: {e}" }
   }
 
-  // Save the user's work however it ended, but act on what they chose only after a quit.
+  ending
+}
+
+fn main() -> u8 {
+  options = cli.read<Options>("tiny-patterns") catch e { return cli.report(e) }
+  ending = run(options.folder.path()) catch failure {
+    return io.report(1, "tiny-patterns: {failure.message}")
+  }
+
   match ending {
     :quit => 0
     :interrupted => 130  // as a shell reports Ctrl-C

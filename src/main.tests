@@ -1,37 +1,96 @@
-// These tests run the real main on a fake terminal. Time is simulated, so waiting takes no time.
-import sockets { FakeSignals }
-import system { FakeEnv, FakeLog, FakeStdin, FakeStdout }
-import unix { FakeTerminal }
+// These tests run the real main on a simulated machine, with a terminal and a disk.
+import tasks
+import extra/tui
+import server/scenarios {
+  HostProcess, becomes_true, main_host, read_file, start_command, write_file,
+}
+import ./example
 
-with Env = FakeEnv.new(),
-  Log = FakeLog.new(),
-  Signals = FakeSignals.new(),
-  Stdin = FakeStdin { input: [], stays_open: true },
-  Stdout, Console = FakeStdout.new(),
-  Terminal = FakeTerminal.new()
-
-test "q quits, and the terminal is put back" {
-  // If the q were lost, the program would rightly keep running.
-  run_as_written()
-  Stdin.after(2s, "q")
-  expect main() == 0 and Terminal.mode is :normal
-  expect Stdout.out.contains("quit")
+fn screen(program: HostProcess) -> Text {
+  var pane = tui.Pane.new(80, 24, 0)
+  _ = pane.push(program.terminal_output().bytes)
+  pane.frame(0).text()
 }
 
-test "Ctrl-C isn't a success" {
-  run_as_written()
-  Stdin.after(1s, "\x03")
-  expect main() == 130
+// Types the keys, and waits for the screen to show the text.
+fn press(program: HostProcess, keys: Str, expected: Str) {
+  program.type_text(keys)
+  expect becomes_true(2s, () => screen(program).contains(expected))
 }
 
-test "the terminal is put back after SIGTERM" {
-  run_as_written()  // If the signal were lost, the program would rightly keep running.
-  Signals.after(1s, :term)
-  _ = main()
-  expect Terminal.mode is :normal and Signals.exit_signal == :term
+fn start() -> HostProcess { start_command("gown", has_terminal: true) }
+
+fn saved_gown() -> Pattern? { json.try_decode<Pattern>(try read_file("gown/pattern.json")) }
+
+test "the last change is saved, however the program is stopped" with scenarios {
+  scenarios.run(main, autostart: false, () => {
+    program = start()
+    press(program, "e", "Sleeve")
+    way = each("q", "\x03", "signal")
+    if way == "signal" { program.signal(:term) } else { program.type_text(way) }
+    code = program.wait_for_exit(6s)
+    expect code == if way == "q" { 0 } else if way == "signal" { 143 } else { 130 }
+    expect saved_gown() == example.gown()
+  })
 }
 
-test "it says so if there's no terminal" {
-  Terminal.attached = false
-  expect main() == 1 and Log.lines.any(line => line.contains("can't use the terminal"))
+test "a killed program starts again where it was" with scenarios {
+  scenarios.run(main, autostart: false, () => {
+    first = start()
+    press(first, "et-7 0\r", "at -7 0")
+    _ = tasks.sleep(500ms)
+    first.signal(:kill)
+    _ = first.wait_for_exit(1s)
+    press(start(), "", "at -7 0")
+  })
+}
+
+test "a second editor is kept out of an open pattern" with scenarios {
+  scenarios.run(main, autostart: false, () => {
+    first = start()
+    press(first, "e", "Sleeve")
+    second = start()
+    second.type_text("XXXq")
+    expect second.wait_for_exit(1s) == 1
+    first.type_text("q")
+    expect first.wait_for_exit(1s) == 0 and saved_gown() == example.gown()
+  })
+}
+
+test "a damaged pattern is left alone" with scenarios {
+  scenarios.run(main, autostart: false, () => {
+    write_file("gown/pattern.json", "shopping list")
+    program = start()
+    program.type_text("eq")
+    expect program.wait_for_exit(1s) == 1 and read_file("gown/pattern.json") == "shopping list"
+  })
+}
+
+test "a full disk is reported until there's room, and then the work is saved" with scenarios {
+  scenarios.run(main, autostart: false, () => {
+    program = start()
+    press(program, "", "Press n")
+    main_host().edit_disk(disk => disk.free_bytes = 0)
+    press(program, "e", "Not saved")
+    main_host().edit_disk(disk => disk.free_bytes = 1 << 30)
+    expect becomes_true(1s, () => not screen(program).contains("Not saved"))
+    expect saved_gown() == example.gown()
+  })
+}
+
+test "work that can't be saved is printed at the end" with scenarios {
+  scenarios.run(main, autostart: false, () => {
+    program = start()
+    press(program, "", "Press n")
+    main_host().edit_disk(disk => disk.free_bytes = 0)
+    program.type_text("eq")
+    expect program.wait_for_exit(1s) == 1 and program.terminal_output().contains(`"name": "Sleeve"`)
+  })
+}
+
+test "it says so if there's no terminal" with scenarios {
+  scenarios.run(main, autostart: false, () => {
+    ended = scenarios.run_command("gown")
+    expect ended.exit_code == 1 and ended.stderr.contains("can't use the terminal")
+  })
 }

@@ -1,4 +1,5 @@
 // A whole garment, and every change that can be made to it.
+import json { Json }
 import unicode
 import ./curve { Curve }
 import ./piece { Corner, EdgeId, End, Name, Piece }
@@ -23,6 +24,8 @@ pub type Pattern {
     has_edges_of(pieces, sewing), "the sewing names an edge that no piece has",
     has_straight_folds(pieces, sewing), "a fold is curved",
     has_distinct_names(sizes), "two sizes have the same name"
+
+pub Pattern is Json { is_saved = true }
 
 fn is_placed_in_each_size(pieces: [Piece], size_count: Size) -> Bool {
   pieces.all(each => each.corners.all(corner => corner.places.size == size_count))

@@ -1,5 +1,6 @@
 // What becomes of each edge: it's sewn to another, placed on a fold, or left free, as a hem is.
 // This module knows edges only by their ids, so that its rules are proved apart from any geometry.
+import json { Json }
 import ./piece { EdgeId }
 import ./refusal { Refusal }
 import ./units { Length }
@@ -27,9 +28,12 @@ pub type Sewing {
   pub readonly free_margins: Map<EdgeId, Length> = Map(),
 }
   claim every seam in @seams { seam.first != seam.second }, "an edge is sewn to itself"
+  // allow(slow-guard): a garment has tens of seams, and this is only tested when a file is opened.
   claim share_no_edge(@seams), "an edge is in two seams"
   claim every seam in @seams { not @folds.has(seam.first) and not @folds.has(seam.second) },
     "a fold is in a seam"
+
+pub Sewing is Json
 
 spec fn share_no_edge(seams: [Seam]) -> Bool {
   every i in 0..seams.size {

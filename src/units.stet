@@ -1,4 +1,5 @@
 // Lengths and positions as the user types them: exact tenths of a millimeter, with y upward.
+import json { Json }
 import ./refusal { Refusal }
 
 pub type Mm = Decimal(1)
@@ -14,6 +15,8 @@ pub type Length = Distance where it >= 0
 
 pub data Point { x: Coordinate, y: Coordinate }
 pub data Shift { x: Distance, y: Distance }
+
+pub Point is Json
 
 pub Point is Shown {
   fn text(self) -> Text { "{typed(@x)} {typed(@y)}" }

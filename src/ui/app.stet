@@ -56,6 +56,8 @@ pub type App {
   pub mode: Mode = :selecting,
   pub prompt: Prompt? = none,
   pub notice: Notice? = none,
+  // Why the latest changes aren't on the disk.
+  pub save_failure: Text? = none,
   // These are frozen because the whole App is copied at every key.
   past: List<Frozen<Version>> = [],
   future: List<Frozen<Version>> = [],

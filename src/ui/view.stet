@@ -29,6 +29,7 @@ pub fn show(edit state: App) {
     })
   }
 
+  if state.save_failure is some(reason) { ui.text("Not saved: {reason}", style: styles.wrong) }
   status_line(state)
   ui.label(key_hints(state.mode), style: styles.muted)
   prompt_dialog(edit state)
