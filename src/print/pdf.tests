@@ -1,0 +1,20 @@
+import /src/path { vec }
+
+test "a name can't break out of its string" {
+  expect escaped(`a) Tj (\`) == `a\) Tj \(\\`
+  expect escaped("Ärmel – 袖\n") == `\304rmel - ??`
+}
+
+test "the table at the end leads to every object" (label: Text) {
+  var page = Drawing.new()
+  page.write(vec(1.0, 2.0), label, Lettering { height: 3.0 })
+  file = document(vec(210.0, 297.0), [Figure { size: vec(9.0, 9.0), drawing: page }], [page, page])
+  lines = file.lines()
+  table_at = lines[lines.size - 2].to_int() else panic("startxref has a number")
+  rows = file[table_at..].lines()
+  expect rows[0] == "xref" and rows[1] == "0 11"
+  for number in 1..=10 {
+    at = rows[number + 2][..10].to_int() else panic("a row starts with an offset")
+    expect file[at..].starts_with("{number} 0 obj\n")
+  }
+}
