@@ -21,6 +21,18 @@ pub fn length(line: [Vec]) -> F64 {
   total
 }
 
+// How far a place is from the nearest part of a line.
+pub fn distance_to(line: [Vec], at: Vec) -> F64 {
+  var nearest = F64.infinity()
+  for i in 1..line.size {
+    step = line[i] - line[i - 1]
+    along = (at - line[i - 1]).dot(step.normalize_or_zero()).clamp(0.0, step.length())
+    nearest = min(nearest, (line[i - 1] + step.normalize_or_zero() * along - at).length())
+  }
+
+  nearest
+}
+
 // A place on a line, and the unit vector along the line there.
 pub data Station { at: Vec, heading: Vec }
 

@@ -10,6 +10,12 @@ import ./units { Length, Mm, Point, Shift }
 // A corner, or the edge that leaves it, by its position in the pattern.
 pub data Spot { piece: Size, corner: Size }
 
+// In millimeters.
+pub table Paper | title: Str  | width: F64 | height: F64 {
+  a4            | "A4"        | 210.0      | 297.0
+  letter        | "US Letter" | 215.9      | 279.4
+}
+
 pub type Pattern {
   // Smallest first.
   pub readonly sizes: List<Name> = ["500 g", "1000 g", "1500 g", "2000 g"],
@@ -17,6 +23,7 @@ pub type Pattern {
   pub readonly base: Size = 2,
   pub readonly pieces: List<Piece> = [],
   pub readonly sewing: Sewing = Sewing.new(),
+  pub paper: Paper = :a4,
 }
   where base < sizes.size, "the base has to be one of the sizes",
     is_placed_in_each_size(pieces, sizes.size), "each corner needs one place for each size",
