@@ -11,12 +11,28 @@ pub data SizeFindings {
   faults: List<Fault?>,
 }
 
-pub fn by_size(garment: Pattern) -> List<SizeFindings> {
-  comparisons = seam_check.compare_all(garment)
-  List.filled_by(garment.sizes.size, size => SizeFindings {
-    seams: comparisons[size],
+pub fn in_size(garment: Pattern, size: Size) -> SizeFindings {
+  claim result.seams.size == garment.sewing.seams.size
+  claim every index, seam in garment.sewing.seams {
+    result.seams[index].is_flagged == seam_check.is_mismatched(garment, seam, size)
+  }
+
+  SizeFindings {
+    seams: garment.sewing.seams.map(seam => seam_check.compare(garment, seam, size)),
     faults: List.filled_by(garment.pieces.size, index => Draft.new(garment, index, size).fault),
-  })
+  }
+}
+
+// No size and no seam is left out, and a seam is flagged just where it's mismatched.
+pub fn by_size(garment: Pattern) -> List<SizeFindings> {
+  claim result.size == garment.sizes.size
+  claim every size, found in result {
+    found.seams.size == garment.sewing.seams.size and every index, seam in garment.sewing.seams {
+      found.seams[index].is_flagged == seam_check.is_mismatched(garment, seam, size)
+    }
+  }
+
+  List.filled_by(garment.sizes.size, size => in_size(garment, size))
 }
 
 pub fn SizeFindings.flagged_letters(self) -> List<Text> {

@@ -1,7 +1,8 @@
-// The folder that holds one garment.
+// The folder that holds one garment: its pattern, and a PDF for each size that has been printed.
 import io
 import json
 import ./pattern { Pattern }
+import ./print/pages
 
 const pattern_file = "pattern.json"
 
@@ -15,3 +16,18 @@ pub fn load(folder: Path) -> Pattern? {
 pub fn to_json(garment: Pattern) -> Text { json.pretty(json.encode(garment)) + "\n" }
 
 pub fn save(folder: Path, garment: Pattern) { io.save("{folder}/{pattern_file}", to_json(garment)) }
+
+pub data Printed { file: Text, page_count: Size }
+
+pub fn print_size(folder: Path, garment: Pattern, size: Size) -> Printed {
+  printout = pages.print(garment, title(folder), size)
+  file = "size-{pattern.file_word(garment.sizes[size])}.pdf"
+  io.save("{folder}/{file}", printout.pdf)
+  Printed { file, page_count: printout.page_count }
+}
+
+// A garment is called after its folder, if the path names it.
+fn title(folder: Path) -> Text {
+  path = folder.display()
+  path.split('/').filter(name => name is not "" | "." | "..").last() else "Pattern"
+}

@@ -9,6 +9,7 @@ import terminal
 import extra/term_ui as ui
 import ./folder
 import ./pattern { Pattern }
+import ./print/pages
 import ./ui/app { App }
 import ./ui/view
 
@@ -70,6 +71,33 @@ fn autosave(home: Path, edit state: State) {
   }
 }
 
+// Prints each size that was asked for, and says what became of it.
+fn print_requested(home: Path, edit editor: App) {
+  var outcomes = List<Text>(), is_all_well = true
+  for size in replace(edit editor.sizes_to_print, []) {
+    name = editor.garment.sizes[size]
+    printed = folder.print_size(home, editor.garment, size) catch e {
+      outcomes.push(match e {
+        pages.Unprintable(problem) => "{name} wasn't printed. {problem.reason}."
+        io.Error(problem) => "{name} wasn't printed: {problem}."
+      })
+
+      is_all_well = false
+      continue
+    }
+
+    is_sound = editor.found.value[size].is_sound()
+    caution = if is_sound { "" } else { ", with seams that don't match" }
+    outcomes.push(
+      "Wrote {printed.file} ({printed.page_count.with_noun("page", "pages")}){caution}."
+    )
+    is_all_well = is_all_well and is_sound
+  }
+
+  if outcomes.is_empty() { return }
+  if is_all_well { editor.tell(outcomes.join(" ")) } else { editor.warn(outcomes.join(" ")) }
+}
+
 // Takes over the terminal, runs the view until it ends, and then puts the terminal back.
 fn run_on_screen(home: Path, edit state: State) -> ui.Ending {
   // Esc and then a quick letter are two keys here, and never Alt.
@@ -77,6 +105,7 @@ fn run_on_screen(home: Path, edit state: State) -> ui.Ending {
   (ending, received) = terminal.full_screen(time_to_stop, screen => with ScreenIo = screen.io() {
     ui.run(edit state, options, (edit draft, edit provider) => with ui.View = edit provider {
       view.show(edit draft.editor)
+      print_requested(home, edit draft.editor)
       autosave(home, edit draft)
     })
   }) catch e {

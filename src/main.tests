@@ -94,3 +94,33 @@ test "it says so if there's no terminal" with scenarios {
     expect ended.exit_code == 1 and ended.stderr.contains("can't use the terminal")
   })
 }
+
+test "p prints the size that's shown, on the chosen paper" with scenarios {
+  scenarios.run(main, autostart: false, () => {
+    program = start()
+    press(program, "p", "nothing to print")
+    press(program, "e<wp", "Wrote size-1000-g.pdf (3 pages).")
+    pdf = read_file("gown/size-1000-g.pdf") else panic("it was written")
+    expect pdf.contains("(gown ") and pdf.contains("/MediaBox [0 0 612.000 792.000]")
+    expect read_file("gown/size-1500-g.pdf") is none
+  })
+}
+
+test "P prints every size that it can, and says which are wrong" with scenarios {
+  scenarios.run(main, autostart: false, () => {
+    program = start()
+    press(program, "e\t\t\t<<G90 20\r<G5 50\rP", "500 g wasn't printed. Front: its outline")
+    press(program, "p", "Wrote size-2000-g.pdf (5 pages), with seams that don't match.")
+    expect read_file("gown/size-500-g.pdf") is none
+      and read_file("gown/size-1000-g.pdf") is not none
+  })
+}
+
+test "a size that the disk has no room for isn't said to be written" with scenarios {
+  scenarios.run(main, autostart: false, () => {
+    program = start()
+    press(program, "e", "Sleeve")
+    main_host().edit_disk(disk => disk.free_bytes = 0)
+    press(program, "p", "1500 g wasn't printed")
+  })
+}

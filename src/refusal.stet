@@ -23,4 +23,5 @@ pub table Refusal    | message: Str {
   not_four_lengths   | "Type four lengths, two for each handle."
   only_one_size      | "There's only one size. Add another with ( or )."
   not_one_length     | "Type one length, of 0 or more."
+  nothing_to_print   | "There's nothing to print yet."
 }

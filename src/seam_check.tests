@@ -1,5 +1,10 @@
+import ./findings
 import ./fixtures { bulge, sewn_panels, spot }
 import ./units { Shift }
+
+fn compare_all(garment: Pattern) -> List<List<Comparison>> {
+  findings.by_size(garment).map(found => found.seams)
+}
 
 fn flags(garment: Pattern) -> List<Bool> { compare_all(garment).map(seams => seams[0].is_flagged) }
 

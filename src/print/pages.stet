@@ -1,5 +1,5 @@
 // One size as a PDF, whose pages are taped together.
-import /src/findings { SizeFindings }
+import /src/findings
 import /src/path { Bounds, Vec, vec }
 import /src/pattern { Pattern }
 import ./figure { Figure }
@@ -15,11 +15,11 @@ pub data Printout { pdf: Text, page_count: Size }
 // A page's place on its sheet. Rows are counted from the top.
 data Tile { sheet: Size, row: Size, column: Size }
 
-pub fn print(garment: Pattern, title: Str, size: Size, found: SizeFindings) -> Printout {
+pub fn print(garment: Pattern, title: Str, size: Size) -> Printout {
+  found = findings.in_size(garment, size)
   if found.first_fault(garment) is some(reason) { fail Unprintable { reason } }
   figures = List.filled_by(garment.pieces.size, index => {
-    Figure.new(garment, index, size)
-      else panic("the findings are this pattern's, and have no fault")
+    Figure.new(garment, index, size) else panic("no piece has a fault")
   })
 
   sheets = layout.arrange(figures.map(each => each.bounds().size()))

@@ -3,9 +3,7 @@ import /src/example
 import /src/fixtures { points, sewn_panels, spot }
 import /src/units { Shift }
 
-fn printed(garment: Pattern, size: Size) -> Printout {
-  print(garment, "Gown", size, findings.by_size(garment)[size])
-}
+fn printed(garment: Pattern, size: Size) -> Printout { print(garment, "Gown", size) }
 
 test "a size's pages name it and its pieces, and mark the fold" {
   pages = printed(example.gown(), 0)

@@ -58,6 +58,8 @@ pub type App {
   pub notice: Notice? = none,
   // Why the latest changes aren't on the disk.
   pub save_failure: Text? = none,
+  // The sizes that the user has asked for, which the caller takes and prints.
+  pub sizes_to_print: List<Size> = [],
   // These are frozen because the whole App is copied at every key.
   past: List<Frozen<Version>> = [],
   future: List<Frozen<Version>> = [],
@@ -238,4 +240,14 @@ pub fn App.unpair(edit self) {
 pub fn App.toggle_fold(edit self) {
   (spot, was_on_fold) = (@spot, @is_on_fold())
   @change(garment => if was_on_fold { garment.release(spot) } else { garment.place_on_fold(spot) })
+}
+
+pub fn App.request_print(edit self, sizes: [Size]) {
+  if @garment.pieces.is_empty() { fail Refusal.nothing_to_print }
+  @sizes_to_print = copy sizes
+}
+
+pub fn App.switch_paper(edit self) {
+  @change(garment => garment.paper = if garment.paper is :a4 { :letter } else { :a4 })
+  @tell("The paper is now {@garment.paper.title}.")
 }

@@ -75,6 +75,9 @@ fn select(edit state: App, key: Key, mods: Mods) {
     :char('B') => state.change(garment => garment.set_base(size))
     :char('M') => state.ask(:usual_margin)
     :char('v') => state.mode = :reading_report
+    :char('p') => state.request_print([size])
+    :char('P') => state.request_print(List.filled_by(state.garment.sizes.size, each => each))
+    :char('w') => state.switch_paper()
     :char('u') => state.undo()
     :char('r') => state.redo()
     :char('e') if state.piece() is none => state.change(garment => garment = example.gown())
