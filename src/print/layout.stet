@@ -47,6 +47,7 @@ fn pages_for(length: F64, page: F64) -> Size {
   max((length / page).ceil().to_int() else panic("a piece on the board is finite"), 1)
 }
 
+// The piece is centered, so that one that only just overflows a page leaves no sliver on the next.
 fn own_sheet(piece: Size, size: Vec) -> Sheet {
   var sheet = Sheet {
     columns: pages_for(size.x, window.x),
@@ -54,7 +55,7 @@ fn own_sheet(piece: Size, size: Vec) -> Sheet {
     placements: [],
   }
 
-  sheet.placements.push(Placement { piece, at: vec(0.0, sheet.size().y - size.y) })
+  sheet.placements.push(Placement { piece, at: (sheet.size() - size) * 0.5 })
   sheet
 }
 

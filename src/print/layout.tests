@@ -31,3 +31,7 @@ test "every piece is on a sheet once, whole, and clear of the others" (
     }
   }
 }
+
+test "a piece that's just too tall is split in the middle" {
+  expect arrange([vec(100.0, 242.0)])[0].placements[0].at == vec(45.0, 119.0)
+}
