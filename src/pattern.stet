@@ -16,6 +16,8 @@ pub table Paper | title: Str  | width: F64 | height: F64 {
   letter        | "US Letter" | 215.9      | 279.4
 }
 
+// Its `where` is checked after every change and when a file is read. That takes one pass over the
+// corners, which is little beside measuring them, so the warnings about slow guards can stand.
 pub type Pattern {
   // Smallest first.
   pub readonly sizes: List<Name> = ["500 g", "1000 g", "1500 g", "2000 g"],

@@ -16,6 +16,7 @@ pub type Mode =
   // Choosing a partner for this edge. The pattern can't be changed meanwhile.
   | pairing(Spot)
   | reading_report
+  | reading_help
 
 // Which of a curve's handles the arrows move.
 pub table Grip | has_start: Bool | has_end: Bool {
@@ -134,6 +135,17 @@ pub fn App.finish_sketch(edit self) {
   @change(garment => garment.add_piece(sketch.name, corners))
   @spot = Spot { piece: @garment.pieces.size - 1, corner: 0 }
   @mode = :selecting
+}
+
+// The piece is added and then undone, so that one wrong key can't lose it.
+pub fn App.discard_sketch(edit self) {
+  @finish_sketch() catch :too_few_corners {
+    @mode = :selecting
+    return
+  }
+
+  @undo()
+  @tell("Discarded the new piece. Press r to bring it back.")
 }
 
 pub fn App.remove_piece(edit self) {

@@ -27,7 +27,9 @@ fn dispatch(edit state: App, key: Key, mods: Mods) {
     :drawing(_) => draw(edit state, key)
     :bending(grip) => bend(edit state, grip, key)
     :pairing(first) => choose_partner(edit state, first, key, mods)
-    :reading_report => if key is :escape | :enter | :char('q' | 'v') { state.mode = :selecting }
+    :reading_report | :reading_help => if key is :escape | :enter | :char('q' | 'v' | '?') {
+      state.mode = :selecting
+    }
   }
 }
 
@@ -78,6 +80,7 @@ fn select(edit state: App, key: Key, mods: Mods) {
     :char('p') => state.request_print([size])
     :char('P') => state.request_print(List.filled_by(state.garment.sizes.size, each => each))
     :char('w') => state.switch_paper()
+    :char('?') => state.mode = :reading_help
     :char('u') => state.undo()
     :char('r') => state.redo()
     :char('e') if state.piece() is none => state.change(garment => garment = example.gown())
@@ -135,7 +138,7 @@ fn draw(edit state: App, key: Key) {
     :backspace => sketch.take_back()
     :char('t') => state.ask(:pen_place)
     :enter => state.finish_sketch()
-    :escape => state.mode = :selecting
+    :escape => state.discard_sketch()
     else => {}
   }
 }

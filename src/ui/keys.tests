@@ -1,3 +1,7 @@
+import json
+import random
+import /src/draft { Draft }
+import /src/findings
 import /src/fixtures { points, sewn_panels, spot, two_panels }
 import /src/pattern { Pattern }
 import /src/units { Point }
@@ -116,4 +120,104 @@ test "the report scrolls to the last seam" {
   var user = Desk(example.gown())
   expect user.screen("v").contains("A: Front 2-3") and not user.screen("").contains("E: Sleeve")
   expect user.screen("\x1b[F").contains("E: Sleeve 2-3 to Sleeve 5-1")
+}
+
+test "a discarded sketch can be brought back" {
+  var user = Desk(Pattern.new())
+  expect user.screen("nHat\r t50 0\r{escape}").contains("Press n to draw")
+  expect user.screen("nHat\r t50 0\rt0 50\r{escape}").contains("Discarded")
+  expect user.state.garment.pieces.is_empty()
+  user.press("r")
+  expect outline(user, 0) == points("0 0; 50 0; 0 50")
+}
+
+test "the help fits the screen" {
+  var user = Desk(Pattern.new())
+  screen = user.screen("?")
+  expect screen.contains("quit") and screen.contains("US Letter") and not screen.contains("…")
+}
+
+const gestures: List<Text> = [
+  "\t",
+  "\t\t",
+  "]",
+  "<",
+  ">",
+  "o",
+  "z",
+  up,
+  down,
+  left,
+  right,
+  "1",
+  "4",
+  "\r",
+  "\r",
+  escape,
+  escape,
+  " ",
+  "\x7f",
+  "nBib\r t60 0\rt0 60\r\r",
+  "nCap\r",
+  "NTop\r",
+  "X",
+  "e",
+  "t0 0\r",
+  "t1999 40\r",
+  "i",
+  "x",
+  "c",
+  "c4{up}\r",
+  "l",
+  "s",
+  "s]\r",
+  "s\t\r",
+  "S",
+  "f",
+  "+",
+  "-",
+  "a0\r",
+  "m0\r",
+  "m30\r",
+  "M3\r",
+  "g9 -30\r",
+  "G-70 5\r",
+  "(a\r",
+  ")b\r",
+  "Rc\r",
+  "D",
+  "B",
+  "w",
+  "v",
+  "?",
+  "u",
+  "r",
+]
+
+fn expect_folds_bare_and_partners_alike(garment: Pattern, size: Size) {
+  drafts = List.filled_by(garment.pieces.size, index => Draft.new(garment, index, size))
+  edges = Map.of(drafts.flat_map(drafted => drafted.edges), edge => (edge.id, edge))
+  for fold in garment.sewing.folds { expect edges[fold].margin == 0 }
+  for seam in garment.sewing.seams {
+    (first, second) = (edges[seam.first], edges[seam.second])
+    expect first.notches.size == second.notches.size and first.margin == second.margin
+  }
+}
+
+test "whatever keys are pressed, the rules hold, the file reads back, and all can be undone" {
+  set_time_limit(120s)
+  var user = Desk(example.gown()), rng = random.new(u64(each(0..12)))
+  for _ in 0..150 {
+    user.press(gestures[rng.below(gestures.size)])
+    garment = user.state.garment
+    expect_folds_bare_and_partners_alike(garment, user.state.size)
+    expect user.state.found.value == findings.by_size(garment)
+    expect json.try_decode<Pattern>(json.encode(garment)) == garment
+  }
+
+  loop {
+    user.state.undo() catch _ { break }
+  }
+
+  expect user.state.garment == example.gown()
 }

@@ -4,6 +4,7 @@ import extra/tui { Event, Run }
 import /src/units
 import ./app { App, Mode }
 import ./details
+import ./help
 import ./keys
 import ./picture
 import ./questions
@@ -16,6 +17,8 @@ pub fn show(edit state: App) {
   size_tabs(state)
   if state.mode is :reading_report {
     report.show(state)
+  } else if state.mode is :reading_help {
+    help.show()
   } else if state.piece() is none and state.mode is :selecting {
     welcome()
   } else {
@@ -55,11 +58,11 @@ fn status_line(state: App) {
 }
 
 table key_hints(mode: Mode) -> Str {
-  :selecting      => "Tab corner  [ ] piece  < > size  n new  u undo  q quit"
-  :drawing(_)     => "Space corner  t type one  Backspace take back  Enter finish  Esc discard"
-  :bending(_)     => "Arrows bend  Tab both handles or one  t type them  Enter done"
-  :pairing(_)     => "Tab next edge  [ ] piece  Enter pair them  Esc cancel"
-  :reading_report => "Up and Down scroll  Esc back"
+  :selecting                       => "Tab corner  [ ] piece  < > size  c curve  s sew  g grade  p print  ? all keys"
+  :drawing(_)                      => "Space corner  t type one  Backspace take back  Enter finish  Esc discard"
+  :bending(_)                      => "Arrows bend  Tab both handles or one  t type them  Enter done"
+  :pairing(_)                      => "Tab next edge  [ ] piece  Enter pair them  Esc cancel"
+  :reading_report or :reading_help => "Up and Down scroll  Esc back"
 }
 
 fn prompt_dialog(edit state: App) {
@@ -81,7 +84,7 @@ fn take_key(edit state: App, event: Event) -> Bool {
   :key(key, mods) = event else return false
   if state.prompt is not none or mods is not :plain | :shift { return false }
   is_scrolling = key is :up | :down | :page_up | :page_down | :home | :end
-  if is_scrolling and state.mode is :reading_report { return false }
+  if is_scrolling and state.mode is :reading_report | :reading_help { return false }
   if keys.press(edit state, key, mods) is :quit { ui.quit() }
   true
 }
