@@ -23,7 +23,7 @@ class Program:
         os.write(self.terminal, keys.encode())
         output = b""
         while expected.encode() not in output:
-            if not select.select([self.terminal], [], [], 120)[0]:
+            if not select.select([self.terminal], [], [], 60)[0]:
                 self.process.kill()
                 raise AssertionError(f"it didn't show {expected}, but {output[-2000:]}")
             output += os.read(self.terminal, 1 << 16)

@@ -41,7 +41,7 @@ fn draw_piece(state: App, drawn: Piece, edit frame: Frame) {
   // There's room for every size, so that going through them shows the piece grow.
   all_sizes = List.filled_by(state.garment.sizes.size, size => stitching_line(drawn, size))
   arms = if state.mode is :bending(_) { handle_arms(state.edge()) } else { [] }
-  box = Bounds.around((all_sizes + cutting_lines + arms).flat_map(line => line))
+  box = Bounds.around(all_sizes.join([]) + cutting_lines.join([]) + arms.join([]))
   var canvas = Plot.new(frame, box, if state.is_close_up { selected.line[0] } else { none })
 
   if state.shows_all_sizes {

@@ -1,0 +1,58 @@
+#!/usr/bin/env python3
+"""Edits and prints patterns far larger than any garment, and says how long each step took."""
+import json
+import math
+import os
+import time
+
+from terminal import Program
+
+
+def write_flowers(folder, pieces, corners, sizes, radius, reach, margin):
+    """Each piece is a ring of curved petals, and each edge is sewn to one on the next piece."""
+    def corner(piece, i):
+        angle = 2 * math.pi * i / corners
+        middle = angle + math.pi / corners
+        handle = {"x": round(reach * math.cos(middle), 4), "y": round(reach * math.sin(middle), 4)}
+        radii = [radius - sizes + 1 + size for size in range(sizes)]
+        places = [{"x": round(r * math.cos(angle), 1), "y": round(r * math.sin(angle), 1)} for r in radii]
+        return {"places": places, "edge": piece * corners + i, "curve": {"start": handle, "end": handle}}
+
+    seams = [
+        {"first": piece * corners + i, "second": (piece + 1) * corners + i, "notches": 99 if i == 0 else 2}
+        for piece in range(0, pieces, 2)
+        for i in range(corners)
+    ]
+    pattern = {
+        "sizes": [f"s{size}" for size in range(sizes)],
+        "base": 0,
+        "pieces": [{"name": f"P{p}", "corners": [corner(p, i) for i in range(corners)]} for p in range(pieces)],
+        "sewing": {"usual_margin": margin, "seams": seams},
+    }
+    os.mkdir(folder)
+    with open(f"{folder}/pattern.json", "w") as file:
+        json.dump(pattern, file)
+
+
+def timed(program, what, keys, expected):
+    start = time.monotonic()
+    program.press(keys, expected)
+    print(f"{what}: {time.monotonic() - start:.2f} s")
+
+
+def exercise(folder, last_size):
+    print(folder)
+    program = Program(folder)
+    timed(program, "10 corners selected", "\t" * 10 + "w", "US Letter")
+    timed(program, "9 moves and a removal", "1" + "\x1b[C" * 9 + "X", "Removed")
+    timed(program, "undo, and the report", "uv", "along the stitching line")
+    timed(program, "every size printed", "qP", f"size-s{last_size}.pdf")
+    program.quit()
+
+
+write_flowers("many", pieces=20, corners=24, sizes=10, radius=100, reach=0.4, margin=6)
+exercise("many", 9)
+
+# The whole board, with the longest handles and the widest margin.
+write_flowers("wide", pieces=2, corners=4, sizes=2, radius=2000, reach=2, margin=4000)
+exercise("wide", 1)
