@@ -7,19 +7,22 @@ import ./union
 // sharp one would run on for ever.
 const longest_point = 2.0
 
+// A turn whose sine is less than this is only the rounding error of two edges in a line.
+const straight_on = 1e-9
+
 // In square millimeters. Nobody could cut out a smaller gap than this.
 const smallest_gap = 1.0
 
-// A straight bit of the stitching line, and the margin on its right in millimeters.
-pub data Stretch { side: Side, margin: F64, is_fold: Bool }
+// A straight bit of the stitching line, and the margin on its right in millimeters. `heading` is
+// its direction before it was rounded to the grid, since a wide margin would magnify the tilt of a
+// tiny side.
+pub data Stretch { side: Side, heading: Vec, margin: F64, is_fold: Bool }
 
 pub fn Stretch.reversed(self) -> Stretch {
-  Stretch { ..self, side: Side { from: @side.to, to: @side.from } }
+  Stretch { ..self, side: Side { from: @side.to, to: @side.from }, heading: -@heading }
 }
 
-fn Stretch.heading(self) -> Vec { @side.heading().in_mm().normalize_or_zero() }
-
-fn Stretch.offset(self) -> Dot { Dot.near(path.right_of(@heading()) * @margin) }
+fn Stretch.offset(self) -> Dot { Dot.near(path.right_of(@heading) * @margin) }
 
 fn Stretch.strip(self) -> Ring {
   polygon.hull([@side.from, @side.from.plus(@offset()), @side.to.plus(@offset()), @side.to])
@@ -28,24 +31,25 @@ fn Stretch.strip(self) -> Ring {
 // Fills the wedge between two strips at an outside corner. Where their outer sides meet, it comes
 // to that point. They don't if the margins differ at a slight bend, and there it makes a step.
 fn wedge(arriving: Stretch, leaving: Stretch) -> Ring {
-  if arriving.side.heading().cross(leaving.side.heading()) <= 0 { return [] }
+  sine = arriving.heading.cross(leaving.heading)
+  if sine < straight_on { return [] }
+
   corner = leaving.side.from
   (first, second) = (corner.plus(arriving.offset()), corner.plus(leaving.offset()))
-  sine = arriving.heading().cross(leaving.heading())
-  cosine = arriving.heading().dot(leaving.heading())
+  cosine = arriving.heading.dot(leaving.heading)
   onward = leaving.margin - arriving.margin * cosine
   backward = arriving.margin - leaving.margin * cosine
-  if sine <= 0.0 or onward < 0.0 or backward < 0.0 { return polygon.hull([corner, first, second]) }
+  if onward < 0.0 or backward < 0.0 { return polygon.hull([corner, first, second]) }
 
   longest = longest_point * max(arriving.margin, leaving.margin)
-  first_tip = first.plus(Dot.near(arriving.heading() * min(onward / sine, longest)))
-  second_tip = second.minus(Dot.near(leaving.heading() * min(backward / sine, longest)))
+  first_tip = first.plus(Dot.near(arriving.heading * min(onward / sine, longest)))
+  second_tip = second.minus(Dot.near(leaving.heading * min(backward / sine, longest)))
   polygon.hull([corner, first, first_tip, second_tip, second])
 }
 
 // Cuts off whatever is to the right of the fold's line, where there's no fabric.
 fn trim_at_fold(ring: [Vec], fold: Stretch) -> List<Vec> {
-  (origin, outward) = (fold.side.from.in_mm(), path.right_of(fold.heading()))
+  (origin, outward) = (fold.side.from.in_mm(), path.right_of(fold.heading))
   var kept = List<Vec>()
   for i, here in ring {
     next = ring[(i + 1) % ring.size]

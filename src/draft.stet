@@ -75,11 +75,11 @@ pub fn Draft.new(garment: Pattern, index: Size, size: Size) -> Draft {
 fn stretches(edges: [Edge]) -> List<Stretch> {
   var all = List<Stretch>()
   for edge in edges {
-    var dots = edge.line.map(at => Dot.near(at))
-    dots.dedup()
-    for i in 1..dots.size {
-      side = Side { from: dots[i - 1], to: dots[i] }
-      all.push(Stretch { side, margin: F64(edge.margin), is_fold: edge.is_fold })
+    for i in 1..edge.line.size {
+      side = Side { from: Dot.near(edge.line[i - 1]), to: Dot.near(edge.line[i]) }
+      if side.from == side.to { continue }
+      heading = (edge.line[i] - edge.line[i - 1]).normalize_or_zero()
+      all.push(Stretch { side, heading, margin: F64(edge.margin), is_fold: edge.is_fold })
     }
   }
 

@@ -49,6 +49,16 @@ test "the margins beside a fold end on its line, at a blunt corner and at a shar
   expect cut_corners(garment) == ["0 -7.5", "0 107.5", "46 142", "46 27"]
 }
 
+test "a corner in the middle of a slanted line adds nothing" {
+  (run, rise) = (each(1..8), each(1..8))
+  rest = "{run * 10} {rise * 10}; -20 90"
+  var (whole, split) = (one_piece("0 0; {rest}"), one_piece("0 0; {run * 9} {rise * 9}; {rest}"))
+  whole.set_margin(spot(0, 1), 0)
+  split.set_margin(spot(0, 2), 0)
+  areas = [whole, split].map(garment => polygon.area(cut(garment)[0].map(at => Dot.near(at))))
+  expect (areas[0] - areas[1]).abs() < 0.5
+}
+
 test "a sharp point is squared off" {
   expect cut(one_piece("0 0; 200 5; 0 10"))[0].all(at => at.x < 213.0)
 }
@@ -184,4 +194,9 @@ test "on ragged pieces, every edge has its whole margin and nothing passes the f
   }
 
   expect tried > 150
+}
+
+test "a wide margin is whole around a very tight curve" {
+  drafted = Draft.new(half_star(each(14339, 18640, 23241, 26683, 78954)), 0, 0)
+  expect_whole_margins_and_none_at_the_fold(drafted)
 }

@@ -182,7 +182,9 @@ pub fn Pattern.add_notches(edit self, spot: Spot, change: i8) {
 // Sets how far a corner moves from one size to the next: at one step, or with none at all of them.
 pub fn Pattern.grade(edit self, spot: Spot, only_step: Size?, shift: Shift) {
   require spot.piece < @pieces.size, spot.corner < @pieces[spot.piece].corners.size
-  claim if succeeds { is_graded(old @corner(spot).places, @corner(spot).places, @base, only_step, shift) }
+  claim if succeeds {
+    is_graded(old @corner(spot).places, @corner(spot).places, @base, only_step, shift)
+  }
 
   edit corner = @pieces[spot.piece].corners[spot.corner]
   growth = List.filled_by(corner.places.size - 1, step => {
@@ -194,14 +196,17 @@ pub fn Pattern.grade(edit self, spot: Spot, only_step: Size?, shift: Shift) {
 
 // The base size is where it was, the chosen steps are `shift`, and any others are as they were.
 spec fn is_graded(was: [Point], now: [Point], base: Size, only_step: Size?, shift: Shift) -> Bool {
-  now.size == was.size and base < now.size and now[base] == was[base] and every step in 0..now.size - 1 {
-    move = (now[step + 1].x - now[step].x, now[step + 1].y - now[step].y)
-    if only_step is none or only_step == step {
-      move == (shift.x, shift.y)
-    } else {
-      move == (was[step + 1].x - was[step].x, was[step + 1].y - was[step].y)
+  now.size == was.size
+    and base < now.size
+    and now[base] == was[base]
+    and every step in 0..now.size - 1 {
+      move = (now[step + 1].x - now[step].x, now[step + 1].y - now[step].y)
+      if only_step is none or only_step == step {
+        move == (shift.x, shift.y)
+      } else {
+        move == (was[step + 1].x - was[step].x, was[step + 1].y - was[step].y)
+      }
     }
-  }
 }
 
 // A size's name with all that a file's name can't safely hold left out, as in "1.5-kg".
