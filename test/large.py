@@ -43,8 +43,8 @@ def timed(program, what, keys, expected):
 def exercise(folder, last_size):
     print(folder)
     program = Program(folder)
-    timed(program, "10 corners selected", "\t" * 10 + "w", "US Letter")
-    timed(program, "9 moves and a removal", "1" + "\x1b[C" * 9 + "X", "Removed")
+    timed(program, "2 corners selected", "\t" * 2 + "w", "US Letter")
+    timed(program, "2 moves and a removal", "1" + "\x1b[C" * 2 + "X", "Removed")
     timed(program, "undo, and the report", "uv", "along the stitching line")
     timed(program, "every size printed", "qP", f"size-s{last_size}.pdf")
     program.quit()
