@@ -16,3 +16,30 @@
 5. Each corner moves from one size to the next by just what I set.
 6. The pages, taped together, give every piece whole and at its true size.
 7. I don't lose my pattern: not to a wrong key, a crash, or a file that can't be read.
+
+## Other rules
+- Lengths are typed, and seams are compared, in tenths of a millimeter. A comma is a decimal point.
+- Corners are within 2 m of the origin in every size, other lengths are at most 4 m, a seam has 0 to
+  99 notches, and a curve's handle reaches at most twice the distance between its corners, each way.
+- A new pattern has the sizes 500 g, 1000 g, 1500 g (the base) and 2000 g, and prints on A4.
+- Moving a corner moves it in every size. Grading leaves the base size alone, whichever is shown.
+- A new size carries on the step next to it. Removing one leaves the others' shapes as they were.
+  The base can't be removed, and two sizes can't have names that would give the same file name.
+- A curve grows with the distance between its corners, and leaves them in the same directions in
+  every size.
+- The usual margin starts at 6 mm. A seam or a free edge may have its own, and only a free edge's may
+  be 0. A new seam has the usual one, whatever its edges had.
+- A new seam has one notch. Notches divide an edge evenly, and are printed pointing outward.
+- Seams are lettered in the order they were made, so unpairing one reletters those after it.
+- A fold is straight. The margins beside it stop at its line. A piece may have several folds.
+- A sharp corner's margin is squared off, two margins beyond the corner.
+- A paired edge has to be unpaired before it's split or loses a corner. Removing a piece removes its
+  seams. Removing a corner leaves a straight edge, which is treated as the edge before it was.
+- A size isn't printed if a piece in it touches or crosses itself, passes its own fold, or has been
+  graded inside out. The screen says which.
+- A size's PDF is replaced only when that size is printed again, so it may be older than the pattern.
+- A piece that fits a page is never split, and no piece is turned.
+- On the pages, a character that isn't in Latin-1 is printed as "?".
+- Changes are saved within a quarter of a second, and at any exit. If that last save fails, the
+  pattern is printed on the terminal. The undo history and an unfinished sketch aren't saved.
+- A folder is open in one window at a time. A pattern.json that can't be read is never written over.
