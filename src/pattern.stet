@@ -33,6 +33,17 @@ pub type Pattern {
     has_edges_of(pieces, sewing), "the sewing names an edge that no piece has",
     has_straight_folds(pieces, sewing), "a fold is curved",
     has_distinct_names(sizes), "two sizes have the same name"
+  // No corner moves in any size, except by these, which each claim what they do to the corners.
+  claim every method except [
+    add_piece,
+    remove_piece,
+    move_corner,
+    grade,
+    split_edge,
+    remove_corner,
+    add_size,
+    remove_size,
+  ] { keeps_places(old @pieces, @pieces) }
 
 pub Pattern is Json { is_saved = true }
 
@@ -58,6 +69,36 @@ fn has_straight_folds(pieces: [Piece], sewn: Sewing) -> Bool {
 
 fn has_distinct_names(sizes: [Name]) -> Bool {
   Set.of(sizes.map(size => file_word(size))).size == sizes.size
+}
+
+// Each piece has as many corners as it had.
+spec fn lines_up(was: [Piece], now: [Piece]) -> Bool {
+  now.size == was.size and every i in 0..was.size { now[i].corners.size == was[i].corners.size }
+}
+
+spec fn keeps_places(was: [Piece], now: [Piece]) -> Bool {
+  lines_up(was, now) and every i in 0..was.size {
+    every j in 0..was[i].corners.size { now[i].corners[j].places == was[i].corners[j].places }
+  }
+}
+
+spec fn keeps_other_corners(was: [Piece], now: [Piece], spot: Spot) -> Bool {
+  lines_up(was, now) and every i in 0..was.size {
+    every j in 0..was[i].corners.size {
+      (i == spot.piece and j == spot.corner) or now[i].corners[j] == was[i].corners[j]
+    }
+  }
+}
+
+spec fn keeps_other_pieces(was: [Piece], now: [Piece], index: Size) -> Bool {
+  now.size == was.size and every i in 0..was.size { i == index or now[i] == was[i] }
+}
+
+// `fewer` has the corners of `more` in their places, apart from one.
+spec fn has_one_corner_fewer(more: Piece, fewer: Piece, missing: Int) -> Bool {
+  fewer.corners.size == more.corners.size - 1 and every j, corner in fewer.corners {
+    corner.places == more.corners[if j < missing { j } else { j + 1 }].places
+  }
 }
 
 pub fn Pattern.new() -> Pattern { Pattern {} }
@@ -104,6 +145,10 @@ fn Pattern.unused_edge_ids(self, count: Size) -> List<EdgeId> {
 
 // The new piece has straight edges, and is the same in every size.
 pub fn Pattern.add_piece(edit self, name: Name, points: [Point]) {
+  claim if succeeds {
+    @pieces.size == old @pieces.size + 1 and @pieces[..old @pieces.size] == old @pieces
+  }
+
   if points.size < 3 { fail Refusal.too_few_corners }
   edges = @unused_edge_ids(points.size)
   corners = List.filled_by(points.size, i => Corner {
@@ -118,12 +163,30 @@ pub fn Pattern.rename_piece(edit self, index: Size, name: Name) { @pieces[index]
 
 // Its seams go with it.
 pub fn Pattern.remove_piece(edit self, index: Size) {
+  require index < @pieces.size
+
+  claim @pieces == (old @pieces)[..index] + (old @pieces)[index + 1..]
+
   for edge in edge_ids(@pieces[index..index + 1]) { @sewing.release(edge) }
   _ = @pieces.remove(index)
 }
 
+// It moves as far in every size, so its steps from one to the next stay as they were set.
 pub fn Pattern.move_corner(edit self, spot: Spot, shift: Shift) {
+  require spot.piece < @pieces.size, spot.corner < @pieces[spot.piece].corners.size
+
+  claim keeps_other_corners(old @pieces, @pieces, spot)
+  claim if succeeds {
+    is_moved(old @corner(spot).places, @corner(spot).places, shift)
+  }
+
+  claim succeeds == piece.stays_on_board(old @corner(spot).places, shift)
+
   @pieces[spot.piece].corners[spot.corner].move_by(shift)
+}
+
+spec fn is_moved(was: [Point], now: [Point], shift: Shift) -> Bool {
+  now.size == was.size and every size in 0..was.size { piece.moves_by(was[size], now[size], shift) }
 }
 
 // With none, the edge is made straight.
@@ -134,6 +197,13 @@ pub fn Pattern.set_curve(edit self, spot: Spot, shape: Curve?) {
 
 // A seam is never dropped or shortened on the way, since its check would silently go with it.
 pub fn Pattern.split_edge(edit self, spot: Spot) {
+  require spot.piece < @pieces.size, spot.corner < @pieces[spot.piece].corners.size
+
+  claim keeps_other_pieces(old @pieces, @pieces, spot.piece)
+  claim if succeeds {
+    has_one_corner_fewer(@pieces[spot.piece], (old @pieces)[spot.piece], spot.corner + 1)
+  }
+
   edge = @edge_at(spot)
   if @sewing.seam_of(edge) is not none { fail Refusal.edge_is_paired }
   new_edge = @unused_edge_ids(1)[0]
@@ -142,6 +212,13 @@ pub fn Pattern.split_edge(edit self, spot: Spot) {
 }
 
 pub fn Pattern.remove_corner(edit self, spot: Spot) {
+  require spot.piece < @pieces.size, spot.corner < @pieces[spot.piece].corners.size
+
+  claim keeps_other_pieces(old @pieces, @pieces, spot.piece)
+  claim if succeeds {
+    has_one_corner_fewer((old @pieces)[spot.piece], @pieces[spot.piece], spot.corner)
+  }
+
   leaving = @edge_at(spot)
   arriving = @edge_at(Spot { ..spot, corner: @pieces[spot.piece].before(spot.corner) })
   if (@sewing.seam_of(leaving) else @sewing.seam_of(arriving)) is not none {
@@ -182,6 +259,8 @@ pub fn Pattern.add_notches(edit self, spot: Spot, change: i8) {
 // Sets how far a corner moves from one size to the next: at one step, or with none at all of them.
 pub fn Pattern.grade(edit self, spot: Spot, only_step: Size?, shift: Shift) {
   require spot.piece < @pieces.size, spot.corner < @pieces[spot.piece].corners.size
+
+  claim keeps_other_corners(old @pieces, @pieces, spot)
   claim if succeeds {
     is_graded(old @corner(spot).places, @corner(spot).places, @base, only_step, shift)
   }
@@ -227,11 +306,16 @@ fn Pattern.size_named(self, name: Str) -> Size? {
 }
 
 pub fn Pattern.add_size(edit self, end: End, name: Name) {
+  claim if succeeds {
+    @sizes == (if end is :smallest { [name] + old @sizes } else { old @sizes + [name] })
+      and @sizes[@base] == (old @sizes)[old @base]
+      and @pieces.size == old @pieces.size
+      and every i in 0..@pieces.size { piece.gains_size((old @pieces)[i], @pieces[i], end) }
+  }
+
   if @size_named(name) is not none { fail Refusal.size_name_taken }
   var pieces = copy @pieces
-  for edit each in pieces {
-    for edit corner in each.corners { corner.extend(end) }
-  }
+  for edit each in pieces { each.add_size(end) }
 
   self = match end {
     :smallest => Pattern { ..self, pieces, sizes: [name] + @sizes, base: @base + 1 }
@@ -246,14 +330,27 @@ pub fn Pattern.rename_size(edit self, size: Size, name: Name) {
 
 // The other sizes keep their shapes.
 pub fn Pattern.remove_size(edit self, size: Size) {
+  require size < @sizes.size
+
+  claim fails == (size == old @base)
+  claim if succeeds {
+    @sizes == (old @sizes)[..size] + (old @sizes)[size + 1..]
+      and @sizes[@base] == (old @sizes)[old @base]
+      and @pieces.size == old @pieces.size
+      and every i in 0..@pieces.size { piece.loses_size((old @pieces)[i], @pieces[i], size) }
+  }
+
   if size == @base { fail Refusal.removes_base }
   var sizes = copy @sizes, pieces = copy @pieces
   _ = sizes.remove(size)
-  for edit each in pieces {
-    for edit corner in each.corners { _ = corner.places.remove(size) }
-  }
+  for edit each in pieces { each.remove_size(size) }
 
   self = Pattern { ..self, sizes, pieces, base: if size < @base { @base - 1 } else { @base } }
 }
 
-pub fn Pattern.set_base(edit self, size: Size) { @base = size }
+// No size changes its shape. The base only says which one stays put when a corner is next graded.
+pub fn Pattern.set_base(edit self, size: Size) {
+  claim @base == size and @pieces == old @pieces and @sizes == old @sizes
+
+  @base = size
+}

@@ -20,9 +20,22 @@ pub fn read_name(text: Str) -> Name { Name.of(unicode.trim(text)) else fail Refu
 
 // Moves the corner in every size.
 pub fn Corner.move_by(edit self, shift: Shift) {
+  claim @places.size == old @places.size and @edge == old @edge and @curve == old @curve
+  claim if succeeds {
+    every size, place in @places { moves_by((old @places)[size], place, shift) }
+  }
+
+  claim succeeds == stays_on_board(old @places, shift)
+
   var places = List<Point>()
   for place in @places { places.push(place.moved(shift)) }
   @places = places
+}
+
+pub spec fn stays_on_board(places: [Point], shift: Shift) -> Bool {
+  every place in places {
+    -2000 <= place.x + shift.x <= 2000 and -2000 <= place.y + shift.y <= 2000
+  }
 }
 
 // How far the corner moves from the size `step` to the next one.
@@ -49,20 +62,71 @@ pub fn Corner.grade(edit self, base: Size, growth: [Shift]) {
   @places = places
 }
 
-spec fn moves_by(from: Point, to: Point, shift: Shift) -> Bool {
+pub spec fn moves_by(from: Point, to: Point, shift: Shift) -> Bool {
   to.x - from.x == shift.x and to.y - from.y == shift.y
 }
 
 pub type End = smallest | largest
 
 // Adds a place beyond that end, which carries on the step that's next to it.
-pub fn Corner.extend(edit self, end: End) {
+fn Corner.extend(edit self, end: End) {
+  require @places.size > 0
+
+  claim if succeeds { is_extended(old self, self, end) }
+
   last = @places.size - 1
   if last == 0 { return @places.push(@places[0]) }
   match end {
     :smallest => @places.insert(0, @places[0].moved(@growth(0).reversed()))
     :largest => @places.push(@places[last].moved(@growth(last - 1)))
   }
+}
+
+// The old places are as they were, and the new step equals the one beside it, or is 0 if there's
+// none.
+spec fn is_extended(was: Corner, now: Corner, end: End) -> Bool {
+  (count, places) = (was.places.size, now.places)
+  now.edge == was.edge and now.curve == was.curve and places.size == count + 1 and match end {
+    :smallest => places[1..] == was.places and is_even_at(places, 1)
+    :largest => places[..count] == was.places and is_even_at(places, count - 1)
+  }
+}
+
+// The steps into and out of this size are equal.
+spec fn is_even_at(places: [Point], size: Int) -> Bool {
+  if places.size == 2 { return places[0] == places[1] }
+  0 < size < places.size - 1
+    and places[size + 1].x - places[size].x == places[size].x - places[size - 1].x
+    and places[size + 1].y - places[size].y == places[size].y - places[size - 1].y
+}
+
+pub fn Piece.add_size(edit self, end: End) {
+  claim if succeeds { gains_size(old self, self, end) }
+
+  for edit corner in @corners { corner.extend(end) }
+}
+
+pub spec fn gains_size(was: Piece, now: Piece, end: End) -> Bool {
+  now.corners.size == was.corners.size
+    and every j in 0..was.corners.size { is_extended(was.corners[j], now.corners[j], end) }
+}
+
+pub fn Piece.remove_size(edit self, size: Size) {
+  claim loses_size(old self, self, size)
+
+  for edit corner in @corners { _ = corner.places.remove(size) }
+}
+
+pub spec fn loses_size(was: Piece, now: Piece, size: Size) -> Bool {
+  now.corners.size == was.corners.size
+    and every j in 0..was.corners.size { lacks_size(was.corners[j], now.corners[j], size) }
+}
+
+spec fn lacks_size(was: Corner, now: Corner, size: Size) -> Bool {
+  size < was.places.size
+    and now.places == was.places[..size] + was.places[size + 1..]
+    and now.edge == was.edge
+    and now.curve == was.curve
 }
 
 pub fn Piece.after(self, corner: Size) -> Size { (corner + 1) % @corners.size }
