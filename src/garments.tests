@@ -1,0 +1,107 @@
+// Made-up garments for the tests to share. Their pieces are large and small, curved and ragged,
+// drawn either way round and unevenly graded, and every one can be cut out in every size.
+import math
+import random { Rng }
+import ./curve { Curve, Handle }
+import ./draft { Draft }
+import ./fixtures { spot }
+import ./path { Vec, vec }
+import ./pattern { Pattern }
+import ./tape
+import ./units { Length, Mm, Point, Shift }
+
+const margins: List<Length> = [0, 0.1, 3, 6, 10, 20]
+
+pub fn any_garment(seed: Int) -> Pattern {
+  var rng = random.new(seed), garment = Pattern.new()
+  if rng.chance(0.5) { garment.paper = :letter }
+  if rng.chance(0.3) { garment.add_size(:smallest, "400 g") }
+  if rng.chance(0.3) { garment.remove_size(1) }
+  garment.set_base(rng.below(garment.sizes.size))
+  garment.set_usual_margin(margins[2 + rng.below(3)])
+  for _ in 0..2 + rng.below(4) { garment = with_sound_piece(garment, edit rng) }
+  add_seams(edit garment, edit rng)
+  garment
+}
+
+fn with_sound_piece(garment: Pattern, edit rng: Rng) -> Pattern {
+  for _ in 0..100 {
+    var tried = copy garment
+    add_piece(edit tried, edit rng)
+    faults =
+      List.filled_by(tried.sizes.size, size => Draft.new(tried, garment.pieces.size, size).fault)
+    if faults.all(fault => fault is none) { return tried }
+  }
+
+  panic("most pieces are sound")
+}
+
+fn tenths(mm: F64) -> Mm { Mm.from_float(mm, :half_up) else panic("it's finite") }
+
+fn between(edit rng: Rng, low: F64, high: F64) -> F64 { low + (high - low) * rng.float() }
+
+// A star around some point of the board.
+fn add_piece(edit garment: Pattern, edit rng: Rng) {
+  radius = [30.0, 45.0, 45.0, 80.0, 220.0][rng.below(5)]
+  center = vec(between(edit rng, -900.0, 900.0), between(edit rng, -900.0, 900.0))
+  (count, start) = (3 + rng.below(5), rng.float() * math.tau)
+  turn = (if rng.chance(0.5) { math.tau } else { -math.tau }) / F64(count)
+  var corners = List<Vec>()
+  for i in 0..count {
+    angle = start + turn * F64(i)
+    corners.push(center + vec(angle.cos(), angle.sin()) * (radius * between(edit rng, 0.4, 1.0)))
+  }
+
+  index = garment.pieces.size
+  garment.add_piece("Piece {index + 1}", corners.map(at => Point {
+    x: tenths(at.x),
+    y: tenths(at.y),
+  }))
+
+  for i, at in corners {
+    for step in 0..garment.sizes.size - 1 {
+      growth = (at - center) * between(edit rng, 0.0, 0.1)
+      garment.grade(spot(index, i), step, Shift { x: tenths(growth.x), y: tenths(growth.y) })
+    }
+
+    if rng.chance(0.2) {
+      garment.place_on_fold(spot(index, i))
+      continue
+    }
+
+    if rng.chance(0.5) {
+      garment.set_margin(spot(index, i), margins[rng.below(margins.size)])
+    }
+
+    if rng.chance(0.5) {
+      heading = (corners[(i + 1) % count] - at).normalize_or_zero()
+      shape = Curve { start: handle(heading, edit rng), end: handle(-heading, edit rng) }
+      garment.set_curve(spot(index, i), shape)
+    }
+  }
+}
+
+// The two handles' lengths differ, so that half way by distance isn't half way by the formula.
+fn handle(heading: Vec, edit rng: Rng) -> Handle {
+  along = heading * between(edit rng, 0.05, 0.6)
+  Handle.reaching(along + heading.perpendicular() * between(edit rng, -0.3, 0.3), 1.0)
+}
+
+// Each seam allows about its mismatch in some size, so it's flagged in only some of the others.
+fn add_seams(edit garment: Pattern, edit rng: Rng) {
+  var free = tape.spots(garment).filter(at => not garment.sewing.folds.has(garment.edge_at(at)))
+  rng.shuffle(edit free)
+  for i in 0..free.size * 2 / 5 {
+    (first, second) = (free[2 * i], free[2 * i + 1])
+    garment.pair(first, second)
+    garment.add_notches(first, i8(rng.below(6) - 1))
+    if rng.chance(0.5) {
+      garment.set_margin(second, margins[1 + rng.below(margins.size - 1)])
+    }
+
+    size = rng.below(garment.sizes.size)
+    lengths = [first, second].map(at => tape.length(tape.stitching(garment, at, size)))
+    allowed = tenths((lengths[0] - lengths[1]).abs() + between(edit rng, -0.2, 0.2))
+    garment.set_allowed_mismatch(first, allowed.abs())
+  }
+}

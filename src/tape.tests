@@ -1,0 +1,62 @@
+// A tape measure, for the tests to check the program's geometry against. It works from the saved
+// numbers alone, and has to stay clear of the program's own curves, lengths and lookups.
+import ./path { Vec, vec }
+import ./pattern { Pattern, Spot }
+import ./piece { EdgeId }
+import ./seam_check { Comparison }
+import ./sewing { Seam }
+
+const curve_steps = 300
+
+// Points along an edge's stitching line.
+pub fn stitching(garment: Pattern, spot: Spot, size: Size) -> List<Vec> {
+  corners = garment.pieces[spot.piece].corners
+  (from, to) = (corners[spot.corner], corners.get(spot.corner + 1) else corners[0])
+  start = vec(F64(from.places[size].x), F64(from.places[size].y))
+  end = vec(F64(to.places[size].x), F64(to.places[size].y))
+  bend = from.curve else return [start, end]
+  span = (end - start).length()
+  first = start + vec(F64(bend.start.x), F64(bend.start.y)) * span
+  second = end + vec(F64(bend.end.x), F64(bend.end.y)) * span
+  List.filled_by(curve_steps + 1, step => {
+    t = F64(step) / F64(curve_steps)
+    u = 1.0 - t
+    start * (u * u * u) + first * (3.0 * u * u * t) + second * (3.0 * u * t * t) + end * (t * t * t)
+  })
+}
+
+pub fn spots(garment: Pattern) -> List<Spot> {
+  var all = List<Spot>()
+  for index, drawn in garment.pieces {
+    for corner in 0..drawn.corners.size { all.push(Spot { piece: index, corner }) }
+  }
+
+  all
+}
+
+pub fn find(garment: Pattern, edge: EdgeId) -> Spot {
+  [spot] = spots(garment).filter(at => garment.pieces[at.piece].corners[at.corner].edge == edge)
+    else panic("one edge has that id")
+  spot
+}
+
+pub fn length(line: [Vec]) -> F64 {
+  var total = 0.0
+  for i in 1..line.size { total += (line[i] - line[i - 1]).length() }
+  total
+}
+
+pub fn edge_length(garment: Pattern, edge: EdgeId, size: Size) -> F64 {
+  length(stitching(garment, find(garment, edge), size))
+}
+
+// Each length is rounded to a tenth, and a curve may be measured 0.05 mm short before that.
+pub fn expect_true_comparison(compared: Comparison, garment: Pattern, seam: Seam, size: Size) {
+  for (edge, measured) in [(seam.first, compared.first), (seam.second, compared.second)] {
+    line = stitching(garment, find(garment, edge), size)
+    expect (F64(measured) - length(line)).abs() < if line.size == 2 { 0.0501 } else { 0.1 }
+  }
+
+  difference = max(compared.first, compared.second) - min(compared.first, compared.second)
+  expect compared.is_flagged == (difference > seam.allowed_mismatch)
+}

@@ -1,0 +1,151 @@
+// Reads the lengths and the flags off the screen, and holds them against a tape measure.
+import /src/garments
+import /src/pattern { Pattern }
+import /src/tape
+import /src/units { Mm }
+import ./desk { Desk }
+
+const letters = "ABCDEFGHIJKLMNOPQRSTUVWXYZ"
+
+fn letter(seam: Size) -> Text { letters[seam..seam + 1] }
+
+fn read_mm(word: Str) -> Mm { Mm.read(word) else panic("{word} isn't a length") }
+
+// Reads the row for each size that follows a heading.
+fn read_rows(screen: Str, garment: Pattern, heading: Str) -> List<Comparison> {
+  lines = screen.lines()
+  top = lines.find_where(line => line.contains(heading)) else panic("no {heading} in {screen}")
+  List.filled_by(garment.sizes.size, size => {
+    (_, some(row)) = lines[top + 1 + size].cut_text(garment.sizes[size]) else panic("{screen}")
+    [first, second, difference, mark, ..] =
+      row.cut_text("│").0.words().list() else panic("{row} isn't a row")
+    expect read_mm(difference) == (read_mm(first) - read_mm(second)).abs()
+    expect mark is "✗" | "✓"
+    Comparison { first: read_mm(first), second: read_mm(second), is_flagged: mark == "✗" }
+  })
+}
+
+fn edge_names(garment: Pattern, seam: Seam) -> Text {
+  names = [seam.first, seam.second].map(edge => {
+    at = tape.find(garment, edge)
+    drawn = garment.pieces[at.piece]
+    "{drawn.name} {at.corner + 1}-{(at.corner + 1) % drawn.corners.size + 1}"
+  })
+
+  names.join(" to ")
+}
+
+// The report's rows, for each seam and then each size.
+fn read_report(edit user: Desk) -> List<List<Comparison>> {
+  (screen, garment) = (user.screen("v"), user.state.garment)
+  user.press("v")
+  List.filled_by(garment.sewing.seams.size, index => {
+    read_rows(
+      screen,
+      garment,
+      "{letter(index)}: {edge_names(garment, garment.sewing.seams[index])}.",
+    )
+  })
+}
+
+// Its screen is large enough to show everything at once.
+fn large_desk(garment: Pattern) -> Desk {
+  var user = Desk(garment)
+  user.session.resize((400, 100))
+  user
+}
+
+test "the report has each seam's true lengths in each size, and flags just the mismatches" {
+  set_time_limit(120s)
+  var flags = List<Bool>(), close_calls = 0
+  for seed in 0..60 {
+    garment = garments.any_garment(seed)
+    var user = large_desk(garment)
+    for index, rows in read_report(edit user) {
+      seam = garment.sewing.seams[index]
+      for size, row in rows {
+        tape.expect_true_comparison(row, garment, seam, size)
+        flags.push(row.is_flagged)
+        if (row.first - row.second).abs() == seam.allowed_mismatch { close_calls += 1 }
+      }
+    }
+  }
+
+  expect flags.count(flag => flag) > 300 and flags.count(flag => not flag) > 300
+  expect close_calls > 30
+}
+
+test "the size tabs and the status line flag what the report does" {
+  set_time_limit(120s)
+  garment = garments.any_garment(each(0..30))
+  var user = large_desk(garment)
+  report = read_report(edit user)
+  lines = user.screen("").lines().map(line => line.words().list().join(" "))
+
+  tabs = List.filled_by(garment.sizes.size, size => {
+    base = if size == garment.base { " (base)" } else { "" }
+    mark = if report.any(rows => rows[size].is_flagged) { " ✗" } else { "" }
+    "{garment.sizes[size]}{base}{mark}"
+  })
+
+  expect lines[1] == "Size {tabs.join(" ")}"
+
+  var parts = List<Text>()
+  for index, rows in report {
+    sizes = List.filled_by(rows.size, size => size).filter(size => rows[size].is_flagged)
+    named = sizes.map(size => garment.sizes[size]).join(", ")
+    if sizes.is_empty() { continue }
+    parts.push("{letter(index)} in {if sizes.size == rows.size { "every size" } else { named }}")
+  }
+
+  expect lines[lines.size - 2]
+    == if parts.is_empty() { "" } else { "Seams don't match (v lists them): {parts.join("; ")}" }
+}
+
+// The picture has the letter of each of this piece's seams, with a ! if it's flagged in this size.
+fn expect_marks(screen: Str, garment: Pattern, index: Size, flags: [Bool]) {
+  picture = screen.lines()[3..].map(line => line.cut_text("│").0).first_items(94).join("\n")
+  for seam, each in garment.sewing.seams {
+    count = [each.first, each.second].count(edge => tape.find(garment, edge).piece == index)
+    expect picture.count(letter(seam)) == count
+    expect picture.count("{letter(seam)}!") == if flags[seam] { count } else { 0 }
+  }
+}
+
+test "in each size, the picture and the panel beside it agree with the report" {
+  set_time_limit(120s)
+  garment = garments.any_garment(each(0..8))
+  var user = large_desk(garment)
+  report = read_report(edit user)
+  for at in tape.spots(garment) {
+    if at.corner == 0 {
+      for _ in garment.sizes {
+        screen = user.screen(">")
+        expect_marks(
+          screen,
+          garment,
+          at.piece,
+          report.map(rows => rows[user.state.size].is_flagged),
+        )
+      }
+    }
+
+    screen = user.screen(">")
+    (_, some(length)) = screen.cut_text(
+      if garment.corner(at).curve is none { "straight, " } else { "curved, " }
+    ) else panic("{screen}")
+    true_length = tape.length(tape.stitching(garment, at, user.state.size))
+    expect (F64(read_mm(length.cut(' ').0)) - true_length).abs() < 0.1
+
+    edge = garment.edge_at(at)
+    if garment.sewing.seams.find_where(seam => seam.first == edge or seam.second == edge)
+        is some(index) {
+      expect screen.contains("Seam {letter(index)}: ")
+      expect read_rows(screen, garment, "mm allowed") == report[index]
+    } else {
+      expect not screen.contains("mm allowed")
+    }
+
+    user.press(if at.corner + 1 < garment.pieces[at.piece].corners.size { "\t" } else { "]" })
+  }
+}
