@@ -108,6 +108,9 @@ pub fn Pattern.corner(self, spot: Spot) -> read Corner { @pieces[spot.piece].cor
 pub fn Pattern.edge_at(self, spot: Spot) -> EdgeId { @corner(spot).edge }
 
 pub fn Pattern.spot_of(self, edge: EdgeId) -> Spot {
+  claim result.piece < @pieces.size and result.corner < @pieces[result.piece].corners.size
+  claim @pieces[result.piece].corners[result.corner].edge == edge
+
   for index, each in @pieces {
     if each.corners.find_where(corner => corner.edge == edge) is some(corner) {
       return Spot { piece: index, corner }
@@ -118,6 +121,9 @@ pub fn Pattern.spot_of(self, edge: EdgeId) -> Spot {
 }
 
 pub fn Pattern.edge_length(self, edge: EdgeId, size: Size) -> Mm {
+  // It measures the edge that has this id, in this size.
+  claim result == @pieces[@spot_of(edge).piece].edge_length(@spot_of(edge).corner, size)
+
   spot = @spot_of(edge)
   @pieces[spot.piece].edge_length(spot.corner, size)
 }

@@ -134,9 +134,19 @@ pub fn Piece.before(self, corner: Size) -> Size { (corner + @corners.size - 1) %
 
 // The edge that leaves a corner, in one size.
 pub fn Piece.edge(self, corner: Size, size: Size) -> Bezier {
+  claim is_at(result.start, @corners[corner].places[size])
+  claim is_at(
+    result.end,
+    @corners[if corner == @corners.size - 1 { 0 } else { corner + 1 }].places[size],
+  )
+
   start = path.of_point(@corners[corner].places[size])
   end = path.of_point(@corners[@after(corner)].places[size])
   Bezier.between(start, end, @corners[corner].curve)
+}
+
+spec fn is_at(at: Vec, place: Point) -> Bool {
+  identical(at.x, F64(place.x)) and identical(at.y, F64(place.y))
 }
 
 // An edge's length along the stitching line, to the nearest tenth of a millimeter.

@@ -32,6 +32,11 @@ pub type Sewing {
   claim share_no_edge(@seams), "an edge is in two seams"
   claim every seam in @seams { not @folds.has(seam.first) and not @folds.has(seam.second) },
     "a fold is in a seam"
+  // A seam is never dropped or loosened as a side effect, since its check would go with it.
+  claim every method except [pair, release, set_allowed_mismatch] {
+    @seams.size == old @seams.size
+      and every i, seam in @seams { checks_the_same(seam, (old @seams)[i]) }
+  }
 
 pub Sewing is Json
 
@@ -41,6 +46,12 @@ spec fn share_no_edge(seams: [Seam]) -> Bool {
       i == j or not (seams[i].joins(seams[j].first) or seams[i].joins(seams[j].second))
     }
   }
+}
+
+spec fn checks_the_same(one: Seam, other: Seam) -> Bool {
+  one.first == other.first
+    and one.second == other.second
+    and one.allowed_mismatch == other.allowed_mismatch
 }
 
 pub fn Sewing.new() -> Sewing { Sewing {} }
@@ -85,14 +96,28 @@ pub fn Sewing.why_not_pair(self, edge: EdgeId) -> Refusal? {
 
 pub fn Sewing.pair(edit self, first: EdgeId, second: EdgeId) {
   claim if succeeds { @seams == old @seams + [Seam { first, second }] }
+  claim if fails { @seams == old @seams }
+  claim succeeds == (first != second and is_free(old self, first) and is_free(old self, second))
 
   if first == second { fail Refusal.same_edge }
   if (@why_not_pair(first) else @why_not_pair(second)) is some(reason) { fail reason }
   @seams.push(Seam { first, second })
 }
 
+spec fn is_free(sewn: Sewing, edge: EdgeId) -> Bool {
+  not sewn.folds.has(edge)
+    and every seam in sewn.seams { seam.first != edge and seam.second != edge }
+}
+
 // Makes an edge a free one with the usual margin. Its partner, if it has one, becomes free too.
 pub fn Sewing.release(edit self, edge: EdgeId) {
+  claim is_free(self, edge)
+  claim every seam in old @seams {
+    seam.first == edge or seam.second == edge or @seams.has(seam)
+  }
+
+  claim every other in old @folds { other == edge or @folds.has(other) }
+
   if @seam_of(edge) is some(index) { _ = @seams.remove(index) }
   _ = @folds.swap_remove(edge)
   _ = @free_margins.swap_remove(edge)
@@ -124,6 +149,16 @@ fn stitch_margin(width: Length) -> StitchMargin {
 pub fn Sewing.set_usual_margin(edit self, width: Length) { @usual_margin = stitch_margin(width) }
 
 pub fn Sewing.set_allowed_mismatch(edit self, edge: EdgeId, allowed: Length) {
+  claim @seams.size == old @seams.size
+  claim every i, was in old @seams {
+    @seams[i]
+      == if was.first == edge or was.second == edge {
+        Seam { ..was, allowed_mismatch: allowed }
+      } else {
+        was
+      }
+  }
+
   index = @seam_of(edge) else fail Refusal.edge_is_not_paired
   @seams[index].allowed_mismatch = allowed
 }
