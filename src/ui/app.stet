@@ -65,6 +65,14 @@ pub type App {
   past: List<Frozen<Version>> = [],
   future: List<Frozen<Version>> = [],
 }
+  // The screen never shows the findings for an earlier pattern.
+  claim @found.value == findings.by_size(@garment)
+  // Whatever replaces the pattern leaves it one undo or one redo away.
+  claim every pub method {
+    identical(@garment, old @garment)
+      or is_latest(@past, old @garment)
+      or is_latest(@future, old @garment)
+  }
 
 pub fn App.new(garment: Pattern) -> App {
   App { garment, found: Frozen.of(findings.by_size(garment)), size: garment.base }
@@ -106,6 +114,9 @@ fn App.show(edit self, version: Version) {
 
 // Makes a change that can be undone. One that's refused partway leaves no trace.
 pub fn App.change(edit self, alter: fn(edit Pattern) fails Refusal) {
+  claim if fails { identical(@garment, old @garment) }
+  claim identical(@garment, old @garment) or is_latest(@past, old @garment)
+
   var changed = copy @garment
   alter(edit changed)
   if changed == @garment { return }
@@ -114,13 +125,27 @@ pub fn App.change(edit self, alter: fn(edit Pattern) fails Refusal) {
   @show(Version { garment: changed, spot: @spot, size: @size })
 }
 
+spec fn is_latest(versions: [Frozen<Version>], garment: Pattern) -> Bool {
+  versions.size > 0 and identical(versions[versions.size - 1].value.garment, garment)
+}
+
 pub fn App.undo(edit self) {
+  claim succeeds == (old @past.size > 0)
+  claim if succeeds {
+    is_latest(old @past, @garment) and is_latest(@future, old @garment)
+  }
+
   earlier = @past.pop() else fail Refusal.nothing_to_undo
   @future.push(@version())
   @show(earlier.value)
 }
 
 pub fn App.redo(edit self) {
+  claim succeeds == (old @future.size > 0)
+  claim if succeeds {
+    is_latest(old @future, @garment) and is_latest(@past, old @garment)
+  }
+
   later = @future.pop() else fail Refusal.nothing_to_redo
   @past.push(@version())
   @show(later.value)
