@@ -9,6 +9,8 @@ const pattern_file = "pattern.json"
 // Returns none if nothing has been saved yet. A file that can't be read is a failure and never an
 // empty pattern, which the next save would write over it.
 pub fn load(folder: Path) -> Pattern? {
+  claim if succeeds and result is none { io.read failed io.Error { reason: :missing, .. } }
+
   saved = io.read("{folder}/{pattern_file}") catch io.Error { reason: :missing, .. } { return none }
   json.decode_saved<Pattern>(saved)
 }

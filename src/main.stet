@@ -29,6 +29,10 @@ type Failure { message: LogLine }
 // `saved` is the pattern that the folder holds.
 type State { editor: App, saved: Pattern }
 
+// A pattern that couldn't be read, or that another window has open, is never written over.
+claim before folder.save(_, _) { io.lock returned _ and folder.load returned _ }
+claim never uses files except [files.read, lock, folder.save, folder.print_size]
+
 fn open(home: Path) -> Pattern {
   found = folder.load(home) catch e {
     fail match e {
@@ -57,6 +61,13 @@ fn lock(home: Path) -> io.Lock {
 }
 
 fn save_changes(home: Path, edit state: State) {
+  claim if succeeds {
+    old state.saved == old state.editor.garment
+      or any folder.save(_, written) returned _ { identical(written, old state.editor.garment) }
+  }
+
+  claim if fails { identical(state.saved, old state.saved) }
+
   if state.editor.garment == state.saved { return }
   folder.save(home, state.editor.garment)
   state.saved = state.editor.garment
@@ -65,7 +76,10 @@ fn save_changes(home: Path, edit state: State) {
 // After a failure, the user is told and can carry on, and the save is tried again.
 fn autosave(home: Path, edit state: State) {
   is_behind = state.editor.garment != state.saved or state.editor.save_failure is not none
-  if is_behind and ui.every("save", save_interval) {
+
+  // Printing a large pattern takes seconds, and a change can't wait that long.
+  is_about_to_print = not state.editor.sizes_to_print.is_empty()
+  if is_behind and (is_about_to_print or ui.every("save", save_interval)) {
     state.editor.save_failure = none
     save_changes(home, edit state) catch e { state.editor.save_failure = "{e}" }
   }
@@ -105,8 +119,8 @@ fn run_on_screen(home: Path, edit state: State) -> ui.Ending {
   (ending, received) = terminal.full_screen(time_to_stop, screen => with ScreenIo = screen.io() {
     ui.run(edit state, options, (edit draft, edit provider) => with ui.View = edit provider {
       view.show(edit draft.editor)
-      print_requested(home, edit draft.editor)
       autosave(home, edit draft)
+      print_requested(home, edit draft.editor)
     })
   }) catch e {
     fail Failure { message: "can't use the terminal: {e}" }
@@ -117,16 +131,27 @@ fn run_on_screen(home: Path, edit state: State) -> ui.Ending {
   ending
 }
 
-fn run(home: Path) -> ui.Ending {
-  _lock = lock(home)
-  saved = open(home)
-  var state = State { editor: App.new(saved), saved }
-  ending = run_on_screen(home, edit state)
+fn save_at_exit(home: Path, edit state: State) {
   save_changes(home, edit state) catch e {
     Console.print(folder.to_json(state.editor.garment))
     fail Failure { message: "can't save the pattern, so it's printed above: {e}" }
   }
+}
 
+fn run(home: Path) -> ui.Ending {
+  // However the screen is left, the work is saved.
+  claim after run_on_screen returned _ { save_changes called }
+  claim after run_on_screen failed _ { save_changes called }
+
+  _lock = lock(home)
+  saved = open(home)
+  var state = State { editor: App.new(saved), saved }
+  ending = run_on_screen(home, edit state) catch failure {
+    save_at_exit(home, edit state)
+    fail failure
+  }
+
+  save_at_exit(home, edit state)
   ending
 }
 

@@ -124,3 +124,28 @@ test "a size that the disk has no room for isn't said to be written" with scenar
     press(program, "p", "1500 g wasn't printed")
   })
 }
+
+test "the pattern is saved before it's printed, which may take a while" with scenarios {
+  scenarios.run(main, autostart: false, () => {
+    program = start()
+    program.type_text("ep")
+    expect becomes_true(100ms, () => read_file("gown/size-1500-g.pdf") is not none)
+    expect saved_gown() == example.gown()
+  })
+}
+
+test "a change is saved within a quarter of a second, while the keys keep coming" with scenarios {
+  scenarios.run(main, autostart: false, () => {
+    program = start()
+    press(program, "e1", "0.1 mm")
+    for presses in 1..=20 {
+      program.type_text("\x1b[C")
+      _ = tasks.sleep(50ms)
+      if presses < 6 { continue }
+
+      // Each press moves the corner by one tenth, and all but the last five are over 250 ms old.
+      saved = saved_gown() else panic("it has been saved")
+      expect saved.pieces[0].corners[0].places[0].x.units >= presses - 5
+    }
+  })
+}
