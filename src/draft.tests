@@ -2,7 +2,9 @@ import math
 import random
 import ./curve { Curve, Handle }
 import ./fixtures { bulge, points, sewn_panels, spot, two_panels }
+import ./garments
 import ./path { vec }
+import ./tape
 import ./units { Coordinate, Point, Shift }
 
 fn one_piece(corners: Str) -> Pattern {
@@ -88,6 +90,47 @@ test "a notch on a curve is on the curve" {
   var garment = sewn_panels()
   garment.set_curve(spot(0, 1), bulge)
   expect (Draft.new(garment, 0, 0).edges[1].notches[0].at - vec(122.5, 75.0)).length() < 0.02
+}
+
+// How far each notch is along an edge, by a tape measure that's laid from its first corner.
+fn notch_distances(garment: Pattern, id: EdgeId, size: Size) -> List<F64> {
+  at = tape.find(garment, id)
+  line = tape.stitching(garment, at, size)
+  Draft.new(garment, at.piece, size).edges[at.corner].notches.map(notch => {
+    (along, gap) = tape.nearest(line, notch.at)
+    expect gap < 0.02
+    along
+  })
+}
+
+// Whoever sews it pins the ends together, and eases the longer edge in evenly.
+test "the notches meet when a seam is sewn, whichever ends are pinned together" {
+  set_time_limit(120s)
+  var met = 0
+  for seed in 0..40 {
+    garment = garments.any_garment(seed)
+    for seam in garment.sewing.seams {
+      for size in 0..garment.sizes.size {
+        ones = notch_distances(garment, seam.first, size)
+        others = notch_distances(garment, seam.second, size)
+        expect ones.size == seam.notches and others.size == seam.notches
+
+        length = tape.edge_length(garment, seam.first, size)
+        ease = length / tape.edge_length(garment, seam.second, size)
+        for i, along in ones {
+          slack = 0.02 * (1.0 + ease)
+          expect (along - others[i] * ease).abs() < slack
+          expect (along - (length - others[others.size - 1 - i] * ease)).abs() < slack
+
+          // Notches in a heap would meet too, and be no guide.
+          expect (along - length * F64(i + 1) / F64(ones.size + 1)).abs() < 0.02
+          met += 1
+        }
+      }
+    }
+  }
+
+  expect met > 1000
 }
 
 test "a piece that can't be cut out has a fault, and no cutting line" {

@@ -60,3 +60,19 @@ pub fn expect_true_comparison(compared: Comparison, garment: Pattern, seam: Seam
   difference = max(compared.first, compared.second) - min(compared.first, compared.second)
   expect compared.is_flagged == (difference > seam.allowed_mismatch)
 }
+
+// The place on a line that's nearest to `at`: how far along the line it is, and how far from `at`.
+pub fn nearest(line: [Vec], at: Vec) -> (F64, F64) {
+  var best = (0.0, F64.infinity()), walked = 0.0
+  for i in 1..line.size {
+    step = line[i] - line[i - 1]
+    span = step.length()
+    if span == 0.0 { continue }
+    along = ((at - line[i - 1]).dot(step) / span).clamp(0.0, span)
+    gap = (line[i - 1] + step * (along / span) - at).length()
+    if gap < best.1 { best = (walked + along, gap) }
+    walked += span
+  }
+
+  best
+}
