@@ -31,7 +31,8 @@
   be 0. A new seam has the usual one, whatever its edges had.
 - A new seam has one notch. Notches divide an edge evenly, and are printed pointing outward.
 - Seams are lettered in the order they were made, so unpairing one reletters those after it.
-- A fold is straight. The margins beside it stop at its line. A piece may have several folds.
+- A fold is straight. The margins beside it stop at its line, and a notch there is printed on that
+  line. A piece may have several folds.
 - A sharp corner's margin is squared off, two margins beyond the corner.
 - A paired edge has to be unpaired before it's split or loses a corner. Removing a piece removes its
   seams. Removing a corner leaves a straight edge, which is treated as the edge before it was.

@@ -119,6 +119,20 @@ pub fn Draft.outward(self, place: Station) -> Vec {
   if @is_clockwise { -path.right_of(place.heading) } else { path.right_of(place.heading) }
 }
 
+// How far the margin reaches from a place on an edge. Near a fold, it stops at the fold's line.
+pub fn Draft.margin_at(self, edge: Edge, place: Station) -> F64 {
+  var reach = F64(edge.margin)
+  for fold in @edges {
+    if not fold.is_fold { continue }
+    middle = path.station(fold.line, 0.5)
+    approach = @outward(place).dot(@outward(middle))
+    room = (middle.at - place.at).dot(@outward(middle))
+    if approach > 0.0 { reach = min(reach, max(room, 0.0) / approach) }
+  }
+
+  reach
+}
+
 // The outer one comes first. A piece that has a fault has none.
 pub fn Draft.cutting_lines(self) -> List<List<Vec>> {
   if @fault is not none { return [] }

@@ -92,6 +92,18 @@ test "a notch on a curve is on the curve" {
   expect (Draft.new(garment, 0, 0).edges[1].notches[0].at - vec(122.5, 75.0)).length() < 0.02
 }
 
+test "near a fold, the margin at a notch reaches only to the fold's line" {
+  var garment = one_piece(each("0 0; 80 0; 30 140; 0 100", "0 0; -80 0; -30 140; 0 100"))
+  garment.place_on_fold(spot(0, 3))
+  garment.pair(spot(0, 2), spot(0, 0))
+  garment.set_margin(spot(0, 2), 20)
+  garment.add_notches(spot(0, 2), 2)
+  drafted = Draft.new(garment, 0, 0)
+  neck = drafted.edges[2]
+  expect neck.notches.map(notch => path.nearest_tenth(drafted.margin_at(neck, notch)))
+    == [20, 18.8, 9.4]
+}
+
 // How far each notch is along an edge, by a tape measure that's laid from its first corner.
 fn notch_distances(garment: Pattern, id: EdgeId, size: Size) -> List<F64> {
   at = tape.find(garment, id)

@@ -5,6 +5,7 @@ import ./pattern { Pattern, Spot }
 import ./piece { EdgeId }
 import ./seam_check { Comparison }
 import ./sewing { Seam }
+import ./units { Length }
 
 const curve_steps = 300
 
@@ -75,4 +76,61 @@ pub fn nearest(line: [Vec], at: Vec) -> (F64, F64) {
   }
 
   best
+}
+
+pub fn distance(line: [Vec], at: Vec) -> F64 { nearest(line, at).1 }
+
+// A place on an edge, and the unit vector that points out of its piece there.
+pub data Place { at: Vec, outward: Vec }
+
+// An edge of a piece in one size, and what the user asked for there.
+pub data Measured {
+  id: EdgeId,
+  line: List<Vec>,
+  is_clockwise: Bool,
+  is_fold: Bool,
+  margin: F64,
+  seam: Size?,
+}
+
+pub fn measure(garment: Pattern, index: Size, size: Size) -> List<Measured> {
+  corners = garment.pieces[index].corners
+  lines =
+    List.filled_by(corners.size, corner => stitching(garment, Spot { piece: index, corner }, size))
+  var twice_area = 0.0
+  for line in lines {
+    for i in 1..line.size { twice_area += line[i - 1].cross(line[i]) }
+  }
+
+  sewn = garment.sewing
+  List.filled_by(corners.size, corner => {
+    id = corners[corner].edge
+    seam = sewn.seams.find_where(each => each.first == id or each.second == id)
+    own_margin: Length? = if seam is some(i) {
+      sewn.seams[i].margin
+    } else {
+      sewn.free_margins.get(id)
+    }
+
+    is_fold = sewn.folds.has(id)
+    margin = if is_fold { 0.0 } else { F64(own_margin else sewn.usual_margin) }
+    Measured { id, line: lines[corner], is_clockwise: twice_area < 0.0, is_fold, margin, seam }
+  })
+}
+
+// The place that's this share of the way along it, by distance.
+pub fn Measured.place(self, share: F64) -> Place {
+  var left = length(@line) * share
+  for i in 1..@line.size {
+    step = @line[i] - @line[i - 1]
+    if left <= step.length() {
+      right = vec(step.y, -step.x) * (1.0 / step.length())
+      at = @line[i - 1] + step * (left / step.length())
+      return Place { at, outward: if @is_clockwise { -right } else { right } }
+    }
+
+    left -= step.length()
+  }
+
+  panic("the share is less than 1")
 }

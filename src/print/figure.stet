@@ -37,7 +37,8 @@ pub fn Figure.draw(self, garment: Pattern, shift: Vec, edit drawing: Drawing) {
   for edge in @drafted.edges {
     if not edge.is_fold { drawing.stroke(edge.line.map(at => at + shift), :dashed) }
     for notch in edge.notches {
-      draw_notch(edit drawing, notch.at + shift, @drafted.outward(notch), F64(edge.margin))
+      margin = @drafted.margin_at(edge, notch)
+      draw_notch(edit drawing, notch.at + shift, @drafted.outward(notch), margin)
     }
 
     @label_edge(garment, edge, shift, edit drawing)
