@@ -28,8 +28,8 @@ pub fn Figure.new(garment: Pattern, index: Size, size: Size) -> Figure? {
 
 pub fn Figure.bounds(self) -> Bounds { Bounds.around(@cutting_lines[0]).grown(border) }
 
-// Draws it with every place moved by `shift`.
-pub fn Figure.draw(self, garment: Pattern, shift: Vec, edit drawing: Drawing) {
+// Draws it with every place moved by `shift`, on a sheet of that width and height.
+pub fn Figure.draw(self, garment: Pattern, shift: Vec, sheet: Vec, edit drawing: Drawing) {
   for line in @cutting_lines {
     drawing.stroke(path.closed(line).map(at => at + shift), :heavy)
   }
@@ -41,7 +41,7 @@ pub fn Figure.draw(self, garment: Pattern, shift: Vec, edit drawing: Drawing) {
       draw_notch(edit drawing, notch.at + shift, @drafted.outward(notch), margin)
     }
 
-    @label_edge(garment, edge, shift, edit drawing)
+    @label_edge(garment, edge, shift, sheet, edit drawing)
   }
 
   (center, room) = roomiest_place(@drafted.edges.flat_map(edge => edge.line))
@@ -80,7 +80,14 @@ fn edge_label(garment: Pattern, edge: Edge, size: Size) -> Label {
 }
 
 // The label runs along the edge, just inside it, and is never upside down.
-fn Figure.label_edge(self, garment: Pattern, edge: Edge, shift: Vec, edit drawing: Drawing) {
+fn Figure.label_edge(
+  self,
+  garment: Pattern,
+  edge: Edge,
+  shift: Vec,
+  sheet: Vec,
+  edit drawing: Drawing,
+) {
   label = edge_label(garment, edge, @size)
   middle = path.station(edge.line, 0.5)
   lettering = Lettering {
@@ -90,7 +97,11 @@ fn Figure.label_edge(self, garment: Pattern, edge: Edge, shift: Vec, edit drawin
   }
 
   inside = middle.at - @drafted.outward(middle) * (lettering.height + 0.5)
-  drawing.write_centered(inside + shift, label.text, lettering)
+
+  // A short edge's label is longer than the edge, and would be cut off at the side of the sheet.
+  reach = lettering.heading.abs() * (pdf.text_width(label.text, lettering.height) / 2.0)
+    + vec(lettering.height, lettering.height)
+  drawing.write_centered((inside + shift).max(reach).min(sheet - reach), label.text, lettering)
 }
 
 const label_rows = 41

@@ -54,7 +54,7 @@ fn draw_sheet(garment: Pattern, figures: [Figure], sheet: Sheet) -> pdf.Figure {
   var drawing = Drawing.new()
   for placement in sheet.placements {
     placed = figures[placement.piece]
-    placed.draw(garment, placement.at - placed.bounds().low, edit drawing)
+    placed.draw(garment, placement.at - placed.bounds().low, sheet.size(), edit drawing)
   }
 
   pdf.Figure { size: sheet.size(), drawing }
@@ -101,8 +101,16 @@ fn write_header(edit page: Drawing, frame: Bounds, heading: Str, flagged: [Text]
   height = min(4.0, window.x / pdf.text_width(heading, 1.0))
   page.write(corner + vec(0.0, 9.5), heading, Lettering { height, font: :bold })
   if flagged.is_empty() { return }
-  warning = "CHECK BEFORE CUTTING. These seams don't match in this size: {flagged.join(", ")}"
-  page.write(corner + vec(0.0, 5.0), warning, Lettering { height: 3.2, font: :bold })
+  lettering = Lettering { height: warning_height, font: :bold }
+  page.write(corner + vec(0.0, 5.0), warning(flagged), lettering)
+}
+
+const warning_height = 3.2
+
+fn warning(flagged: [Text]) -> Text {
+  listed = "CHECK BEFORE CUTTING. These seams don't match in this size: {flagged.join(", ")}"
+  if pdf.text_width(listed, warning_height) <= window.x { return listed }
+  "CHECK BEFORE CUTTING. {flagged.size} seams don't match in this size. Their edges say which."
 }
 
 const ruler_length = 100.0

@@ -1,8 +1,11 @@
 // Prints generated garments, tapes their pages together, and holds a tape measure against them.
+import /src/findings
+import /src/fixtures { points, spot }
 import /src/garments
 import /src/path { Bounds, Vec, vec }
 import /src/pattern { Pattern }
 import /src/tape { Measured }
+import /src/seam_check { Comparison }
 import ./pages
 import ./taping { Kind, Marks, Page, Sheet }
 
@@ -75,9 +78,10 @@ fn find_piece(sheets: [Sheet], garment: Pattern, index: Size, size: Size) -> Fou
 
   // Only a shift is undone, so a piece that was turned, mirrored or shrunk won't fit.
   edges = tape.measure(garment, index, size)
-  stitched = edges.filter(edge => not edge.is_fold).flat_map(edge => edge.line)
-  shift =
-    Bounds.around(stitched).center() - Bounds.around(lines_of(marks, :stitch).join([])).center()
+  stitched = edges.filter(edge => not edge.is_fold)
+  (guides, kind) = if stitched.is_empty() { (edges, Kind.cut) } else { (stitched, Kind.stitch) }
+  shift = Bounds.around(guides.flat_map(edge => edge.line)).center()
+    - Bounds.around(lines_of(marks, kind).join([])).center()
   for edit line in marks.lines { line.points = line.points.map(at => at + shift) }
   for edit words in marks.words { words.start = words.start + shift }
   Found { marks, edges, sheet, box }
@@ -193,4 +197,134 @@ test "every piece is on the pages whole, at its true size, with just its margins
   }
 
   expect seen.size == 6 and seen.all((_, count) => count >= 30)
+}
+
+// A notch is a line from the stitching out across the margin, with a triangle standing on its end.
+fn Found.expect_notch(self, edge: Measured, place: tape.Place) {
+  [stem] = lines_of(@marks, :light).filter(line => (line[0] - place.at).length() < hair)
+    else panic("one notch starts there")
+  [triangle] = lines_of(@marks, :filled)
+      .filter(ring => (ring[0].mix(ring[2], 0.5) - stem[1]).length() < 0.005)
+    else panic("one triangle stands on it")
+  expect (triangle[1] - stem[1]).dot(place.outward) > 2.9
+
+  depth = tape.length(stem)
+  expect (stem[1] - stem[0]).dot(place.outward) > depth * 0.97 - hair
+  expect depth < edge.margin + hair and @beyond_folds(stem[1]) < hair
+  expect depth > edge.margin - hair or @beyond_folds(stem[1]) > -hair
+}
+
+test "on the pages, both edges of a seam have its notches, at the same shares of their lengths" {
+  set_time_limit(120s)
+  var checked = 0
+  for seed in 40..80 {
+    garment = garments.any_garment(seed)
+    for found in find_pieces(garment, seed % garment.sizes.size) {
+      var total = 0
+      for edge in found.edges {
+        count = garment.sewing.seams[edge.seam else continue].notches
+        for i in 1..=count {
+          found.expect_notch(edge, edge.place(F64(i) / F64(count + 1)))
+        }
+
+        total += count
+      }
+
+      expect lines_of(found.marks, :filled).size == total
+        and lines_of(found.marks, :light).size == total
+      checked += total
+    }
+  }
+
+  expect checked > 500
+}
+
+// `seams` has each seam's lengths, once they've been held against the tape measure.
+fn wanted_label(garment: Pattern, edge: Measured, seams: [Comparison]) -> Text {
+  if edge.is_fold { return "PLACE ON FOLD" }
+  margin = if edge.margin == 0.0 { "no margin" } else { "{edge.margin} mm" }
+  index = edge.seam else return margin
+  (compared, label) = (seams[index], "{letters[index..index + 1]} · {margin}")
+  if not compared.is_flagged { return label }
+
+  (own, partner) = if garment.sewing.seams[index].first == edge.id {
+    (compared.first, compared.second)
+  } else {
+    (compared.second, compared.first)
+  }
+
+  if own > partner {
+    "{label} · {F64(own - partner)} mm too long!"
+  } else {
+    "{label} · {F64(partner - own)} mm too short!"
+  }
+}
+
+const letters = "ABCDEFGHIJKLMNOPQRSTUVWXYZ"
+
+fn warnings(page: Page) -> List<Text> {
+  page.marks.words.map(words => words.text).filter(text => text.starts_with("CHECK"))
+}
+
+test "each edge's label and each page's heading tell of just the mismatches in that size" {
+  set_time_limit(120s)
+  var flagged_count = 0
+  for seed in 80..100 {
+    garment = garments.any_garment(seed)
+    for size, name in garment.sizes {
+      seams = findings.in_size(garment, size).seams
+      var flagged = List<Text>()
+      for index, seam in garment.sewing.seams {
+        tape.expect_true_comparison(seams[index], garment, seam, size)
+        if seams[index].is_flagged { flagged.push(letters[index..index + 1]) }
+      }
+
+      flagged_count += flagged.size
+      warning = "CHECK BEFORE CUTTING. These seams don't match in this size: {flagged.join(", ")}"
+      for page in printed(garment, size) {
+        expect warnings(page) == if flagged.is_empty() { [] } else { [warning] }
+      }
+
+      for found in find_pieces(garment, size) {
+        // Apart from the labels, a piece has only its name and its size.
+        expect found.marks.words.size == found.edges.size + 2
+        expect found.marks.words.any(words => words.text == name)
+        for edge in found.edges {
+          (label, middle) = (wanted_label(garment, edge, seams), edge.place(0.5))
+          inside = middle.at - middle.outward * 3.0
+          expect found.marks.words.any(
+            words => words.text == label and (words.middle() - inside).length() < 2.5
+          )
+        }
+      }
+    }
+  }
+
+  expect flagged_count > 100
+}
+
+test "a warning about many seams stays on the paper" {
+  var garment = Pattern.new()
+  for i in 0..30 {
+    garment.add_piece("Gusset", points("0 0; 60 0; 0 40"))
+    garment.pair(spot(i, 0), spot(i, 2))
+  }
+
+  for page in printed(garment, 0) {
+    expect warnings(page)
+      == ["CHECK BEFORE CUTTING. 30 seams don't match in this size. Their edges say which."]
+    expect_printable(page)
+  }
+}
+
+test "a mismatch on a short edge at the side of a page isn't cut off" {
+  var garment = Pattern.new()
+  garment.add_piece("Tab", points("0 0; 8 0; 8 60; 0 60"))
+  garment.pair(spot(0, 0), spot(0, 1))
+  garment.set_usual_margin(3)
+  [sheet] = taping.tape_together(printed(garment, 0)) else panic("it has one page")
+  expect sheet.marks.words.any(words => words.text == "A · 3 mm · 52 mm too short!")
+  expect sheet.marks.words.all(
+    words => taping.is_inside(sheet.area, words.start) and taping.is_inside(sheet.area, words.end())
+  )
 }
