@@ -44,6 +44,10 @@ pub type Pattern {
     add_size,
     remove_size,
   ] { keeps_places(old @pieces, @pieces) }
+  // Nor does any seam come or go, or allow another amount, except by these.
+  claim every method except [pair, release, remove_piece, set_allowed_mismatch] {
+    sewing.keeps_checks(old @sewing.seams, @sewing.seams)
+  }
 
 pub Pattern is Json { is_saved = true }
 
@@ -76,9 +80,14 @@ spec fn lines_up(was: [Piece], now: [Piece]) -> Bool {
   now.size == was.size and every i in 0..was.size { now[i].corners.size == was[i].corners.size }
 }
 
+// It has the same places, and the same edge for a seam or a fold to name.
+spec fn stays(was: Corner, now: Corner) -> Bool {
+  now.places == was.places and now.edge == was.edge
+}
+
 spec fn keeps_places(was: [Piece], now: [Piece]) -> Bool {
   lines_up(was, now) and every i in 0..was.size {
-    every j in 0..was[i].corners.size { now[i].corners[j].places == was[i].corners[j].places }
+    every j in 0..was[i].corners.size { stays(was[i].corners[j], now[i].corners[j]) }
   }
 }
 
@@ -97,7 +106,7 @@ spec fn keeps_other_pieces(was: [Piece], now: [Piece], index: Size) -> Bool {
 // `fewer` has the corners of `more` in their places, apart from one.
 spec fn has_one_corner_fewer(more: Piece, fewer: Piece, missing: Int) -> Bool {
   fewer.corners.size == more.corners.size - 1 and every j, corner in fewer.corners {
-    corner.places == more.corners[if j < missing { j } else { j + 1 }].places
+    stays(more.corners[if j < missing { j } else { j + 1 }], corner)
   }
 }
 

@@ -34,8 +34,7 @@ pub type Sewing {
     "a fold is in a seam"
   // A seam is never dropped or loosened as a side effect, since its check would go with it.
   claim every method except [pair, release, set_allowed_mismatch] {
-    @seams.size == old @seams.size
-      and every i, seam in @seams { checks_the_same(seam, (old @seams)[i]) }
+    keeps_checks(old @seams, @seams)
   }
 
 pub Sewing is Json
@@ -46,6 +45,10 @@ spec fn share_no_edge(seams: [Seam]) -> Bool {
       i == j or not (seams[i].joins(seams[j].first) or seams[i].joins(seams[j].second))
     }
   }
+}
+
+pub spec fn keeps_checks(was: [Seam], now: [Seam]) -> Bool {
+  now.size == was.size and every i in 0..was.size { checks_the_same(was[i], now[i]) }
 }
 
 spec fn checks_the_same(one: Seam, other: Seam) -> Bool {
