@@ -42,6 +42,7 @@
 - A piece that fits a page is never split, and no piece is turned.
 - Each page's heading lists the letters of the mismatched seams, or counts them if they won't fit.
 - On the pages, a character that isn't in Latin-1 is printed as "?".
-- Changes are saved within a quarter of a second, and at any exit. If that last save fails, the
-  pattern is printed on the terminal. The undo history and an unfinished sketch aren't saved.
+- Changes are saved within a quarter of a second, before printing, and at any exit. If that last save
+  fails, the pattern is printed on the terminal. The undo history and an unfinished sketch aren't
+  saved.
 - A folder is open in one window at a time. A pattern.json that can't be read is never written over.
