@@ -149,3 +149,20 @@ test "a change is saved within a quarter of a second, while the keys keep coming
     }
   })
 }
+
+test "a change that's undone after its save failed halfway doesn't stay on the disk"
+    with scenarios {
+  scenarios.run(main, autostart: false, () => {
+    write_file("gown/pattern.json", folder.to_json(example.gown()))
+    program = start()
+    press(program, "", "Sleeve")
+
+    // The new file is synced and takes the old one's place, and then the folder can't be synced.
+    main_host().edit_disk(disk => disk.syncs_before_failure = 1)
+    press(program, "X", "Not saved")
+    press(program, "u", "Front")
+    main_host().edit_disk(disk => disk.syncs_before_failure = none)
+    program.type_text("q")
+    expect program.wait_for_exit(1s) == 0 and saved_gown() == example.gown()
+  })
+}
