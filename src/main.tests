@@ -5,6 +5,7 @@ import server/scenarios {
   HostProcess, becomes_true, main_host, read_file, start_command, write_file,
 }
 import ./example
+import ./ui/desk { Desk }
 
 fn screen(program: HostProcess) -> Text {
   var pane = tui.Pane.new(80, 24, 0)
@@ -164,5 +165,35 @@ test "a change that's undone after its save failed halfway doesn't stay on the d
     main_host().edit_disk(disk => disk.syncs_before_failure = none)
     program.type_text("q")
     expect program.wait_for_exit(1s) == 0 and saved_gown() == example.gown()
+  })
+}
+
+test "wherever a save fails, the disk ends up with the pattern on the screen" with scenarios {
+  set_time_limit(120s)
+  scenarios.run(main, autostart: false, () => {
+    write_file("gown/pattern.json", folder.to_json(example.gown()))
+    program = start()
+    press(program, "", "Sleeve")
+
+    // A save makes fewer than 25 calls.
+    good_calls = each(0..25)
+    main_host().edit_disk(disk => disk.failing_calls = [good_calls])
+    program.type_text("X")
+    _ = becomes_true(400ms, () => screen(program).contains("Not saved"))
+    main_host().edit_disk(disk => disk.failing_calls = [])
+
+    next = each("", "u", "ur", "X")
+    program.type_text(next)
+    if each(true, false) {
+      program.type_text("q")
+      expect program.wait_for_exit(1s) == 0
+    } else {
+      _ = tasks.sleep(1s)
+      expect not screen(program).contains("Not saved")
+    }
+
+    var twin = Desk(example.gown())
+    twin.press("X{next}")
+    expect saved_gown() == twin.state.garment
   })
 }
