@@ -26,8 +26,9 @@ const save_interval = 250ms
 
 type Failure { message: LogLine }
 
-// `saved` is the pattern that the folder holds.
-type State { editor: App, saved: Pattern }
+// `saved` is the pattern that the folder holds. It's none after a save has failed, since that may
+// have left either the old pattern or the new one.
+type State { editor: App, saved: Pattern? }
 
 // A pattern that couldn't be read, or that another window has open, is never written over.
 claim before folder.save(_, _) { io.lock returned _ and folder.load returned _ }
@@ -66,16 +67,17 @@ fn save_changes(home: Path, edit state: State) {
       or any folder.save(_, written) returned _ { identical(written, old state.editor.garment) }
   }
 
-  claim if fails { identical(state.saved, old state.saved) }
+  claim if fails { state.saved is none }
 
   if state.editor.garment == state.saved { return }
+  state.saved = none
   folder.save(home, state.editor.garment)
   state.saved = state.editor.garment
 }
 
 // After a failure, the user is told and can carry on, and the save is tried again.
 fn autosave(home: Path, edit state: State) {
-  is_behind = state.editor.garment != state.saved or state.editor.save_failure is not none
+  is_behind = state.editor.garment != state.saved
 
   // Printing a large pattern takes seconds, and a change can't wait that long.
   is_about_to_print = not state.editor.sizes_to_print.is_empty()
