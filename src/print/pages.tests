@@ -41,3 +41,25 @@ test "a size with a piece that can't be cut out isn't printed" {
   expect printed(garment, 0) fails Unprintable { reason: "Back: grading has turned it inside out" }
   expect printed(garment, 1).page_count == 1
 }
+
+// The top half of its left side is on the fold, and the bottom half is in line with that.
+fn half_open_back() -> Pattern {
+  var garment = Pattern.new()
+  garment.add_piece("Back", points("0 0; 80 0; 80 100; 0 100; 0 50"))
+  garment.place_on_fold(spot(0, 3))
+  garment
+}
+
+test "a seam that a fold leaves no margin for isn't printed" {
+  var garment = half_open_back()
+  garment.add_piece("Placket", points("0 0; 50 0; 0 30"))
+  garment.pair(spot(0, 4), spot(1, 0))
+  expect printed(garment, 0) fails Unprintable {
+    reason: "Back: a seam is too near its fold to have its margin",
+  }
+}
+
+test "a free edge that a fold leaves no margin for isn't labeled as having one" {
+  pages = printed(half_open_back(), 0)
+  expect pages.pdf.count("(6 mm)") == 3 and pages.pdf.contains("(margin stops at the fold)")
+}
