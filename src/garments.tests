@@ -4,7 +4,7 @@ import math
 import random { Rng }
 import ./curve { Curve, Handle }
 import ./draft { Draft }
-import ./fixtures { spot }
+import ./fixtures { points, spot }
 import ./path { Vec, vec }
 import ./pattern { Pattern }
 import ./tape
@@ -104,4 +104,27 @@ fn add_seams(edit garment: Pattern, edit rng: Rng) {
     allowed = tenths((lengths[0] - lengths[1]).abs() + between(edit rng, -0.2, 0.2))
     garment.set_allowed_mismatch(first, allowed.abs())
   }
+}
+
+// One piece, whose fold runs on into an edge that's in line with it or leaves it slowly. That edge
+// may be curved, and may be sewn.
+pub fn beside_a_fold(seed: Int) -> Pattern {
+  var rng = random.new(seed), garment = Pattern.new()
+  (gap, mirror) = ([0, 1, 6, 12, 20, 45][rng.below(6)], if rng.chance(0.5) { 1 } else { -1 })
+  corners = [(0, 100), (0, 50), (gap, 0), (80, 0), (80, 100)]
+  garment.add_piece("Back", points(corners.map(((x, y)) => "{x * mirror} {y}").join(";")))
+  garment.place_on_fold(spot(0, 0))
+  if rng.chance(0.3) {
+    bow = F64(mirror) * between(edit rng, 0.0, 0.4)
+    shape = Curve {
+      start: Handle.reaching(vec(bow, -0.3), 1.0),
+      end: Handle.reaching(vec(bow, 0.3), 1.0),
+    }
+
+    garment.set_curve(spot(0, 1), shape)
+  }
+
+  if rng.chance(0.5) { garment.pair(spot(0, 1), spot(0, 3)) }
+  garment.set_margin(spot(0, 1), margins[1 + rng.below(margins.size - 1)])
+  garment
 }

@@ -328,3 +328,37 @@ test "a mismatch on a short edge at the side of a page isn't cut off" {
     words => taping.is_inside(sheet.area, words.start) and taping.is_inside(sheet.area, words.end())
   )
 }
+
+// The width in the label at the middle of an edge, such as the 6 of "A · 6 mm".
+fn Found.stated_margin(self, edge: Measured) -> F64? {
+  middle = edge.place(0.5)
+  inside = middle.at - middle.outward * 3.0
+  label = try @marks.words.min_by(words => (words.middle() - inside).length())
+  label.text.split_text(" · ").filter_map(part => (try part.strip_suffix(" mm")).to_float()).first()
+}
+
+test "a printed edge has the margin that its label states, and a sewn one states it" {
+  set_time_limit(120s)
+  var (checked, refused) = (0, 0)
+  for seed in 0..200 {
+    garment = garments.beside_a_fold(seed)
+    _ = pages.print(garment, "Gown", 0) catch _ {
+      refused += 1
+      continue
+    }
+
+    found = find_pieces(garment, 0)[0]
+    for edge in found.edges {
+      stated = found.stated_margin(edge)
+      if edge.seam is not none { expect stated == edge.margin }
+      middle = edge.place(0.5)
+      expect is_on_fabric(
+        lines_of(found.marks, :cut),
+        middle.at + middle.outward * (stated else continue),
+      )
+      checked += 1
+    }
+  }
+
+  expect checked > 400 and refused < 80
+}
