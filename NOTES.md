@@ -32,12 +32,14 @@
 - A new seam has one notch. Notches divide an edge evenly, and are printed pointing outward.
 - Seams are lettered in the order they were made, so unpairing one reletters those after it.
 - A fold is straight. The margins beside it stop at its line, and a notch there is printed on that
-  line. A piece may have several folds.
+  line. A free edge that's left short of margin at its middle is labeled so on the page. A piece may
+  have several folds.
 - A sharp corner's margin is squared off, two margins beyond the corner.
 - A paired edge has to be unpaired before it's split or loses a corner. Removing a piece removes its
   seams. Removing a corner leaves a straight edge, which is treated as the edge before it was.
-- A size isn't printed if a piece in it touches or crosses itself, passes its own fold, or has been
-  graded inside out. The screen says which.
+- A size isn't printed if a piece in it touches or crosses itself, passes its own fold, has been
+  graded inside out, or has a seam that a fold leaves short of margin at its middle. The screen says
+  which.
 - A size's PDF is replaced only when that size is printed again, so it may be older than the pattern.
 - A piece that fits a page is never split, and no piece is turned.
 - Each page's heading lists the letters of the mismatched seams, or counts them if they won't fit.

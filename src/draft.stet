@@ -13,9 +13,17 @@ pub table Fault  | message: Str {
   crosses_itself | "its outline touches or crosses itself"
   crosses_fold   | "part of it is beyond its fold"
   inside_out     | "grading has turned it inside out"
+  seam_near_fold | "a seam is too near its fold to have its margin"
 }
 
-pub data Edge { id: EdgeId, line: List<Vec>, margin: Length, is_fold: Bool, notches: List<Station> }
+pub data Edge {
+  id: EdgeId,
+  line: List<Vec>,
+  margin: Length,
+  is_fold: Bool,
+  is_sewn: Bool,
+  notches: List<Station>,
+}
 
 pub type Draft {
   // In the order of the piece's corners.
@@ -39,7 +47,14 @@ fn draft_edge(drawn: Piece, corner: Size, size: Size, sewn: Sewing) -> Edge {
   id = drawn.corners[corner].edge
   line = drawn.edge(corner, size).flatten()
   notches = place_notches(line, sewn.notch_count(id))
-  Edge { id, line, margin: sewn.margin(id), is_fold: sewn.folds.has(id), notches }
+  Edge {
+    id,
+    line,
+    margin: sewn.margin(id),
+    is_fold: sewn.folds.has(id),
+    is_sewn: sewn.seam_of(id) is not none,
+    notches,
+  }
 }
 
 // A fold has no margin, and each edge of a seam has that seam's notches and its margin.
@@ -47,7 +62,8 @@ spec fn is_as_sewn(edge: Edge, sewn: Sewing) -> Bool {
   (if sewn.folds.has(edge.id) { edge.is_fold and edge.margin == 0 } else { not edge.is_fold })
     and every seam in sewn.seams {
       if seam.first == edge.id or seam.second == edge.id {
-        edge.notches.size == seam.notches
+        edge.is_sewn
+          and edge.notches.size == seam.notches
           and edge.margin > 0
           and edge.margin == (seam.margin else sewn.usual_margin)
       }
@@ -69,7 +85,9 @@ pub fn Draft.new(garment: Pattern, index: Size, size: Size) -> Draft {
 
   edges = draft_edges(garment.pieces[index], size, garment.sewing)
   base = draft_edges(garment.pieces[index], garment.base, garment.sewing)
-  Draft { edges, fault: find_fault(edges, base), is_clockwise: runs_clockwise(edges) }
+  var drafted = Draft { edges, fault: none, is_clockwise: runs_clockwise(edges) }
+  drafted.fault = drafted.find_fault(base)
+  drafted
 }
 
 fn stretches(edges: [Edge]) -> List<Stretch> {
@@ -92,25 +110,26 @@ fn runs_clockwise(edges: [Edge]) -> Bool { polygon.area(ring(edges)) < 0.0 }
 
 fn Edge.chord(self) -> Vec { @line[@line.size - 1] - @line[0] }
 
-fn find_fault(edges: [Edge], base: [Edge]) -> Fault? {
-  dots = ring(edges)
-  if edges.any(edge => edge.chord().length() == 0.0) or not polygon.is_simple(dots) {
+fn Draft.find_fault(self, base: [Edge]) -> Fault? {
+  dots = ring(@edges)
+  if @edges.any(edge => edge.chord().length() == 0.0) or not polygon.is_simple(dots) {
     return :crosses_itself
   }
 
   // Shrinking a piece past nothing can leave a tidy outline, which is the mirror of the one drawn.
-  if runs_clockwise(edges) != runs_clockwise(base) { return :inside_out }
-  for i, edge in edges {
+  if @is_clockwise != runs_clockwise(base) { return :inside_out }
+  for i, edge in @edges {
     if edge.chord().dot(base[i].chord()) < 0.0 { return :inside_out }
   }
 
-  for fold in stretches(edges).filter(stretch => stretch.is_fold) {
+  for fold in stretches(@edges).filter(stretch => stretch.is_fold) {
     if dots.any(dot => fold.side.leftness(dot) > 0)
         and dots.any(dot => fold.side.leftness(dot) < 0) {
       return :crosses_fold
     }
   }
 
+  if @edges.any(edge => edge.is_sewn and @is_short_of_margin(edge)) { return :seam_near_fold }
   none
 }
 
@@ -131,6 +150,12 @@ pub fn Draft.margin_at(self, edge: Edge, place: Station) -> F64 {
   }
 
   reach
+}
+
+// Any edge that meets a fold at a blunt corner loses a little margin at that end. One that's still
+// short at its middle, by enough to show in tenths, doesn't have the margin that it was given.
+pub fn Draft.is_short_of_margin(self, edge: Edge) -> Bool {
+  path.nearest_tenth(@margin_at(edge, path.station(edge.line, 0.5))) < edge.margin
 }
 
 // The outer one comes first. A piece that has a fault has none.

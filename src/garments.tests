@@ -28,12 +28,15 @@ fn with_sound_piece(garment: Pattern, edit rng: Rng) -> Pattern {
   for _ in 0..100 {
     var tried = copy garment
     add_piece(edit tried, edit rng)
-    faults =
-      List.filled_by(tried.sizes.size, size => Draft.new(tried, garment.pieces.size, size).fault)
-    if faults.all(fault => fault is none) { return tried }
+    if is_sound(tried, garment.pieces.size) { return tried }
   }
 
   panic("most pieces are sound")
+}
+
+fn is_sound(garment: Pattern, index: Size) -> Bool {
+  faults = List.filled_by(garment.sizes.size, size => Draft.new(garment, index, size).fault)
+  faults.all(fault => fault is none)
 }
 
 fn tenths(mm: F64) -> Mm { Mm.from_float(mm, :half_up) else panic("it's finite") }
@@ -103,6 +106,11 @@ fn add_seams(edit garment: Pattern, edit rng: Rng) {
     lengths = [first, second].map(at => tape.length(tape.stitching(garment, at, size)))
     allowed = tenths((lengths[0] - lengths[1]).abs() + between(edit rng, -0.2, 0.2))
     garment.set_allowed_mismatch(first, allowed.abs())
+
+    // A fold may leave no room for the seam's margin.
+    if not is_sound(garment, first.piece) or not is_sound(garment, second.piece) {
+      garment.release(first)
+    }
   }
 }
 

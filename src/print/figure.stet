@@ -66,12 +66,13 @@ fn fitted(text: Str, width: F64, tallest: F64) -> F64 {
 
 data Label { text: Text, font: pdf.Font = :regular }
 
-fn edge_label(garment: Pattern, edge: Edge, size: Size) -> Label {
+fn Figure.edge_label(self, garment: Pattern, edge: Edge) -> Label {
   if edge.is_fold { return Label { text: "PLACE ON FOLD", font: :bold } }
+  if @drafted.is_short_of_margin(edge) { return Label { text: "margin stops at the fold" } }
   margin = if edge.margin == 0 { "no margin" } else { "{typed(edge.margin)} mm" }
   index = garment.sewing.seam_of(edge.id) else return Label { text: margin }
   seam = garment.sewing.seams[index]
-  compared = seam_check.compare(garment, seam, size)
+  compared = seam_check.compare(garment, seam, @size)
   if not compared.is_flagged { return Label { text: "{sewing.letter(index)} · {margin}" } }
 
   is_longer = (compared.first > compared.second) == (seam.first == edge.id)
@@ -88,7 +89,7 @@ fn Figure.label_edge(
   sheet: Vec,
   edit drawing: Drawing,
 ) {
-  label = edge_label(garment, edge, @size)
+  label = @edge_label(garment, edge)
   middle = path.station(edge.line, 0.5)
   lettering = Lettering {
     height: fitted(label.text, path.length(edge.line) * 0.7, 3.0),

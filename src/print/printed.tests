@@ -240,8 +240,13 @@ test "on the pages, both edges of a seam have its notches, at the same shares of
 }
 
 // `seams` has each seam's lengths, once they've been held against the tape measure.
-fn wanted_label(garment: Pattern, edge: Measured, seams: [Comparison]) -> Text {
+fn Found.wanted_label(self, garment: Pattern, edge: Measured, seams: [Comparison]) -> Text {
   if edge.is_fold { return "PLACE ON FOLD" }
+  middle = edge.place(0.5)
+  if @beyond_folds(middle.at + middle.outward * edge.margin) > 0.05 {
+    return "margin stops at the fold"
+  }
+
   margin = if edge.margin == 0.0 { "no margin" } else { "{edge.margin} mm" }
   index = edge.seam else return margin
   (compared, label) = (seams[index], "{letters[index..index + 1]} · {margin}")
@@ -290,7 +295,7 @@ test "each edge's label and each page's heading tell of just the mismatches in t
         expect found.marks.words.size == found.edges.size + 2
         expect found.marks.words.any(words => words.text == name)
         for edge in found.edges {
-          (label, middle) = (wanted_label(garment, edge, seams), edge.place(0.5))
+          (label, middle) = (found.wanted_label(garment, edge, seams), edge.place(0.5))
           inside = middle.at - middle.outward * 3.0
           expect found.marks.words.any(
             words => words.text == label and (words.middle() - inside).length() < 2.5
