@@ -255,3 +255,10 @@ test "a wide margin is whole around a very tight curve" {
   drafted = Draft.new(half_star(each(14339, 18640, 23241, 26683, 78954)), 0, 0)
   expect_whole_margins_and_none_at_the_fold(drafted)
 }
+
+test "a slanted fold can still be cut out once a corner is put in it" {
+  var garment = one_piece("0 0; 80 0; 80 100; -10.1 100")
+  garment.place_on_fold(spot(0, 3))
+  garment.split_edge(spot(0, 3))
+  expect Draft.new(garment, 0, 0).fault is none
+}
