@@ -262,3 +262,45 @@ test "a slanted fold can still be cut out once a corner is put in it" {
   garment.split_edge(spot(0, 3))
   expect Draft.new(garment, 0, 0).fault is none
 }
+
+// A triangle on a fold at any slant, which differs from size to size.
+fn on_a_slanted_fold(seed: Int) -> Pattern {
+  var rng = random.new(seed), garment = Pattern.new()
+  angle = rng.float() * math.tau
+  along = vec(angle.cos(), angle.sin()) * (30.0 + rng.float() * 200.0)
+  across = along.perpendicular() * if rng.chance(0.5) { 0.6 } else { -0.6 }
+  garment.add_piece("Gore", [vec(0.0, 0.0), along, along * 0.5 + across].map(at => Point {
+    x: path.nearest_tenth(at.x),
+    y: path.nearest_tenth(at.y),
+  }))
+
+  growth = along * 0.1 + across * (0.05 * rng.float())
+  garment.grade(spot(0, 1), none, Shift {
+    x: path.nearest_tenth(growth.x),
+    y: path.nearest_tenth(growth.y),
+  })
+
+  garment.place_on_fold(spot(0, 0))
+  garment
+}
+
+test "a fold that's split in two or in four, and partly left open, is cut out as it was" {
+  set_time_limit(120s)
+  splits: List<List<Size>> = [[0], [0, 0], [0, 1], [0, 1, 0]]
+  for seed in 0..300 {
+    whole = on_a_slanted_fold(seed)
+    var split = copy whole
+    for corner in splits[seed % 4] { split.split_edge(spot(0, corner)) }
+    if seed % 3 == 0 { split.release(spot(0, seed / 12 % 2)) }
+    for size in 0..whole.sizes.size {
+      drafted = Draft.new(split, 0, size)
+      expect drafted.fault is none
+
+      // None of the piece is trimmed off, and its margins end where they did.
+      (before, after) = (Draft.new(whole, 0, size).cutting_lines(), drafted.cutting_lines())
+      expect drafted.edges.all(edge => is_on_fabric(after, edge.line[0]))
+      expect after[0].all(at => distance_to(before, at) < 1.0)
+      expect before[0].all(at => distance_to(after, at) < 1.0)
+    }
+  }
+}
