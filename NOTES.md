@@ -34,6 +34,8 @@
 - A fold is straight. The margins beside it stop at its line, and a notch there is printed on that
   line. A free edge that's left short of margin at its middle is labeled so on the page. A piece may
   have several folds.
+- A corner may be up to 0.5 mm past a fold's line, since corners are rounded, and the margins then
+  stop level with it.
 - A sharp corner's margin is squared off, two margins beyond the corner.
 - A paired edge has to be unpaired before it's split or loses a corner. Removing a piece removes its
   seams. Removing a corner leaves a straight edge, which is treated as the edge before it was.

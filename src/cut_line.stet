@@ -47,9 +47,11 @@ fn wedge(arriving: Stretch, leaving: Stretch) -> Ring {
   polygon.hull([corner, first, first_tip, second_tip, second])
 }
 
-// Cuts off whatever is to the right of the fold's line, where there's no fabric.
-fn trim_at_fold(ring: [Vec], fold: Stretch) -> List<Vec> {
-  (origin, outward) = (fold.side.from.in_mm(), path.right_of(fold.heading))
+// Cuts off whatever is to the right of the fold's line, where there's no fabric. If a corner is a
+// hair beyond that line, the cut goes through the corner, so that the piece itself is left whole.
+fn trim_at_fold(ring: [Vec], fold: Stretch, outline: [Dot]) -> List<Vec> {
+  furthest = outline.min_by(dot => fold.side.leftness(dot)) else panic("the fold is part of it")
+  (origin, outward) = (furthest.in_mm(), path.right_of(fold.heading))
   var kept = List<Vec>()
   for i, here in ring {
     next = ring[(i + 1) % ring.size]
@@ -61,9 +63,9 @@ fn trim_at_fold(ring: [Vec], fold: Stretch) -> List<Vec> {
   kept
 }
 
-// Takes a simple, counterclockwise stitching line, none of which is to the right of a fold. Returns
-// the outer cutting line, and then one for each opening that the margins have closed off, such as a
-// bib's neck.
+// Takes a simple, counterclockwise stitching line that doesn't pass its folds. Returns the outer
+// cutting line, and then one for each opening that the margins have closed off, such as a bib's
+// neck.
 pub fn around(stitching: [Stretch]) -> List<List<Vec>> {
   var shapes: List<Ring> = [stitching.map(stretch => stretch.side.from)]
   for i, stretch in stitching {
@@ -77,7 +79,7 @@ pub fn around(stitching: [Stretch]) -> List<List<Vec>> {
   for i, ring in union.outlines(shapes) {
     if i > 0 and polygon.area(ring).abs() < smallest_gap { continue }
     var line = ring.map(dot => dot.in_mm())
-    for fold in folds { line = trim_at_fold(line, fold) }
+    for fold in folds { line = trim_at_fold(line, fold, shapes[0]) }
     if not line.is_empty() { lines.push(line) }
   }
 

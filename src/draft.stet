@@ -123,14 +123,23 @@ fn Draft.find_fault(self, base: [Edge]) -> Fault? {
   }
 
   for fold in stretches(@edges).filter(stretch => stretch.is_fold) {
-    if dots.any(dot => fold.side.leftness(dot) > 0)
-        and dots.any(dot => fold.side.leftness(dot) < 0) {
-      return :crosses_fold
-    }
+    if @passes_fold(dots, fold.side) { return :crosses_fold }
   }
 
   if @edges.any(edge => edge.is_sewn and @is_short_of_margin(edge)) { return :seam_near_fold }
   none
+}
+
+// Corners are rounded to a tenth, so the ones that were put on a slanted line are a little off it.
+// This many millimeters covers a fold that's split in four.
+const corner_slack = 0.5
+
+// A curve may go as far as the corners do, and no further.
+fn Draft.passes_fold(self, outline: [Dot], fold: Side) -> Bool {
+  outside_on_left = if @is_clockwise { fold } else { Side { from: fold.to, to: fold.from } }
+  corners = @edges.map(edge => outside_on_left.distance_left(Dot.near(edge.line[0])))
+  furthest = corners.max() else panic("a piece has corners")
+  furthest > corner_slack or outline.any(dot => outside_on_left.distance_left(dot) > furthest)
 }
 
 // The unit vector that points out of the piece from a place on one of its edges.

@@ -304,3 +304,18 @@ test "a fold that's split in two or in four, and partly left open, is cut out as
     }
   }
 }
+
+test "a corner may be half a millimeter past a fold, and a curve no further than the corners" {
+  x = each("-0.5", "-0.6")
+  var garment = one_piece("0 0; 80 0; 80 100; {x} 100; 0 50")
+  garment.place_on_fold(spot(0, 4))
+  expect Draft.new(garment, 0, 0).fault == if x == "-0.5" { none } else { :crosses_fold }
+
+  garment.move_corner(spot(0, 3), Shift { x: 0.5, y: 0 })
+  garment.set_curve(spot(0, 3), Curve {
+    start: Handle { x: -0.01, y: -0.3 },
+    end: Handle { x: -0.01, y: 0.3 },
+  })
+
+  expect Draft.new(garment, 0, 0).fault == :crosses_fold
+}

@@ -35,6 +35,11 @@ pub fn Side.heading(self) -> Dot { @to.minus(@from) }
 // This is above 0 for a dot on its left, and below 0 for one on its right.
 pub fn Side.leftness(self, dot: Dot) -> Int { @heading().cross(dot.minus(@from)) }
 
+// The same as a distance from its line, in millimeters.
+pub fn Side.distance_left(self, dot: Dot) -> F64 {
+  F64(@leftness(dot)) / F64(@heading().dot(@heading())).sqrt() / dots_per_mm
+}
+
 pub fn Side.has(self, dot: Dot) -> Bool {
   @leftness(dot) == 0 and dot.minus(@from).dot(dot.minus(@to)) <= 0
 }
