@@ -319,3 +319,10 @@ test "a corner may be half a millimeter past a fold, and a curve no further than
 
   expect Draft.new(garment, 0, 0).fault == :crosses_fold
 }
+
+test "a long, lopsided opening has a cutting line" {
+  garment = one_piece(
+    "-100 -100; 100 -100; 100 100; 2 100; 2 40; 33.4 38.9; -74.9 -19.4; -2 40; -2 100; -100 100"
+  )
+  expect cut(garment).size == 2 and not is_on_fabric(cut(garment), vec(-2.0, 30.0))
+}
