@@ -14,51 +14,87 @@ fn Fraction.is_before(self, other: Fraction) -> Bool {
 data Position { side: Size, along: Fraction }
 
 // Takes simple, counterclockwise shapes that hang together. Returns their outer outline, and then
-// the outline of each gap that they enclose. A gap that reaches the middle of no side is left out,
-// as if it were filled.
+// the outline of each gap that they enclose.
 pub fn outlines(shapes: [Ring]) -> List<Ring> {
   sides_by_shape = shapes.map(shape => polygon.sides(shape))
-  sides = sides_by_shape.flat_map(each => each)
   lowest = shapes.flat_map(shape => shape).min_by(dot => (dot.y, dot.x)) else return []
-  var walker = Walker.new(sides)
-  var rings: List<Ring> = [walker.walk(walker.leave(lowest, Dot { x: 1, y: 0 }))]
+  var walker = Walker.new(sides_by_shape.flat_map(each => each))
+  outer = walker.walk(walker.leave(lowest, Dot { x: 1, y: 0 })) else panic("it's the first walk")
+  var rings: List<Ring> = [outer]
 
   shape_index = Index.new(shapes.map(shape => Extent.around(shape)))
   for index in 0..walker.sides.size {
-    if walker.is_walked[index] { continue }
     side = walker.sides[index]
-    middle = Dot { x: (side.from.x + side.to.x) / 2, y: (side.from.y + side.to.y) / 2 }
-    near = shape_index.overlapping(Extent.around([middle]))
-    if is_covered_twice(sides_by_shape, near, middle) { continue }
-    rings.push(walker.walk(Position { side: index, along: Fraction { part: 1, whole: 2 } }))
+    near = shape_index.overlapping(Extent.around([side.from, side.to]))
+    for span in open_spans(side, sides_by_shape, near) {
+      if walker.walk(Position { side: index, along: span.from }) is some(gap) { rings.push(gap) }
+    }
   }
 
   rings
 }
 
-// A dot on one shape's side is on the outline unless a second shape covers it too. The first shape
-// is tried last, since it's usually by far the largest.
-fn is_covered_twice(shapes: [List<Side>], near: [Size], dot: Dot) -> Bool {
-  last = near.find_last_where(i => polygon.covers(shapes[i], dot)) else return false
-  near[..last].find_last_where(i => polygon.covers(shapes[i], dot)) is not none
+data Span { from: Fraction, to: Fraction }
+
+// The parts of a side that have none of the `near` shapes just to their right, and so are on an
+// outline. The first shape is tried last, since it's usually by far the largest.
+fn open_spans(side: Side, shapes: [List<Side>], near: [Size]) -> List<Span> {
+  var open: List<Span> = [
+    Span { from: Fraction { part: 0, whole: 1 }, to: Fraction { part: 1, whole: 1 } },
+  ]
+  for _, shape in reverse near {
+    for pair in crossings(side, shapes[shape]).chunks(2) {
+      open = without(open, Span { from: pair[0], to: pair[1] })
+    }
+
+    if open.is_empty() { break }
+  }
+
+  open
 }
 
-type Walker { sides: List<Side>, index: Index, is_walked: List<Bool> }
+// Where a line that's just to the right of a side goes into a shape and out of it, by turns.
+fn crossings(side: Side, shape: [Side]) -> List<Fraction> {
+  var found = List<Fraction>()
+  for other in shape {
+    if (side.leftness(other.from) < 0) == (side.leftness(other.to) < 0) { continue }
+    whole = other.heading().cross(side.heading())
+    found.push(Fraction { part: -other.leftness(side.from) * whole.sign(), whole: whole.abs() })
+  }
+
+  found.sort_with((one, other) => one.is_before(other))
+  found
+}
+
+fn without(spans: [Span], covered: Span) -> List<Span> {
+  var left = List<Span>()
+  for span in spans {
+    if not covered.from.is_before(span.to) or not span.from.is_before(covered.to) {
+      left.push(span)
+      continue
+    }
+
+    if span.from.is_before(covered.from) { left.push(Span { ..span, to: covered.from }) }
+    if covered.to.is_before(span.to) { left.push(Span { ..span, from: covered.to }) }
+  }
+
+  left
+}
+
+type Walker { sides: List<Side>, index: Index, walked: Set<Position> = Set() }
 
 fn Walker.new(take sides: List<Side>) -> Walker {
-  Walker {
-    index: Index.new(sides.map(side => Extent.around([side.from, side.to]))),
-    is_walked: List.filled(sides.size, false),
-    sides,
-  }
+  Walker { index: Index.new(sides.map(side => Extent.around([side.from, side.to]))), sides }
 }
 
-// Walks until it comes to a position for the second time, and returns the loop between.
-fn Walker.walk(edit self, start: Position) -> Ring {
+// Walks until it comes to a position for the second time, and returns the loop between. Returns
+// none if it joins an earlier walk, which has found that loop already.
+fn Walker.walk(edit self, start: Position) -> Ring? {
   var dots = List<Dot>(), seen = Map<Position, Size>(), at = start
   while not seen.has(at) {
+    if @walked.has(at) { return none }
+    @walked.add(at)
     seen[at] = dots.size
-    @is_walked[at.side] = true
     side = @sides[at.side]
     fraction = F64(at.along.part) / F64(at.along.whole)
     dots.push(Dot.near(side.from.in_mm().mix(side.to.in_mm(), fraction)))
