@@ -329,9 +329,7 @@ test "a mismatch on a short edge at the side of a page isn't cut off" {
   garment.set_usual_margin(3)
   [sheet] = taping.tape_together(printed(garment, 0)) else panic("it has one page")
   expect sheet.marks.words.any(words => words.text == "A · 3 mm · 52 mm too short!")
-  expect sheet.marks.words.all(
-    words => taping.is_inside(sheet.area, words.start) and taping.is_inside(sheet.area, words.end())
-  )
+  expect_all_lettering_on(sheet)
 }
 
 // The width in the label at the middle of an edge, such as the 6 of "A · 6 mm".
@@ -366,4 +364,18 @@ test "a printed edge has the margin that its label states, and a sewn one states
   }
 
   expect checked > 400 and refused < 80
+}
+
+fn expect_all_lettering_on(sheet: Sheet) {
+  for words in sheet.marks.words {
+    expect taping.is_inside(sheet.area, words.start) and taping.is_inside(sheet.area, words.end())
+  }
+}
+
+test "a narrow piece's name isn't cut off at the side of a page" {
+  var garment = Pattern.new()
+  garment.add_piece("Neck binding, cut 2 on the bias", points("0 0; 12 0; 12 150; 0 150"))
+  for corner in 0..4 { garment.set_margin(spot(0, corner), 0) }
+  [sheet] = taping.tape_together(printed(garment, 0)) else panic("it has one page")
+  expect_all_lettering_on(sheet)
 }
