@@ -1,4 +1,5 @@
 // Prints generated garments, tapes their pages together, and holds a tape measure against them.
+import random
 import /src/findings
 import /src/fixtures { points, spot }
 import /src/garments
@@ -378,4 +379,21 @@ test "a narrow piece's name isn't cut off at the side of a page" {
   for corner in 0..4 { garment.set_margin(spot(0, corner), 0) }
   [sheet] = taping.tape_together(printed(garment, 0)) else panic("it has one page")
   expect_all_lettering_on(sheet)
+}
+
+test "no lettering is cut off, however narrow the pieces and long the names" {
+  set_time_limit(120s)
+  for seed in 0..30 {
+    var rng = random.new(seed), garment = Pattern.new()
+    garment.set_usual_margin(3)
+    garment.rename_size(0, "s".repeat(1 + rng.below(60)))
+    for index in 0..1 + rng.below(16) {
+      (width, height) = ([2, 8, 12, 60][rng.below(4)], [2, 8, 150, 300][rng.below(4)])
+      corners = points("0 0; {width} 0; {width} {height}; 0 {height}")
+      garment.add_piece("n".repeat(1 + rng.below(60)), corners)
+      if rng.chance(0.5) { garment.pair(spot(index, 0), spot(index, 1)) }
+    }
+
+    for sheet in taping.tape_together(printed(garment, 0)) { expect_all_lettering_on(sheet) }
+  }
 }
