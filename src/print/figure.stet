@@ -47,10 +47,29 @@ pub fn Figure.draw(self, garment: Pattern, shift: Vec, sheet: Vec, edit drawing:
   (center, room) = roomiest_place(@drafted.edges.flat_map(edge => edge.line))
   name = garment.pieces[@index].name
   lettering = Lettering { height: fitted(name, room * 1.5, 5.0), font: :bold }
-  drawing.write_centered(center + shift + vec(0.0, lettering.height * 0.6), name, lettering)
+  write_on_sheet(
+    edit drawing,
+    sheet,
+    center + shift + vec(0.0, lettering.height * 0.6),
+    name,
+    lettering,
+  )
   size = garment.sizes[@size]
   smaller = Lettering { height: fitted(size, room * 1.5, 4.0) }
-  drawing.write_centered(center + shift - vec(0.0, smaller.height * 0.7), size, smaller)
+  write_on_sheet(
+    edit drawing,
+    sheet,
+    center + shift - vec(0.0, smaller.height * 0.7),
+    size,
+    smaller,
+  )
+}
+
+// Lettering may be longer than its edge or its piece, so it's moved in from the sides of the sheet.
+fn write_on_sheet(edit drawing: Drawing, sheet: Vec, center: Vec, text: Str, lettering: Lettering) {
+  reach = lettering.heading.abs() * (pdf.text_width(text, lettering.height) / 2.0)
+    + vec(lettering.height, lettering.height)
+  drawing.write_centered(center.max(reach).min(sheet - reach), text, lettering)
 }
 
 fn draw_notch(edit drawing: Drawing, at: Vec, outward: Vec, margin: F64) {
@@ -98,11 +117,7 @@ fn Figure.label_edge(
   }
 
   inside = middle.at - @drafted.outward(middle) * (lettering.height + 0.5)
-
-  // A short edge's label is longer than the edge, and would be cut off at the side of the sheet.
-  reach = lettering.heading.abs() * (pdf.text_width(label.text, lettering.height) / 2.0)
-    + vec(lettering.height, lettering.height)
-  drawing.write_centered((inside + shift).max(reach).min(sheet - reach), label.text, lettering)
+  write_on_sheet(edit drawing, sheet, inside + shift, label.text, lettering)
 }
 
 const label_rows = 41
