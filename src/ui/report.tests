@@ -1,8 +1,9 @@
 // Reads the lengths and the flags off the screen, and holds them against a tape measure.
+import /src/fixtures { sewn_panels, spot }
 import /src/garments
 import /src/pattern { Pattern }
 import /src/tape
-import /src/units { Mm }
+import /src/units { Mm, Shift }
 import ./desk { Desk }
 
 const letters = "ABCDEFGHIJKLMNOPQRSTUVWXYZ"
@@ -148,4 +149,15 @@ test "in each size, the picture and the panel beside it agree with the report" {
 
     user.press(if at.corner + 1 < garment.pieces[at.piece].corners.size { "\t" } else { "]" })
   }
+}
+
+test "the report tells apart sizes whose names begin alike" {
+  var garment = sewn_panels()
+  garment.rename_size(0, "Micro preemie 500 g")
+  garment.rename_size(1, "Micro preemie 750 g")
+  garment.grade(spot(0, 2), 0, Shift { x: 0, y: 3 })
+  var user = Desk(garment)
+  rows = user.screen("v").lines().map(line => line.words().list().join(" "))
+  expect rows.has("│ Micro preemie 500 g 147.0 150.0 3.0 ✗ │")
+  expect rows.has("│ Micro preemie 750 g 150.0 150.0 0.0 ✓ │")
 }
