@@ -1,4 +1,5 @@
 // Reads the lengths and the flags off the screen, and holds them against a tape measure.
+import extra/tui
 import /src/fixtures { sewn_panels, spot }
 import /src/garments
 import /src/pattern { Pattern }
@@ -160,4 +161,16 @@ test "the report tells apart sizes whose names begin alike" {
   rows = user.screen("v").lines().map(line => line.words().list().join(" "))
   expect rows.has("│ Micro preemie 500 g 147.0 150.0 3.0 ✗ │")
   expect rows.has("│ Micro preemie 750 g 150.0 150.0 0.0 ✓ │")
+}
+
+test "the report has each size's whole name if there's room, and its numbers regardless" {
+  (length, letter_of_name) = (each(1, 13, 14, 30, 50, 90), each("s", "小"))
+  name = letter_of_name.repeat(length)
+  var garment = sewn_panels()
+  garment.rename_size(0, name)
+  garment.grade(spot(0, 2), 0, Shift { x: 0, y: 3 })
+  var user = Desk(garment)
+  row = user.screen("v").lines()[4]
+  expect row.contains(" 147.0 150.0   3.0 ✗")
+  expect row.contains(name) or tui.display_width(name) > 50
 }
