@@ -1,12 +1,11 @@
 // The screen that lists every seam in every size.
 import extra/term_ui as ui
+import extra/tui
 import /src/seam_check { Comparison }
 import /src/sewing { Seam }
 import /src/units { typed }
 import ./app { App }
 import ./styles
-
-const row_width = 34
 
 pub fn show(state: App) {
   ui.panel(
@@ -43,17 +42,26 @@ pub fn terms(seam: Seam) -> Text {
   "{seam.notches.with_noun("notch", "notches")}, {typed(seam.allowed_mismatch)} mm allowed"
 }
 
-// A row for each size, with the lengths of a seam's two edges and their difference.
+// A row for each size, with the lengths of a seam's two edges and their difference. A size's name
+// is shortened only if the numbers need the room.
 pub fn size_rows(state: App, seam: Size) {
-  for size, found in state.found.value {
-    compared = found.seams[seam]
-    style = if compared.is_flagged { styles.wrong } else { styles.plain }
-    ui.row(width: :fixed(row_width), style: style, () => {
-      ui.label(if size == state.size { "›" } else { " " })
-      ui.label(state.garment.sizes[size], width: :fill)
-      ui.label(numbers(compared))
-    })
-  }
+  longest_name = widest(state.garment.sizes)
+  row_numbers = state.found.value.map(found => numbers(found.seams[seam]))
+  ui.with_size(height: :fit, (columns, _) => {
+    room = max(columns - 1 - widest(row_numbers), 0)
+    for size, found in state.found.value {
+      style = if found.seams[seam].is_flagged { styles.wrong } else { styles.plain }
+      ui.row(style: style, () => {
+        ui.label(if size == state.size { "›" } else { " " })
+        ui.label(state.garment.sizes[size], width: :fixed(min(longest_name, room)))
+        ui.label(row_numbers[size])
+      })
+    }
+  })
+}
+
+fn widest(texts: [Text]) -> Size {
+  texts.map(text => tui.display_width(text)).max() else panic("there's always a size")
 }
 
 fn numbers(compared: Comparison) -> Text {
