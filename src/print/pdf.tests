@@ -18,3 +18,5 @@ test "the table at the end leads to every object" (label: Text) {
     expect file[at..].starts_with("{number} 0 obj\n")
   }
 }
+
+test "a no-break space is printed as one" { expect escaped("500\u{a0}g") == `500\240g` }
