@@ -20,3 +20,13 @@ test "the table at the end leads to every object" (label: Text) {
 }
 
 test "a no-break space is printed as one" { expect escaped("500\u{a0}g") == `500\240g` }
+
+test "every character of Latin-1, apart from the controls, is printed by its own code" {
+  for code in 0x20..=0xff {
+    if 0x7f <= code < 0xa0 { continue }
+    written = escaped("{Char(u8(code))}")
+    octal = written.strip_prefix(`\`)?.parse_digits(8)
+    expect (if octal is some(number) { Int(number) } else { Int(written[written.size - 1]) })
+      == code
+  }
+}
