@@ -65,7 +65,7 @@ fn escaped(text: Str) -> Text {
     match char {
       '(' | ')' | '\\' => written.add("\\{char}")
       ' '..='~' => written.push_char(char)
-      '¡'..='ÿ' => written.add("\\{Int(char).to_radix(8, 3)}")
+      '\u{a0}'..='ÿ' => written.add("\\{Int(char).to_radix(8, 3)}")
       '‘' | '’' => written.add("'")
       '–' | '—' => written.add("-")
       else => written.add("?")
