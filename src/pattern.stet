@@ -4,7 +4,7 @@ import unicode
 import ./curve { Curve }
 import ./piece { Corner, EdgeId, End, Name, Piece }
 import ./refusal { Refusal }
-import ./sewing { Sewing }
+import ./sewing { Seam, Sewing }
 import ./units { Length, Mm, Point, Shift }
 
 // A corner, or the edge that leaves it, by its position in the pattern.
@@ -47,6 +47,10 @@ pub type Pattern {
   // Nor does any seam come or go, or allow another amount, except by these.
   claim every method except [pair, release, remove_piece, set_allowed_mismatch] {
     sewing.keeps_checks(old @sewing.seams, @sewing.seams)
+  }
+  // Nor does an edge come off its fold, except by these.
+  claim every method except [release, remove_piece, remove_corner] {
+    every fold in old @sewing.folds { @sewing.folds.has(fold) }
   }
 
 pub Pattern is Json { is_saved = true }
@@ -181,8 +185,13 @@ pub fn Pattern.remove_piece(edit self, index: Size) {
   require index < @pieces.size
 
   claim @pieces == (old @pieces)[..index] + (old @pieces)[index + 1..]
+  claim sewing.keeps_all_but(
+    old @sewing,
+    @sewing,
+    (old @pieces)[index].corners.map(corner => corner.edge),
+  )
 
-  for edge in edge_ids(@pieces[index..index + 1]) { @sewing.release(edge) }
+  for edge in @pieces[index].corners.map(corner => corner.edge) { @sewing.release(edge) }
   _ = @pieces.remove(index)
 }
 
@@ -234,6 +243,8 @@ pub fn Pattern.remove_corner(edit self, spot: Spot) {
     has_one_corner_fewer((old @pieces)[spot.piece], @pieces[spot.piece], spot.corner)
   }
 
+  claim sewing.keeps_all_but(old @sewing, @sewing, [old @edge_at(spot)])
+
   leaving = @edge_at(spot)
   arriving = @edge_at(Spot { ..spot, corner: @pieces[spot.piece].before(spot.corner) })
   if (@sewing.seam_of(leaving) else @sewing.seam_of(arriving)) is not none {
@@ -247,15 +258,31 @@ pub fn Pattern.remove_corner(edit self, spot: Spot) {
 }
 
 pub fn Pattern.pair(edit self, first: Spot, second: Spot) {
+  claim if succeeds {
+    @sewing.seams == old @sewing.seams + [Seam { first: @edge_at(first), second: @edge_at(second) }]
+  }
+
+  claim succeeds
+    == (@edge_at(first) != @edge_at(second)
+      and sewing.is_free(old @sewing, @edge_at(first))
+      and sewing.is_free(old @sewing, @edge_at(second)))
+
   @sewing.pair(@edge_at(first), @edge_at(second))
 }
 
 pub fn Pattern.place_on_fold(edit self, spot: Spot) {
+  claim if succeeds { @sewing.folds.has(@edge_at(spot)) }
+
   if @corner(spot).curve is not none { fail Refusal.fold_is_straight }
   @sewing.place_on_fold(@edge_at(spot))
 }
 
-pub fn Pattern.release(edit self, spot: Spot) { @sewing.release(@edge_at(spot)) }
+pub fn Pattern.release(edit self, spot: Spot) {
+  claim sewing.is_free(@sewing, @edge_at(spot))
+  claim sewing.keeps_all_but(old @sewing, @sewing, [@edge_at(spot)])
+
+  @sewing.release(@edge_at(spot))
+}
 
 pub fn Pattern.set_margin(edit self, spot: Spot, width: Length?) {
   @sewing.set_margin(@edge_at(spot), width)
@@ -264,6 +291,8 @@ pub fn Pattern.set_margin(edit self, spot: Spot, width: Length?) {
 pub fn Pattern.set_usual_margin(edit self, width: Length) { @sewing.set_usual_margin(width) }
 
 pub fn Pattern.set_allowed_mismatch(edit self, spot: Spot, allowed: Length) {
+  claim sewing.allows(old @sewing.seams, @sewing.seams, @edge_at(spot), allowed)
+
   @sewing.set_allowed_mismatch(@edge_at(spot), allowed)
 }
 

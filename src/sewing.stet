@@ -36,6 +36,10 @@ pub type Sewing {
   claim every method except [pair, release, set_allowed_mismatch] {
     keeps_checks(old @seams, @seams)
   }
+  // Nor is a fold, which would give its edge a margin.
+  claim every method except [release] {
+    every fold in old @folds { @folds.has(fold) }
+  }
 
 pub Sewing is Json
 
@@ -107,23 +111,27 @@ pub fn Sewing.pair(edit self, first: EdgeId, second: EdgeId) {
   @seams.push(Seam { first, second })
 }
 
-spec fn is_free(sewn: Sewing, edge: EdgeId) -> Bool {
+pub spec fn is_free(sewn: Sewing, edge: EdgeId) -> Bool {
   not sewn.folds.has(edge)
     and every seam in sewn.seams { seam.first != edge and seam.second != edge }
 }
 
 // Makes an edge a free one with the usual margin. Its partner, if it has one, becomes free too.
 pub fn Sewing.release(edit self, edge: EdgeId) {
-  claim is_free(self, edge)
-  claim every seam in old @seams {
-    seam.first == edge or seam.second == edge or @seams.has(seam)
-  }
-
-  claim every other in old @folds { other == edge or @folds.has(other) }
+  claim is_free(self, edge) and keeps_all_but(old self, self, [edge])
 
   if @seam_of(edge) is some(index) { _ = @seams.remove(index) }
   _ = @folds.swap_remove(edge)
   _ = @free_margins.swap_remove(edge)
+}
+
+// No seam is new, and every seam and fold is still there unless it had one of these edges.
+pub spec fn keeps_all_but(was: Sewing, now: Sewing, edges: [EdgeId]) -> Bool {
+  (every seam in now.seams { was.seams.has(seam) })
+    and (every seam in was.seams {
+      edges.has(seam.first) or edges.has(seam.second) or now.seams.has(seam)
+    })
+    and every fold in was.folds { edges.has(fold) or now.folds.has(fold) }
 }
 
 pub fn Sewing.place_on_fold(edit self, edge: EdgeId) {
@@ -152,18 +160,22 @@ fn stitch_margin(width: Length) -> StitchMargin {
 pub fn Sewing.set_usual_margin(edit self, width: Length) { @usual_margin = stitch_margin(width) }
 
 pub fn Sewing.set_allowed_mismatch(edit self, edge: EdgeId, allowed: Length) {
-  claim @seams.size == old @seams.size
-  claim every i, was in old @seams {
-    @seams[i]
-      == if was.first == edge or was.second == edge {
-        Seam { ..was, allowed_mismatch: allowed }
-      } else {
-        was
-      }
-  }
+  claim allows(old @seams, @seams, edge, allowed)
 
   index = @seam_of(edge) else fail Refusal.edge_is_not_paired
   @seams[index].allowed_mismatch = allowed
+}
+
+// The seam of this edge allows that much, and all else is as it was.
+pub spec fn allows(was: [Seam], now: [Seam], edge: EdgeId, allowed: Length) -> Bool {
+  now.size == was.size and every i, seam in was {
+    now[i]
+      == if seam.first == edge or seam.second == edge {
+        Seam { ..seam, allowed_mismatch: allowed }
+      } else {
+        seam
+      }
+  }
 }
 
 pub fn Sewing.add_notches(edit self, edge: EdgeId, change: i8) {
