@@ -1,7 +1,7 @@
 // test/pages.py reads the built program's pages back, tapes them together and measures them.
 import /src/example
 import /src/fixtures { points, sewn_panels, spot }
-import /src/units { Shift }
+import /src/units { Point, Shift }
 
 fn printed(garment: Pattern, size: Size) -> Printout { print(garment, "Gown", size) }
 
@@ -62,4 +62,29 @@ test "a seam that a fold leaves no margin for isn't printed" {
 test "a free edge that a fold leaves no margin for isn't labeled as having one" {
   pages = printed(half_open_back(), 0)
   expect pages.pdf.count("(6 mm)") == 3 and pages.pdf.contains("(margin stops at the fold)")
+}
+
+// Trouser legs, whose inside edges are at x = 50 and at `inside`.
+fn legs(inside: Str) -> List<Point> {
+  points("0 0; 50 0; 50 70; {inside} 70; {inside} 0; 120 0; 120 150; 0 150")
+}
+
+fn trousers(inside: Str) -> Pattern {
+  var garment = Pattern.new()
+  for _ in 0..2 { garment.add_piece("Legs", legs(inside)) }
+  garment.pair(spot(0, 1), spot(1, 1))
+  garment
+}
+
+const too_narrow = "Legs: a seam is in a gap too narrow for its margin"
+
+test "a seam between legs that leave no room for both margins isn't printed" {
+  expect printed(trousers(each("58", "62")), each(0..4)) fails Unprintable { reason: too_narrow }
+}
+
+test "a free edge between such legs isn't labeled as having a margin" {
+  var garment = Pattern.new()
+  garment.add_piece("Legs", legs("58"))
+  pages = printed(garment, 0)
+  expect pages.pdf.count("(no room for margin)") == 2 and pages.pdf.count("(6 mm)") == 6
 }
