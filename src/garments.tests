@@ -136,3 +136,51 @@ pub fn beside_a_fold(seed: Int) -> Pattern {
   garment.set_margin(spot(0, 1), margins[1 + rng.below(margins.size - 1)])
   garment
 }
+
+// One piece like trouser legs, at any slant and drawn either way round. The gap grows from size to
+// size, and may taper, be bowed or have a tongue in it. Its sides have their own margins, and are
+// free, sewn to each other or sewn elsewhere.
+pub fn with_a_gap(seed: Int) -> Pattern {
+  var rng = random.new(seed), garment = Pattern.new()
+  angle = if rng.chance(0.3) { 0.0 } else { rng.float() * math.tau }
+  across = vec(angle.cos(), angle.sin())
+  up = across.perpendicular() * if rng.chance(0.5) { 1.0 } else { -1.0 }
+  (top, taper) = (50.0 + between(edit rng, 5.0, 24.0), between(edit rng, 0.0, 4.0))
+  tongue: List<Vec> = if rng.chance(0.2) {
+    [vec(51.0, 70.0), vec(51.5, 10.0), vec(52.0, 70.0)]
+  } else {
+    []
+  }
+
+  near_leg: List<Vec> = [vec(0.0, 0.0), vec(50.0, 0.0), vec(50.0, 70.0)]
+  far_leg: List<Vec> = [vec(top, 70.0), vec(top + taper, 0.0), vec(130.0, 0.0), vec(130.0, 150.0)]
+  corners = (near_leg + tongue + far_leg + [vec(0.0, 150.0)]).map(at => across * at.x + up * at.y)
+  garment.add_piece("Legs", corners.map(at => Point { x: tenths(at.x), y: tenths(at.y) }))
+
+  (near, far) = (spot(0, 1), spot(0, near_leg.size + tongue.size))
+  growth = across * ((top - 53.0) * between(edit rng, 0.0, 0.3))
+  for corner in [far.corner, far.corner + 1] {
+    garment.grade(spot(0, corner), none, Shift { x: tenths(growth.x), y: tenths(growth.y) })
+  }
+
+  if rng.chance(0.3) {
+    bow = across * between(edit rng, -0.1, 0.0)
+    (start, end) = (Handle.reaching(bow + up * 0.3, 1.0), Handle.reaching(bow - up * 0.3, 1.0))
+    garment.set_curve(near, Curve { start, end })
+  }
+
+  if rng.chance(0.3) {
+    garment.pair(near, far)
+  } else {
+    if rng.chance(0.5) { garment.pair(near, spot(0, corners.size - 1)) }
+    if rng.chance(0.5) { garment.pair(spot(0, far.corner + 2), far) }
+  }
+
+  for side in [near, far] {
+    is_sewn = garment.sewing.seam_of(garment.edge_at(side)) is not none
+    if is_sewn { garment.add_notches(side, i8(rng.below(3))) }
+    garment.set_margin(side, margins[if is_sewn { 1 + rng.below(4) } else { rng.below(5) }])
+  }
+
+  garment
+}

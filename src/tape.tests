@@ -134,3 +134,26 @@ pub fn Measured.place(self, share: F64) -> Place {
 
   panic("the share is less than 1")
 }
+
+// How much of the gap outside an edge's middle is left over by its margin and the facing edge's.
+// There's no end of room if it faces nothing, or the edge that it's sewn to.
+pub fn spare_room(edges: [Measured], edge: Measured) -> F64 {
+  middle = edge.place(0.5)
+  var nearest = F64.infinity(), spare = F64.infinity()
+  for other in edges.filter(each => each.id != edge.id) {
+    for i in 1..other.line.size {
+      (start, step) = (other.line[i - 1] - middle.at, other.line[i] - other.line[i - 1])
+      distance = start.cross(step) / middle.outward.cross(step)
+      share = start.cross(middle.outward) / middle.outward.cross(step)
+      if not (0.0 < distance < nearest and -1e-9 <= share <= 1.0 + 1e-9) { continue }
+      nearest = distance
+      is_dart = edge.seam is not none and edge.seam == other.seam
+      spare = if is_dart { F64.infinity() } else { distance - edge.margin - other.margin }
+    }
+  }
+
+  spare
+}
+
+// Less than half a tenth rounds to nothing.
+pub fn is_crowded(edges: [Measured], edge: Measured) -> Bool { spare_room(edges, edge) < 0.05 }

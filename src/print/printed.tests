@@ -243,6 +243,7 @@ test "on the pages, both edges of a seam have its notches, at the same shares of
 // `seams` has each seam's lengths, once they've been held against the tape measure.
 fn Found.wanted_label(self, garment: Pattern, edge: Measured, seams: [Comparison]) -> Text {
   if edge.is_fold { return "PLACE ON FOLD" }
+  if tape.is_crowded(@edges, edge) { return "no room for margin" }
   middle = edge.place(0.5)
   if @beyond_folds(middle.at + middle.outward * edge.margin) > 0.05 {
     return "margin stops at the fold"
@@ -333,12 +334,21 @@ test "a mismatch on a short edge at the side of a page isn't cut off" {
   expect_all_lettering_on(sheet)
 }
 
+// The lettering that runs along an edge, just inside its middle.
+fn Found.label_at(self, edge: Measured) -> Text {
+  middle = edge.place(0.5)
+  labels = @marks.words.filter(words => words.heading.dot(middle.outward).abs() < 0.1)
+  label = labels.min_by(words => {
+    (words.middle() - middle.at + middle.outward * (words.height + 0.5)).length()
+  }) else panic("each edge has a label")
+
+  label.text
+}
+
 // The width in the label at the middle of an edge, such as the 6 of "A · 6 mm".
 fn Found.stated_margin(self, edge: Measured) -> F64? {
-  middle = edge.place(0.5)
-  inside = middle.at - middle.outward * 3.0
-  label = try @marks.words.min_by(words => (words.middle() - inside).length())
-  label.text.split_text(" · ").filter_map(part => (try part.strip_suffix(" mm")).to_float()).first()
+  parts = @label_at(edge).split_text(" · ").list()
+  parts.filter_map(part => (try part.strip_suffix(" mm")).to_float()).first()
 }
 
 test "a printed edge has the margin that its label states, and a sewn one states it" {
@@ -365,6 +375,71 @@ test "a printed edge has the margin that its label states, and a sewn one states
   }
 
   expect checked > 400 and refused < 80
+}
+
+test "a size is refused just where a seam is crowded, and a crowded free edge is labeled so" {
+  set_time_limit(120s)
+  var seen = Map<Text, Int>()
+  for seed in 0..150 {
+    garment = garments.with_a_gap(seed)
+    var refused_count = 0
+    for size, flags in findings.by_size(garment) {
+      edges = tape.measure(garment, 0, size)
+      if edges.any(edge => edge.seam is not none and tape.is_crowded(edges, edge)) {
+        reason = "Legs: a seam is in a gap too narrow for its margin"
+        expect flags.first_fault(garment) == reason
+        expect pages.print(garment, "Gown", size) fails pages.Unprintable { reason }
+        refused_count += 1
+        continue
+      }
+
+      expect flags.first_fault(garment) is none
+      found = find_pieces(garment, size)[0]
+      for edge in edges {
+        label = found.wanted_label(garment, edge, flags.seams)
+        expect found.label_at(edge) == label
+        if label == "no room for margin" { seen.increment(label) }
+      }
+    }
+
+    if refused_count > 0 {
+      seen.increment(if refused_count == 4 { "all refused" } else { "some refused" })
+    }
+  }
+
+  expect seen.size == 3 and seen.all((_, count) => count >= 5)
+}
+
+// This doesn't use the rule for what's crowded. It asks whether the scissors have a line to follow.
+test "outside a dart, there's a cutting line as far from an edge's middle as its label states" {
+  set_time_limit(120s)
+  var checked = 0
+  for seed in 150..300 {
+    (garment, size) = (garments.with_a_gap(seed), seed % 4)
+
+    // A wide margin can reach right across a tongue, and only the first edge is looked at.
+    has_tongue = garment.pieces[0].corners.size > 8
+    if has_tongue { continue }
+    _ = pages.print(garment, "Gown", size) catch _ { continue }
+    found = find_pieces(garment, size)[0]
+
+    // The short edges at the top of the gap are covered by the margins of its sides.
+    for edge in found.edges.filter(each => tape.length(each.line) > 45.0) {
+      middle = edge.place(0.5)
+      faces_its_partner = edge.seam is not none and found.edges.any(other => {
+        other.id != edge.id
+          and other.seam == edge.seam
+          and tape.distance(other.line, middle.at) < 40.0
+      })
+
+      if faces_its_partner { continue }
+      cut_at = middle.at + middle.outward * (found.stated_margin(edge) else continue)
+      expect lines_of(found.marks, :cut).any(line => tape.distance(line, cut_at) < hair)
+      checked += 1
+    }
+  }
+
+  expect checked > 400
 }
 
 fn expect_all_lettering_on(sheet: Sheet) {
