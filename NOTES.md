@@ -1,16 +1,6 @@
 # Notes
 
 ## Open questions about the spec
-- **What is "the allowed amount"?** Each seam has its own, which starts at 2 mm. A difference of
-  exactly that much is allowed. An eased seam, such as a sleeve cap, is given a larger one.
-- **Does a mismatch stop a size from printing?** No. It's flagged on the screen and on the pages.
-- **Can one edge be sewn to two others?** No. Split it with a corner, and pair each part.
-- **What does "prints" mean?** It writes a PDF for each size, and doesn't talk to a printer.
-- **May a seam lie so near a fold that its margin doesn't fit?** Only toward one end. If it's short at
-  its middle, the size isn't printed. It could instead be printed with a warning, as a mismatch is.
-- **What if two edges face each other across less than their two margins?** The gap is filled, with
-  no cutting line and no warning. That suits a dart, but two trouser legs 8 mm apart can't both have
-  the 6 mm that their labels state. It could instead be flagged, unless the two are sewn together.
 - **Where does a notch go in such a gap?** Its line starts at the right place, but its triangle is a
   margin away, so in a narrow dart it's on the far side. It could instead be just a tick.
 - **What margin do two edges have once they're unpaired?** The selected one has the usual margin, and
@@ -19,25 +9,25 @@
   printed any more keeps its old PDF beside the new ones, and nothing on its pages says so.
 - **What if pattern.json is replaced while it's open,** as in a folder that's synced? The next change
   is saved over it with no warning. The program could instead keep the other file beside its own.
-- **Should undo last after quitting?** It doesn't, so X and then q loses a piece for good, and Ctrl-C
-  loses an unfinished sketch. The program could instead keep the pattern as it was when it was opened.
-- **Must names print in every alphabet?** Only Latin-1 does. Any other character is a "?" on the
-  pages, with no warning, so sizes called 小 and 大 look alike there. Others need an embedded font.
 
 ## Rules that must always hold
 1. If two edges that I paired differ by more than I allowed, along the stitching line, I'm told in
    every size where they do, and in no other.
 2. Two edges that I paired have the same number of notches, and the notches meet when I sew.
 3. An edge on a fold never gets a margin.
-4. Every edge that I sew has its whole margin, and its partner has the same one. The questions above
-   give the two exceptions, at a fold and in a narrow gap.
+4. Every edge that I sew has its whole margin, and its partner has the same one. The exceptions are
+   a dart, the end of an edge beside a fold, and a gap that README.md's rule doesn't find.
 5. Each corner moves from one size to the next by just what I set.
 6. The pages, taped together, give every piece whole and at its true size.
 7. I don't lose my pattern: not to a wrong key, a crash, or a file that can't be read.
+8. A size with a crowded seam is flagged and never printed, and the other sizes aren't held back.
 
 ## Other rules
 - Lengths are typed, and seams are compared, in tenths of a millimeter. A comma is a decimal point,
   so 1,200 is 1.2 mm.
+- Each seam has its own allowed mismatch, which starts at 2 mm. A difference of exactly that much is
+  allowed. A mismatch is flagged on the screen and on the pages, and the size still prints.
+- An edge has one partner. To sew it to two others, split it with a corner and pair each part.
 - Corners are within 2 m of the origin in every size, other lengths are at most 4 m, a seam has 0 to
   99 notches, and a curve's handle reaches at most twice the distance between its corners, each way.
 - A new pattern has the sizes 500 g, 1000 g, 1500 g (the base) and 2000 g, and prints on A4.
@@ -54,16 +44,20 @@
 - A fold is straight. The margins beside it stop at its line, and a notch there is printed on that
   line. A free edge that's left short of margin at its middle is labeled so on the page. A piece may
   have several folds.
+- An edge whose middle faces a corner exactly is crowded if either of that corner's edges crowds it.
+- A crowded free edge is labeled "no room for margin" even if its margin is 0, or is stopped by a fold.
 - A corner may be up to 0.5 mm past a fold's line, since corners are rounded, and the margins then
   stop level with it.
 - A sharp corner's margin is squared off, two margins beyond the corner.
 - A paired edge has to be unpaired before it's split or loses a corner. Removing a piece removes its
   seams. Removing a corner leaves a straight edge, which is treated as the edge before it was.
 - A size isn't printed if a piece in it touches or crosses itself, passes its own fold, has been
-  graded inside out, or has a seam that a fold leaves short of margin at its middle. The screen says
-  which.
+  graded inside out, has a seam that a fold leaves short of margin at its middle, or has a crowded
+  seam. The screen gives the first of those that applies.
 - A piece that fits a page is never split, and no piece is turned.
 - Each page's heading lists the letters of the mismatched seams, or counts them if they won't fit.
+- Only Latin-1 prints. Any other character is a "?" on the pages, with no warning.
+- Undo ends at quitting, and a sketch that isn't finished is never saved.
 - Changes are saved within a quarter of a second, before printing, and at any exit. If that last save
   fails, the pattern is printed on the terminal.
 - A folder is open in one window at a time. If its pattern.json can't be read, it isn't opened, and

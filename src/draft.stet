@@ -14,6 +14,7 @@ pub table Fault  | message: Str {
   crosses_fold   | "part of it is beyond its fold"
   inside_out     | "grading has turned it inside out"
   seam_near_fold | "a seam is too near its fold to have its margin"
+  crowded_seam   | "a seam is in a gap too narrow for its margin"
 }
 
 pub data Edge {
@@ -21,7 +22,8 @@ pub data Edge {
   line: List<Vec>,
   margin: Length,
   is_fold: Bool,
-  is_sewn: Bool,
+  // Its position among the seams, if it's sewn.
+  seam: Size?,
   notches: List<Station>,
 }
 
@@ -52,7 +54,7 @@ fn draft_edge(drawn: Piece, corner: Size, size: Size, sewn: Sewing) -> Edge {
     line,
     margin: sewn.margin(id),
     is_fold: sewn.folds.has(id),
-    is_sewn: sewn.seam_of(id) is not none,
+    seam: sewn.seam_of(id),
     notches,
   }
 }
@@ -60,9 +62,9 @@ fn draft_edge(drawn: Piece, corner: Size, size: Size, sewn: Sewing) -> Edge {
 // A fold has no margin, and each edge of a seam has that seam's notches and its margin.
 spec fn is_as_sewn(edge: Edge, sewn: Sewing) -> Bool {
   (if sewn.folds.has(edge.id) { edge.is_fold and edge.margin == 0 } else { not edge.is_fold })
-    and every seam in sewn.seams {
+    and every index, seam in sewn.seams {
       if seam.first == edge.id or seam.second == edge.id {
-        edge.is_sewn
+        edge.seam == index
           and edge.notches.size == seam.notches
           and edge.margin > 0
           and edge.margin == (seam.margin else sewn.usual_margin)
@@ -81,6 +83,10 @@ pub fn Draft.new(garment: Pattern, index: Size, size: Size) -> Draft {
   claim result.edges.size == garment.pieces[index].corners.size
   claim every i, edge in result.edges {
     edge.id == garment.pieces[index].corners[i].edge and is_as_sewn(edge, garment.sewing)
+  }
+
+  claim if result.fault is none {
+    every edge in result.edges { edge.seam is none or not result.is_crowded(edge) }
   }
 
   edges = draft_edges(garment.pieces[index], size, garment.sewing)
@@ -126,7 +132,11 @@ fn Draft.find_fault(self, base: [Edge]) -> Fault? {
     if @passes_fold(dots, fold.side) { return :crosses_fold }
   }
 
-  if @edges.any(edge => edge.is_sewn and @is_short_of_margin(edge)) { return :seam_near_fold }
+  if @edges.any(edge => edge.seam is not none and @is_short_of_margin(edge)) {
+    return :seam_near_fold
+  }
+
+  if @edges.any(edge => edge.seam is not none and @is_crowded(edge)) { return :crowded_seam }
   none
 }
 
@@ -165,6 +175,28 @@ pub fn Draft.margin_at(self, edge: Edge, place: Station) -> F64 {
 // short at its middle, by enough to show in tenths, doesn't have the margin that it was given.
 pub fn Draft.is_short_of_margin(self, edge: Edge) -> Bool {
   path.nearest_tenth(@margin_at(edge, path.station(edge.line, 0.5))) < edge.margin
+}
+
+// Whether the gap outside an edge's middle is no wider than the margins on its two sides. The sides
+// of a dart may share their gap, since they're sewn to each other.
+pub fn Draft.is_crowded(self, edge: Edge) -> Bool {
+  middle = path.station(edge.line, 0.5)
+  distances = @edges.map(other => {
+    if other.id == edge.id { return F64.infinity() }
+    path.distance_ahead(other.line, middle.at, @outward(middle))
+  })
+
+  gap = (distances.min() else panic("a piece has edges")) + path.rounding_error
+  if gap == F64.infinity() { return false }
+
+  // If the edge faces a corner, both of that corner's edges come first.
+  for i, other in @edges {
+    is_dart = edge.seam is not none and edge.seam == other.seam
+    if distances[i] > gap or is_dart { continue }
+    if path.nearest_tenth(gap) <= edge.margin + other.margin { return true }
+  }
+
+  false
 }
 
 // The outer one comes first. A piece that has a fault has none.

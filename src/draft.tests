@@ -326,3 +326,39 @@ test "a long, lopsided opening has a cutting line" {
   )
   expect cut(garment).size == 2 and not is_on_fabric(cut(garment), vec(-2.0, 30.0))
 }
+
+// Which edges are crowded, each by the number of the corner that it leaves.
+fn crowded(garment: Pattern) -> List<Int> {
+  drafted = Draft.new(garment, 0, 0)
+  List
+    .filled_by(drafted.edges.size, i => i + 1)
+    .filter(n => drafted.is_crowded(drafted.edges[n - 1]))
+}
+
+test "a gap is measured to the nearest tenth, wherever it is on the board" {
+  (top, foot, wanted) = each(("62", "62", true), ("62", "62.1", false), ("61.9", "62.1", true))
+  var garment = one_piece("0 0; 50 0; 50 70; {top} 70; {foot} 0; 120 0; 120 150; 0 150")
+  x = path.nearest_tenth(F64(each(0..20)) * 77.7)
+  for corner in 0..8 { garment.move_corner(spot(0, corner), Shift { x, y: -x }) }
+  expect crowded(garment).has(2) == wanted
+}
+
+test "an edge that faces a corner is crowded by either of its edges, whichever is drawn first" {
+  corners = points("0 0; 50 0; 50 70; 80 70; 64 35; 80 0; 120 0; 120 150; 0 150")
+  var garment = Pattern.new()
+  is_reversed = each(false, true)
+  garment.add_piece("Legs", if is_reversed { corners.reversed() } else { corners })
+  expect crowded(garment).is_empty()
+
+  garment.set_margin(spot(0, each(3, 4)), 8)
+  expect crowded(garment) == [if is_reversed { 7 } else { 2 }]
+}
+
+test "only the middle of an edge counts, and only the first edge that it faces" {
+  expect crowded(one_piece("0 0; 50 0; 50 70; 58 70; 58 40; 120 40; 120 150; 0 150")) == [4]
+
+  var tongued = one_piece("0 0; 50 0; 50 70; 63 70; 63 0; 64 0; 64 70; 120 70; 120 150; 0 150")
+  tongued.set_margin(spot(0, 4), 0)
+  tongued.set_margin(spot(0, 5), 20)
+  expect crowded(tongued).is_empty()
+}

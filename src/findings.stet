@@ -17,6 +17,9 @@ pub fn in_size(garment: Pattern, size: Size) -> SizeFindings {
     result.seams[index].is_flagged == seam_check.is_mismatched(garment, seam, size)
   }
 
+  claim result.faults.size == garment.pieces.size
+  claim every index, fault in result.faults { fault == Draft.new(garment, index, size).fault }
+
   SizeFindings {
     seams: garment.sewing.seams.map(seam => seam_check.compare(garment, seam, size)),
     faults: List.filled_by(garment.pieces.size, index => Draft.new(garment, index, size).fault),

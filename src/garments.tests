@@ -107,7 +107,7 @@ fn add_seams(edit garment: Pattern, edit rng: Rng) {
     allowed = tenths((lengths[0] - lengths[1]).abs() + between(edit rng, -0.2, 0.2))
     garment.set_allowed_mismatch(first, allowed.abs())
 
-    // A fold may leave no room for the seam's margin.
+    // A fold or a narrow gap may leave no room for the seam's margin.
     if not is_sound(garment, first.piece) or not is_sound(garment, second.piece) {
       garment.release(first)
     }

@@ -33,6 +33,31 @@ pub fn distance_to(line: [Vec], at: Vec) -> F64 {
   nearest
 }
 
+// Places that are nearer than this many millimeters differ only by rounding error.
+pub const rounding_error = 1e-9
+
+// How far it is from `start` to a line, going along a unit vector. Touching a corner counts,
+// and a line that's missed is infinitely far.
+pub fn distance_ahead(line: [Vec], start: Vec, heading: Vec) -> F64 {
+  var nearest = F64.infinity()
+  for i, here in line {
+    next = line[min(i + 1, line.size - 1)]
+    (aside, next_aside) = (heading.cross(here - start), heading.cross(next - start))
+    met = if aside.abs() < rounding_error {
+      here
+    } else if aside * next_aside < 0.0 {
+      here.mix(next, aside / (aside - next_aside))
+    } else {
+      continue
+    }
+
+    ahead = heading.dot(met - start)
+    if ahead > 0.0 { nearest = min(nearest, ahead) }
+  }
+
+  nearest
+}
+
 // A place on a line, and the unit vector along the line there.
 pub data Station { at: Vec, heading: Vec }
 

@@ -87,6 +87,7 @@ data Label { text: Text, font: pdf.Font = :regular }
 
 fn Figure.edge_label(self, garment: Pattern, edge: Edge) -> Label {
   if edge.is_fold { return Label { text: "PLACE ON FOLD", font: :bold } }
+  if @drafted.is_crowded(edge) { return Label { text: "no room for margin" } }
   if @drafted.is_short_of_margin(edge) { return Label { text: "margin stops at the fold" } }
   margin = if edge.margin == 0 { "no margin" } else { "{typed(edge.margin)} mm" }
   index = garment.sewing.seam_of(edge.id) else return Label { text: margin }

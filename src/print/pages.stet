@@ -1,4 +1,5 @@
 // One size as a PDF, whose pages are taped together.
+import /src/draft { Draft }
 import /src/findings
 import /src/path { Bounds, Vec, vec }
 import /src/pattern { Pattern }
@@ -16,6 +17,10 @@ pub data Printout { pdf: Text, page_count: Size }
 data Tile { sheet: Size, row: Size, column: Size }
 
 pub fn print(garment: Pattern, title: Str, size: Size) -> Printout {
+  // Only a fault in this size holds it back, and any does.
+  claim succeeds
+    == every index in 0..garment.pieces.size { Draft.new(garment, index, size).fault is none }
+
   found = findings.in_size(garment, size)
   if found.first_fault(garment) is some(reason) { fail Unprintable { reason } }
   figures = List.filled_by(garment.pieces.size, index => {

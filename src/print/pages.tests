@@ -1,7 +1,8 @@
 // test/pages.py reads the built program's pages back, tapes them together and measures them.
 import /src/example
 import /src/fixtures { points, sewn_panels, spot }
-import /src/units { Point, Shift }
+import /src/path { vec }
+import /src/units { Length, Point, Shift, typed }
 
 fn printed(garment: Pattern, size: Size) -> Printout { print(garment, "Gown", size) }
 
@@ -87,4 +88,32 @@ test "a free edge between such legs isn't labeled as having a margin" {
   garment.add_piece("Legs", legs("58"))
   pages = printed(garment, 0)
   expect pages.pdf.count("(no room for margin)") == 2 and pages.pdf.count("(6 mm)") == 6
+}
+
+test "with a tenth to spare, the legs print with a cutting line between them" {
+  (inside, margin): (Str, Length) = each(("62.1", 6), ("58", 3.9))
+  var garment = trousers(inside)
+  garment.set_usual_margin(margin)
+  size = each(0..4)
+  expect printed(garment, size).pdf.count("(A \\267 {typed(margin)} mm)") == 2
+
+  cut = Draft.new(garment, 0, size).cutting_lines()[0]
+  expect path.distance_to(cut, vec(50.0 + F64(margin), 35.0)) < 0.002
+}
+
+fn darted() -> Pattern {
+  var garment = Pattern.new()
+  garment.add_piece("Bodice", points("0 0; 50 0; 55 60; 60 0; 110 0; 110 150; 0 150"))
+  garment
+}
+
+test "the sides of a dart may share its gap only if they're sewn to each other" {
+  var (dart, slit) = (darted(), darted())
+  dart.pair(spot(0, 1), spot(0, 2))
+  slit.pair(spot(0, 1), spot(0, 4))
+  size = each(0..4)
+  expect printed(dart, size).pdf.count(`(A \267 6 mm)`) == 2
+  expect printed(slit, size) fails Unprintable {
+    reason: "Bodice: a seam is in a gap too narrow for its margin",
+  }
 }

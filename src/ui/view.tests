@@ -1,5 +1,6 @@
 import /src/example
 import /src/fixtures { spot }
+import /src/pattern { Pattern }
 import /src/units { Shift }
 import ./desk { Desk }
 
@@ -23,4 +24,13 @@ test "a screen of any size can be drawn" (columns: u8, rows: u8) {
   var user = Desk(example.gown())
   user.session.resize((Int(columns), Int(rows)))
   for key in ["", "o", "z"] { user.press(key) }
+}
+
+test "a crowded seam is flagged in the tabs, the panel and the report" {
+  var user = Desk(Pattern.new())
+  user.press("nLegs\r t50 0\rt50 70\rt64 70\rt64 0\rt120 0\rt120 150\rt0 150\r\r")
+  screen = user.screen("\t\t\tg1.5 0\r\tg1.5 0\r\t\t\t\t\ts\t\t\t\t\t\t\ra80\r<<")
+  expect screen.lines()[0].contains("Legs ✗") and screen.contains("seam is in a gap too narrow")
+  expect screen.lines()[1].trim() == "Size   500 g ✗  1000 g  1500 g (base)  2000 g"
+  expect user.screen("v").contains("Legs in 500 g: a seam is in a gap too narrow for its margin.")
 }
