@@ -3,6 +3,7 @@ import /src/example
 import /src/fixtures { points, sewn_panels, spot }
 import /src/path { vec }
 import /src/units { Length, Point, Shift, typed }
+import ./taping
 
 fn printed(garment: Pattern, size: Size) -> Printout { print(garment, "Gown", size) }
 
@@ -115,5 +116,20 @@ test "the sides of a dart may share its gap only if they're sewn to each other" 
   expect printed(dart, size).pdf.count(`(A \267 6 mm)`) == 2
   expect printed(slit, size) fails Unprintable {
     reason: "Bodice: a seam is in a gap too narrow for its margin",
+  }
+}
+
+test "each side of a narrow dart has its notch's line, and no triangle on the other's label" {
+  var dart = darted()
+  dart.pair(spot(0, 1), spot(0, 2))
+  [sheet] = taping.tape_together(taping.read_pages(printed(dart, 0).pdf)) else panic("one page")
+  expect not sheet.marks.lines.any(line => line.kind is :filled)
+
+  stems = sheet.marks.lines.filter(line => line.kind is :light).map(line => line.points)
+  sides = sheet.marks.lines.filter(line => line.kind is :stitch).map(line => line.points)
+  expect stems.size == 2
+  for i, stem in stems {
+    expect (stem[0] - sides[i + 1][0].mix(sides[i + 1][1], 0.5)).length() < 0.005
+    expect (path.length(stem) - 6.0).abs() < 0.005
   }
 }
