@@ -134,9 +134,9 @@ fn Found.beyond_folds(self, at: Vec) -> F64 {
   furthest
 }
 
-fn is_on_fabric(cut: [List<Vec>], at: Vec) -> Bool {
+fn is_enclosed(rings: [List<Vec>], at: Vec) -> Bool {
   var crossings = 0
-  for line in cut {
+  for line in rings {
     for i in 1..line.size {
       (from, to) = (line[i - 1], line[i])
       if (from.y > at.y) == (to.y > at.y) { continue }
@@ -144,7 +144,11 @@ fn is_on_fabric(cut: [List<Vec>], at: Vec) -> Bool {
     }
   }
 
-  crossings % 2 == 1 or cut.any(line => tape.distance(line, at) < hair)
+  crossings % 2 == 1
+}
+
+fn is_on_fabric(cut: [List<Vec>], at: Vec) -> Bool {
+  is_enclosed(cut, at) or cut.any(line => tape.distance(line, at) < hair)
 }
 
 fn Found.expect_whole_margins(self) {
@@ -200,19 +204,62 @@ test "every piece is on the pages whole, at its true size, with just its margins
   expect seen.size == 6 and seen.all((_, count) => count >= 30)
 }
 
-// A notch is a line from the stitching out across the margin, with a triangle standing on its end.
-fn Found.expect_notch(self, edge: Measured, place: tape.Place) {
+// How far a triangle reaches inside the stitching line, going by places all around its sides. It's
+// 0 if it stays outside.
+fn Found.intrusion(self, triangle: [Vec]) -> F64 {
+  outline = @edges.flat_map(edge => edge.line)
+  var deepest = 0.0
+  for i, from in triangle {
+    for step in 0..20 {
+      at = from.mix(triangle[(i + 1) % 3], F64(step) / 20.0)
+      if is_enclosed([outline], at) { deepest = max(deepest, tape.distance(outline, at)) }
+    }
+  }
+
+  deepest
+}
+
+// A notch is a line from the stitching out across the margin, with a triangle standing on its end
+// unless that would reach inside the stitching line. Returns whether it has the triangle.
+fn Found.expect_notch(self, edge: Measured, place: tape.Place) -> Bool {
   [stem] = lines_of(@marks, :light).filter(line => (line[0] - place.at).length() < hair)
     else panic("one notch starts there")
-  [triangle] = lines_of(@marks, :filled)
-      .filter(ring => (ring[0].mix(ring[2], 0.5) - stem[1]).length() < 0.005)
-    else panic("one triangle stands on it")
-  expect (triangle[1] - stem[1]).dot(place.outward) > 2.9
+  triangles =
+    lines_of(@marks, :filled).filter(ring => (ring[0].mix(ring[2], 0.5) - stem[1]).length() < 0.005)
+  match triangles {
+    [triangle] => {
+      expect (triangle[1] - stem[1]).dot(place.outward) > 2.9
+      expect @intrusion(triangle) < hair
+    }
+    [] => {
+      // The printed curve may be a hair nearer than the true one.
+      (base, across) = (stem[1] - place.outward * hair, place.outward.perpendicular() * 1.8)
+      tip = stem[1] + place.outward * (3.0 + hair)
+      expect @intrusion([base - across, tip, base + across]) > 0.0
+    }
+    else => panic("two triangles stand on it")
+  }
 
   depth = tape.length(stem)
   expect (stem[1] - stem[0]).dot(place.outward) > depth * 0.97 - hair
   expect depth < edge.margin + hair and @beyond_folds(stem[1]) < hair
   expect depth > edge.margin - hair or @beyond_folds(stem[1]) > -hair
+  triangles.size == 1
+}
+
+// Says of each notch whether it has a triangle.
+fn Found.expect_notches(self, garment: Pattern) -> List<Bool> {
+  var notches = List<Bool>()
+  for edge in @edges {
+    count = garment.sewing.seams[edge.seam else continue].notches
+    for i in 1..=count {
+      notches.push(@expect_notch(edge, edge.place(F64(i) / F64(count + 1))))
+    }
+  }
+
+  expect lines_of(@marks, :light).size == notches.size
+  expect lines_of(@marks, :filled).size == notches.count(has_triangle => has_triangle)
+  notches
 }
 
 test "on the pages, both edges of a seam have its notches, at the same shares of their lengths" {
@@ -221,23 +268,24 @@ test "on the pages, both edges of a seam have its notches, at the same shares of
   for seed in 40..80 {
     garment = garments.any_garment(seed)
     for found in find_pieces(garment, seed % garment.sizes.size) {
-      var total = 0
-      for edge in found.edges {
-        count = garment.sewing.seams[edge.seam else continue].notches
-        for i in 1..=count {
-          found.expect_notch(edge, edge.place(F64(i) / F64(count + 1)))
-        }
-
-        total += count
-      }
-
-      expect lines_of(found.marks, :filled).size == total
-        and lines_of(found.marks, :light).size == total
-      checked += total
+      checked += found.expect_notches(garment).size
     }
   }
 
   expect checked > 500
+}
+
+test "in a gap, a notch has its triangle just where that stays outside the stitching line" {
+  set_time_limit(120s)
+  var notches = List<Bool>()
+  for seed in 0..200 {
+    (garment, size) = (garments.with_a_gap(seed), seed % 4)
+    _ = pages.print(garment, "Gown", size) catch _ { continue }
+    notches += find_pieces(garment, size)[0].expect_notches(garment)
+  }
+
+  expect notches.count(has_triangle => has_triangle) > 200
+  expect notches.count(has_triangle => not has_triangle) > 30
 }
 
 // `seams` has each seam's lengths, once they've been held against the tape measure.
