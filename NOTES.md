@@ -1,8 +1,6 @@
 # Notes
 
 ## Open questions about the spec
-- **Where does a notch go in such a gap?** Its line starts at the right place, but its triangle is a
-  margin away, so in a narrow dart it's on the far side. It could instead be just a tick.
 - **What margin do two edges have once they're unpaired?** The selected one has the usual margin, and
   its partner has the one from before the pairing. They could instead both keep the seam's.
 - **Should an out-of-date PDF be removed?** None is. A size that was renamed, removed or can't be
@@ -40,6 +38,7 @@
 - The usual margin starts at 6 mm. A seam or a free edge may have its own, and only a free edge's may
   be 0. A new seam has the usual one, whatever its edges had.
 - A new seam has one notch. Notches divide an edge evenly, and are printed pointing outward.
+- A notch's triangle is left out if any of it would be inside the stitching line. Its line stays.
 - Seams are lettered in the order they were made, so unpairing one reletters those after it.
 - A fold is straight. The margins beside it stop at its line, and a notch there is printed on that
   line. A free edge that's left short of margin at its middle is labeled so on the page. A piece may

@@ -199,6 +199,8 @@ pub fn Draft.is_crowded(self, edge: Edge) -> Bool {
   false
 }
 
+pub fn Draft.stitching_sides(self) -> List<Side> { polygon.sides(ring(@edges)) }
+
 // The outer one comes first. A piece that has a fault has none.
 pub fn Draft.cutting_lines(self) -> List<List<Vec>> {
   if @fault is not none { return [] }

@@ -98,6 +98,21 @@ pub fn covers(ring: [Side], dot: Dot) -> Bool {
   is_inside
 }
 
+// Whether any of a triangle is inside a ring with these sides. Only touching it doesn't count.
+pub fn overlaps(ring: [Side], triangle: [Dot; 3]) -> Bool {
+  walls = sides(hull(triangle))
+  middle = Dot { x: triangle.sum(dot => dot.x) / 3, y: triangle.sum(dot => dot.y) / 3 }
+  ring.any(side => side.enters(walls)) or covers(ring, middle)
+}
+
+// The walls are those of a convex ring that runs counterclockwise. A side stays out of it just if
+// its own line, or one of theirs, keeps the two apart.
+fn Side.enters(self, walls: [Side]) -> Bool {
+  walls.all(wall => wall.leftness(@from) > 0 or wall.leftness(@to) > 0)
+    and walls.any(wall => @leftness(wall.from) > 0)
+    and walls.any(wall => @leftness(wall.from) < 0)
+}
+
 // The convex hull, counterclockwise. It has fewer than three dots if they're all in a line.
 pub fn hull(dots: [Dot]) -> Ring {
   rightward = dots.sorted_by(dot => (dot.x, dot.y))

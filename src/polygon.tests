@@ -20,3 +20,18 @@ test "a hull covers its dots, and only turns left" (corners: List<(u8, u8)>) {
   expect dots.all(dot => covers(around, dot) and around.all(side => side.leftness(dot) >= 0))
   expect not covers(around, Dot { x: -1, y: dots[0].y })
 }
+
+test "a triangle overlaps a ring if any of it is inside, and not if they only touch" {
+  (corners, wanted): (List<(Int, Int)>, Bool) = each(
+    ([(-9, -9), (9, -9), (0, 20)], true),  // It's wholly inside.
+    ([(-9, 5), (9, 5), (0, 20)], true),    // Only its tip is.
+    ([(-9, 4), (9, 4), (9, 5)], true),     // A strip crosses it, and covers none of its corners.
+    ([(-1, 1), (-9, 1), (-9, 2)], true),   // A point pokes into it.
+    ([(-9, 6), (9, 6), (0, 20)], false),
+    ([(-9, 0), (9, 0), (0, -9)], false),
+    ([(0, 6), (-3, 0), (-9, 9)], false),
+  )
+  triangle = ring([(-3, 0), (0, 6), (3, 0)])
+  around = if each(false, true) { ring(corners) } else { ring(corners).reversed() }
+  expect overlaps(sides(around), [triangle[0], triangle[1], triangle[2]]) == wanted
+}

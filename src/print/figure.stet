@@ -1,7 +1,9 @@
 // One piece as it's printed: its lines, its notches and its labels.
+import arrays
 import /src/draft { Draft, Edge }
-import /src/path { Bounds, Vec, vec }
+import /src/path { Bounds, Station, Vec, vec }
 import /src/pattern { Pattern }
+import /src/polygon { Dot, Side }
 import /src/seam_check
 import /src/sewing
 import /src/units { typed }
@@ -34,13 +36,10 @@ pub fn Figure.draw(self, garment: Pattern, shift: Vec, sheet: Vec, edit drawing:
     drawing.stroke(path.closed(line).map(at => at + shift), :heavy)
   }
 
+  stitching = @drafted.stitching_sides()
   for edge in @drafted.edges {
     if not edge.is_fold { drawing.stroke(edge.line.map(at => at + shift), :dashed) }
-    for notch in edge.notches {
-      margin = @drafted.margin_at(edge, notch)
-      draw_notch(edit drawing, notch.at + shift, @drafted.outward(notch), margin)
-    }
-
+    for notch in edge.notches { @draw_notch(edge, notch, stitching, shift, edit drawing) }
     @label_edge(garment, edge, shift, sheet, edit drawing)
   }
 
@@ -72,11 +71,23 @@ fn write_on_sheet(edit drawing: Drawing, sheet: Vec, center: Vec, text: Str, let
   drawing.write_centered(center.max(reach).min(sheet - reach), text, lettering)
 }
 
-fn draw_notch(edit drawing: Drawing, at: Vec, outward: Vec, margin: F64) {
-  on_cut = at + outward * margin
+// In a narrow dart, the triangle would land on the piece and cover a label, so it's left out.
+fn Figure.draw_notch(
+  self,
+  edge: Edge,
+  notch: Station,
+  stitching: [Side],
+  shift: Vec,
+  edit drawing: Drawing,
+) {
+  outward = @drafted.outward(notch)
+  on_cut = notch.at + outward * @drafted.margin_at(edge, notch)
+  drawing.stroke([notch.at + shift, on_cut + shift], :light)
+
   across = path.right_of(outward) * notch_half_width
-  drawing.stroke([at, on_cut], :light)
-  drawing.fill([on_cut - across, on_cut + outward * notch_height, on_cut + across])
+  triangle = [on_cut - across, on_cut + outward * notch_height, on_cut + across]
+  if polygon.overlaps(stitching, arrays.map(triangle, at => Dot.near(at))) { return }
+  drawing.fill(triangle.map(at => at + shift))
 }
 
 fn fitted(text: Str, width: F64, tallest: F64) -> F64 {
