@@ -221,3 +221,14 @@ test "whatever keys are pressed, the rules hold, the file reads back, and all ca
 
   expect user.state.garment == example.gown()
 }
+
+test "both edges have the usual margin once their seam is unpaired, or the other's piece is removed" {
+  var user = Desk(two_panels())
+  user.press("m0\r]m0\rs[\r")
+  user.press(each("", "]"))
+  expect user.screen("S").contains("Margin 6 mm") and user.screen("]").contains("Margin 6 mm")
+
+  user.press("u")
+  screen = user.screen("X")
+  expect screen.contains("Margin 6 mm") and screen.contains("Not paired")
+}
