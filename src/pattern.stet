@@ -52,6 +52,8 @@ pub type Pattern {
   claim every method except [release, remove_piece, remove_corner] {
     every fold in old @sewing.folds { @sewing.folds.has(fold) }
   }
+  // However a seam ends, its edges have the usual margin.
+  claim every method { sewing.resets_unsewn_edges(old @sewing, @sewing) }
 
 pub Pattern is Json { is_saved = true }
 

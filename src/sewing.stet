@@ -40,6 +40,7 @@ pub type Sewing {
   claim every method except [release] {
     every fold in old @folds { @folds.has(fold) }
   }
+  claim every method { resets_unsewn_edges(old self, self) }
 
 pub Sewing is Json
 
@@ -61,6 +62,18 @@ spec fn checks_the_same(one: Seam, other: Seam) -> Bool {
     and one.allowed_mismatch == other.allowed_mismatch
 }
 
+// An edge that was in a seam, and no longer is, has the usual margin.
+pub spec fn resets_unsewn_edges(was: Sewing, now: Sewing) -> Bool {
+  every seam in was.seams {
+    (any kept in now.seams { kept.first == seam.first and kept.second == seam.second })
+      or (has_usual_margin(now, seam.first) and has_usual_margin(now, seam.second))
+  }
+}
+
+spec fn has_usual_margin(sewn: Sewing, edge: EdgeId) -> Bool {
+  is_free(sewn, edge) and not sewn.free_margins.has(edge)
+}
+
 pub fn Sewing.new() -> Sewing { Sewing {} }
 
 // The position in `seams` of the seam that an edge is in.
@@ -80,6 +93,8 @@ pub fn Sewing.margin(self, edge: EdgeId) -> Length {
       result > 0 and result == (seam.margin else @usual_margin)
     }
   }
+
+  claim if has_usual_margin(self, edge) { result == @usual_margin }
 
   if @folds.has(edge) { return 0 }
   if @seam_of(edge) is some(index) { return @seams[index].margin else @usual_margin }
