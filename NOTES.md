@@ -1,8 +1,6 @@
 # Notes
 
 ## Open questions about the spec
-- **What margin do two edges have once they're unpaired?** The selected one has the usual margin, and
-  its partner has the one from before the pairing. They could instead both keep the seam's.
 - **Should an out-of-date PDF be removed?** None is. A size that was renamed, removed or can't be
   printed any more keeps its old PDF beside the new ones, and nothing on its pages says so.
 - **What if pattern.json is replaced while it's open,** as in a folder that's synced? The next change
@@ -36,7 +34,8 @@
 - A curve grows with the distance between its corners, and leaves them in the same directions in
   every size.
 - The usual margin starts at 6 mm. A seam or a free edge may have its own, and only a free edge's may
-  be 0. A new seam has the usual one, whatever its edges had.
+  be 0. A new seam has the usual one, whatever its edges had. However a seam ends, each edge that's
+  left has the usual one too.
 - A new seam has one notch. Notches divide an edge evenly, and are printed pointing outward.
 - A notch's triangle is left out if any of it would be inside the stitching line. Its line stays.
 - Seams are lettered in the order they were made, so unpairing one reletters those after it.

@@ -193,7 +193,12 @@ pub fn Pattern.remove_piece(edit self, index: Size) {
     (old @pieces)[index].corners.map(corner => corner.edge),
   )
 
-  for edge in @pieces[index].corners.map(corner => corner.edge) { @sewing.release(edge) }
+  for edge in @pieces[index].corners.map(corner => corner.edge) {
+    invariant sewing.resets_unsewn_edges(old @sewing, @sewing)
+
+    @sewing.release(edge)
+  }
+
   _ = @pieces.remove(index)
 }
 

@@ -135,7 +135,13 @@ pub spec fn is_free(sewn: Sewing, edge: EdgeId) -> Bool {
 pub fn Sewing.release(edit self, edge: EdgeId) {
   claim is_free(self, edge) and keeps_all_but(old self, self, [edge])
 
-  if @seam_of(edge) is some(index) { _ = @seams.remove(index) }
+  // A sewn edge may still have the margin from before it was paired.
+  if @seam_of(edge) is some(index) {
+    ended = @seams.remove(index)
+    _ = @free_margins.swap_remove(ended.first)
+    _ = @free_margins.swap_remove(ended.second)
+  }
+
   _ = @folds.swap_remove(edge)
   _ = @free_margins.swap_remove(edge)
 }

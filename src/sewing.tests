@@ -48,4 +48,12 @@ test "notches come and go on both edges together" {
   expect sewing.notch_count(side) == 0
 }
 
+test "a seam that was saved with its edges' old margins doesn't give them back" {
+  var sewing = json.decode_saved<Sewing>(
+    `{"seams":[{"first":1,"second":2}],"free_margins":[[1,0],[2,15],[4,10]]}`
+  )
+  sewing.release(each(side, other_side))
+  expect [side, other_side, hem].map(edge => sewing.margin(edge)) == [6, 6, 10]
+}
+
 expect [0, 25, 26, 701, 702].map(i => letter(i)) == ["A", "Z", "AA", "ZZ", "AAA"]
