@@ -197,3 +197,37 @@ test "wherever a save fails, the disk ends up with the pattern on the screen" wi
     expect saved_gown() == twin.state.garment
   })
 }
+
+// The screen as one line, so that a message can be found wherever it wraps.
+fn prose(program: HostProcess) -> Text { screen(program).words().list().join(" ") }
+
+fn press_and_read(program: HostProcess, keys: Str, expected: Str) {
+  program.type_text(keys)
+  expect becomes_true(2s, () => prose(program).contains(expected))
+}
+
+// The keys that draw two pairs of legs, from x = 50 to `inside` apart, and sew an inside leg of
+// each.
+fn trousers(inside: Str) -> Text {
+  "nLegs\r t50 0\rt50 70\rt{inside} 70\rt{inside} 0\rt120 0\rt120 150\rt0 150\r\r".repeat(2)
+    + "\ts[\t\r"
+}
+
+const too_narrow = "wasn't printed. Legs: a seam is in a gap too narrow for its margin."
+const old_pdf = "Its old PDF is still there."
+
+test "a size that's refused is said to have its old PDF, and the others are written again"
+    with scenarios {
+  scenarios.run(main, autostart: false, () => {
+    program = start()
+    press_and_read(program, trousers("64") + "P", "Wrote size-2000-g.pdf")
+    files = ["500", "1000", "1500", "2000"].map(grams => "gown/size-{grams}-g.pdf")
+    before = files.map(file => read_file(file) else panic("it was written"))
+
+    press(program, "]\t\t\tg1.5 0\r\tg1.5 0\r".repeat(2) + "w", "US Letter")
+    expect screen(program).lines()[1].trim() == "Size   500 g ✗  1000 g  1500 g (base)  2000 g"
+    press_and_read(program, "P", "500 g {too_narrow} {old_pdf} Wrote size-1000-g.pdf")
+    expect prose(program).count("Wrote") == 3
+    for size, file in files { expect (read_file(file) == before[size]) == (size == 0) }
+  })
+}
