@@ -214,7 +214,7 @@ fn trousers(inside: Str) -> Text {
 }
 
 const too_narrow = "wasn't printed. Legs: a seam is in a gap too narrow for its margin."
-const old_pdf = "Its old PDF is still there."
+const still_there = "Its old PDF is still there."
 
 test "a size that's refused is said to have its old PDF, and the others are written again"
     with scenarios {
@@ -226,8 +226,38 @@ test "a size that's refused is said to have its old PDF, and the others are writ
 
     press(program, "]\t\t\tg1.5 0\r\tg1.5 0\r".repeat(2) + "w", "US Letter")
     expect screen(program).lines()[1].trim() == "Size   500 g ✗  1000 g  1500 g (base)  2000 g"
-    press_and_read(program, "P", "500 g {too_narrow} {old_pdf} Wrote size-1000-g.pdf")
+    press_and_read(program, "P", "500 g {too_narrow} {still_there} Wrote size-1000-g.pdf")
     expect prose(program).count("Wrote") == 3
     for size, file in files { expect (read_file(file) == before[size]) == (size == 0) }
+  })
+}
+
+test "whatever stops a size from printing, its old PDF is mentioned if it has one, and left alone"
+    with scenarios {
+  set_time_limit(120s)
+  scenarios.run(main, autostart: false, () => {
+    (keys, is_disk_full) = each(
+      (trousers("58"), false),
+      (trousers("62"), false),
+      ("nBow\r t50 50\rt50 0\rt0 50\r\r", false),
+      (trousers("62.1"), true),
+    )
+    sizes = ["500", "1000", "1500", "2000"]
+    had_pdf =
+      each([false, false, false, false], [false, true, false, true], [true, true, true, true])
+    for size, grams in sizes {
+      if had_pdf[size] { write_file("gown/size-{grams}-g.pdf", "old") }
+    }
+
+    program = start()
+    press(program, keys + "w", "US Letter")
+    _ = tasks.sleep(1s)
+    if is_disk_full { main_host().edit_disk(disk => disk.free_bytes = 0) }
+    press_and_read(program, "P", "2000 g wasn't printed")
+    outcomes = prose(program).split_text(" g wasn't printed").list()[1..]
+    expect outcomes.map(outcome => outcome.contains(still_there)) == had_pdf
+    for size, grams in sizes {
+      expect read_file("gown/size-{grams}-g.pdf") == if had_pdf[size] { "old" } else { none }
+    }
   })
 }
