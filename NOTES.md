@@ -1,8 +1,6 @@
 # Notes
 
 ## Open questions about the spec
-- **Should an out-of-date PDF be removed?** None is. A size that was renamed, removed or can't be
-  printed any more keeps its old PDF beside the new ones, and nothing on its pages says so.
 - **What if pattern.json is replaced while it's open,** as in a folder that's synced? The next change
   is saved over it with no warning. The program could instead keep the other file beside its own.
 
@@ -52,6 +50,8 @@
 - A size isn't printed if a piece in it touches or crosses itself, passes its own fold, has been
   graded inside out, has a seam that a fold leaves short of margin at its middle, or has a crowded
   seam. The screen gives the first of those that applies.
+- Printing writes a PDF for each size, and no PDF is ever removed. If a size isn't printed and its PDF
+  is already there, the message says so. A renamed or removed size's PDF stays with no message.
 - A piece that fits a page is never split, and no piece is turned.
 - Each page's heading lists the letters of the mismatched seams, or counts them if they won't fit.
 - Only Latin-1 prints. Any other character is a "?" on the pages, with no warning.

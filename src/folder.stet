@@ -21,9 +21,18 @@ pub fn save(folder: Path, garment: Pattern) { io.save("{folder}/{pattern_file}",
 
 pub data Printed { file: Text, page_count: Size }
 
+fn pdf_file(size: Str) -> Text { "size-{pattern.file_word(size)}.pdf" }
+
+pub fn has_pdf(folder: Path, size: Str) -> Bool {
+  io.stat("{folder}/{pdf_file(size)}")?.kind == :file
+}
+
 pub fn print_size(folder: Path, garment: Pattern, size: Size) -> Printed {
+  claim before io.save(_, _, _) { pages.print(size: size) returned _ }
+  claim never uses files except [io.save]
+
   printout = pages.print(garment, title(folder), size)
-  file = "size-{pattern.file_word(garment.sizes[size])}.pdf"
+  file = pdf_file(garment.sizes[size])
   io.save("{folder}/{file}", printout.pdf)
   Printed { file, page_count: printout.page_count }
 }

@@ -87,15 +87,22 @@ fn autosave(home: Path, edit state: State) {
   }
 }
 
+// What to add if this size isn't printed, so that its old PDF doesn't pass for a new one.
+fn old_pdf_warning(home: Path, size: Str) -> Text {
+  has_pdf = folder.has_pdf(home, size) catch _ { return " An old PDF may still be there." }
+  if has_pdf { " Its old PDF is still there." } else { "" }
+}
+
 // Prints each size that was asked for, and says what became of it.
 fn print_requested(home: Path, edit editor: App) {
   var outcomes = List<Text>(), is_all_well = true
   for size in replace(edit editor.sizes_to_print, []) {
     name = editor.garment.sizes[size]
+    old_pdf = old_pdf_warning(home, name)
     printed = folder.print_size(home, editor.garment, size) catch e {
       outcomes.push(match e {
-        pages.Unprintable(problem) => "{name} wasn't printed. {problem.reason}."
-        io.Error(problem) => "{name} wasn't printed: {problem}."
+        pages.Unprintable(problem) => "{name} wasn't printed. {problem.reason}.{old_pdf}"
+        io.Error(problem) => "{name} wasn't printed: {problem}.{old_pdf}"
       })
 
       is_all_well = false
