@@ -261,3 +261,52 @@ test "whatever stops a size from printing, its old PDF is mentioned if it has on
     }
   })
 }
+
+// Opens a folder, types the keys and quits.
+fn visit(home: Str, keys: Str) {
+  program = start_command(home, has_terminal: true)
+  program.type_text("{keys}q")
+  expect program.wait_for_exit(2s) == 0
+}
+
+fn earlier_copy(number: Int) -> Text? { read_file("gown/earlier/{number}/pattern.json") }
+
+test "a piece that's removed just before quitting is still in a copy of the file" with scenarios {
+  scenarios.run(main, autostart: false, () => {
+    visit("gown", "e")
+    expect earlier_copy(1) is none
+    yesterday = read_file("gown/pattern.json")
+    visit("gown", "X")
+    expect earlier_copy(1) == yesterday
+    press(start_command("gown/earlier/1", has_terminal: true), "", "Front  Back  Sleeve")
+
+    today = read_file("gown/pattern.json")
+    visit("gown", "P")
+    expect earlier_copy(2) is none
+
+    program = start()
+    program.type_text("M7\r")
+    _ = tasks.sleep(1s)
+    program.type_text("M8\rq")
+    expect program.wait_for_exit(1s) == 0 and saved_gown()?.sewing.usual_margin == 8
+    expect [1, 2, 3].map(number => earlier_copy(number)) == [yesterday, today, none]
+  })
+}
+
+const replaced = "pattern.json was replaced while it was open. That file is kept in"
+
+test "a file that arrives while the pattern is open is kept, and the screen says where"
+    with scenarios {
+  scenarios.run(main, autostart: false, () => {
+    program = start()
+    program.type_text("e")
+    _ = tasks.sleep(1s)
+    write_file("gown/pattern.json", "not a pattern")
+    press(program, "M7\r", "{replaced} earlier/1.")
+    expect earlier_copy(1) == "not a pattern"
+
+    var gown = example.gown()
+    gown.set_usual_margin(7)
+    expect saved_gown() == gown
+  })
+}
