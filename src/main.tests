@@ -1,4 +1,5 @@
 // These tests run the real main on a simulated machine, with a terminal and a disk.
+import random
 import tasks
 import extra/tui
 import server/scenarios {
@@ -6,6 +7,7 @@ import server/scenarios {
 }
 import ./example
 import ./ui/desk { Desk }
+import ./units { Mm }
 
 fn screen(program: HostProcess) -> Text {
   var pane = tui.Pane.new(80, 24, 0)
@@ -308,5 +310,74 @@ test "a file that arrives while the pattern is open is kept, and the screen says
     var gown = example.gown()
     gown.set_usual_margin(7)
     expect saved_gown() == gown
+  })
+}
+
+// Makes a change, which the disk may keep from being saved for a second, at any step of the save.
+fn change_margin(program: HostProcess, margin: Int, edit rng: random.Rng) {
+  (trouble, steps) = (rng.below(5), rng.below(14))
+  main_host().edit_disk(disk => match trouble {
+    0 => disk.free_bytes = steps * 1500
+    1 => disk.syncs_before_failure = steps
+    2 => disk.failing_changes = [steps]
+    else => {}
+  })
+
+  program.type_text("M{margin}\r")
+  _ = tasks.sleep(1s)
+  main_host().edit_disk(disk => {
+    disk.free_bytes = 1 << 30
+    disk.syncs_before_failure = none
+    disk.failing_changes = []
+  })
+
+  _ = tasks.sleep(1s)
+  expect saved_gown()?.sewing.usual_margin == Mm(margin)
+}
+
+test "whatever arrives and however saves fail, just the files that a run didn't write are kept, once each"
+    with scenarios {
+  set_time_limit(120s)
+  scenarios.run(main, autostart: false, () => {
+    var rng = random.new(u64(each(0..20))), program = start()
+    var copies = List<Text>(), is_own = false, has_arrived = false, last_arrival: Int? = none
+    for step in 0..30 {
+      _ = tasks.sleep(100ms)
+      before = read_file("gown/pattern.json")
+      match rng.below(8) {
+        0 | 1 => {
+          arrivals = ["", "notes {step}", folder.to_json(example.gown())] + copies
+          arrival = arrivals[rng.below(arrivals.size)]
+          if arrival == before { continue }
+          write_file("gown/pattern.json", arrival)
+          (is_own, has_arrived) = (false, true)
+        }
+        2 => if before is not none { scenarios.remove_file("gown/pattern.json") }
+        3 | 4 => if before is none or saved_gown() is not none {
+          program.type_text("q")
+          expect program.wait_for_exit(1s) == 0
+          program = start()
+          (is_own, has_arrived, last_arrival) = (false, false, none)
+        }
+        else => {
+          change_margin(program, 10 + step, edit rng)
+          if before is some(lost) and not is_own {
+            copies.push(lost)
+            if has_arrived { last_arrival = copies.size }
+          }
+
+          is_own = true
+          told = if last_arrival is some(number) {
+            "{replaced} earlier/{number}."
+          } else {
+            replaced
+          }
+
+          expect screen(program).contains(told) == (last_arrival is not none)
+        }
+      }
+
+      for i in 0..=copies.size { expect earlier_copy(i + 1) == copies.get(i) }
+    }
   })
 }
