@@ -1,8 +1,9 @@
 # Notes
 
 ## Open questions about the spec
-- **What if pattern.json is replaced while it's open,** as in a folder that's synced? The next change
-  is saved over it with no warning. The program could instead keep the other file beside its own.
+- **Should the file that was opened be copied, if it's replaced or deleted from outside before my
+  first change?** It isn't, since this program never saves over it. So a piece that I then remove comes
+  back only by undo. It could instead be copied too.
 
 ## Rules that must always hold
 1. If two edges that I paired differ by more than I allowed, along the stitching line, I'm told in
@@ -15,6 +16,7 @@
 6. The pages, taped together, give every piece whole and at its true size.
 7. I don't lose my pattern: not to a wrong key, a crash, or a file that can't be read.
 8. A size with a crowded seam is flagged and never printed, and the other sizes aren't held back.
+9. A pattern that was in the folder is never saved over without a copy, unless this run wrote it.
 
 ## Other rules
 - Lengths are typed, and seams are compared, in tenths of a millimeter. A comma is a decimal point,
@@ -58,5 +60,11 @@
 - Undo ends at quitting, and a sketch that isn't finished is never saved.
 - Changes are saved within a quarter of a second, before printing, and at any exit. If that last save
   fails, the pattern is printed on the terminal.
+- A file counts as this run's own if it has the very bytes that the run last saved, or tried to. One
+  that can't be read for its copy isn't saved over. A save that's tried again makes no second copy.
+- A copy is made in earlier/.unfinished, and gets its number once it's whole. Any name in earlier that's
+  all digits counts as a number.
+- The line about the latest file that arrived stays on the screen for the rest of the run. Each one
+  is also reported on the terminal at exit.
 - A folder is open in one window at a time. If its pattern.json can't be read, it isn't opened, and
   the file is left alone.

@@ -4,18 +4,68 @@ import ./fixtures { sewn_panels }
 
 with Fs, Disk, FileInfo, FileControl = FakeDisk.new()
 
-test "a pattern reads back as it was saved" {
-  expect load(".") is none
-  save(".", example.gown())
-  expect load(".") == example.gown()
+// Opens the folder, and saves a pattern in it.
+fn replace_with(garment: Pattern) {
+  var history = load(".").1
+  save(".", garment, edit history)
 }
 
-test "a power cut during a save leaves the old pattern or the new one" {
-  save(".", sewn_panels())
-  Disk.power_loss_after = each(0..10)
-  save(".", example.gown()) catch _ {}
+test "a pattern reads back as it was saved" {
+  expect load(".").0 is none
+  replace_with(example.gown())
+  expect load(".").0 == example.gown()
+}
+
+test "a power cut during a save leaves the old pattern, or the new one and a copy of the old" {
+  replace_with(sewn_panels())
+  changes = each(0..25)
+  Disk.power_loss_after = changes
+  replace_with(example.gown()) catch _ { expect changes < 24 }
   Disk.restart(each(0..10))
-  expect load(".") == sewn_panels() or load(".") == example.gown()
+  expect load(".").0 == sewn_panels() or load(".").0 == example.gown()
+  if load(".").0 != sewn_panels() or io.exists("./earlier/1") {
+    expect load("./earlier/1").0 == sewn_panels()
+  }
+}
+
+test "a copy has the exact bytes, and the number after the highest, and leaves the others alone" {
+  (names, next): (List<Text>, Text) = each(
+    ([], "1"),
+    (["notes", "-4", "7a"], "1"),
+    (["1", "9", "10"], "11"),
+    (["007"], "8"),
+    (["99999999999999999999"], "100000000000000000000"),
+  )
+  var history = load(".").1
+  for name in names { Fs.files["earlier/{name}/pattern.json"] = copy name.bytes }
+  damaged: List<u8> = [0xff, 0, '\r', '\n']
+  io.save("./pattern.json", damaged)
+  save(".", sewn_panels(), edit history)
+  expect io.read("./earlier/{next}/pattern.json") == damaged
+  expect io.list_names("./earlier").size == names.size + 1
+    and history.arrivals == ["earlier/{next}"]
+  for name in names { expect io.read_text("./earlier/{name}/pattern.json") == name }
+}
+
+test "a file that can't be read for a copy isn't saved over" {
+  var history = load(".").1
+  io.save("./pattern.json", "private")
+  Fs.failing_calls = [0]
+  expect save(".", sewn_panels(), edit history) fails io.Error(_)
+  expect io.read_text("./pattern.json") == "private"
+}
+
+test "a copy that's deleted before the save is tried again is made again" {
+  replace_with(sewn_panels())
+  var history = load(".").1
+  Fs.free_bytes = to_json(sewn_panels()).size + 100
+  expect save(".", example.gown(), edit history) fails io.Error { reason: :full, .. }
+  expect load("./earlier/1").0 == sewn_panels()
+
+  io.remove_tree("./earlier")
+  Fs.free_bytes = 1 << 30
+  save(".", example.gown(), edit history)
+  expect load("./earlier/1").0 == sewn_panels()
 }
 
 test "a file that was edited to break a rule is refused" {

@@ -28,14 +28,14 @@ type Failure { message: LogLine }
 
 // `saved` is the pattern that the folder holds. It's none after a save has failed, since that may
 // have left either the old pattern or the new one.
-type State { editor: App, saved: Pattern? }
+type State { editor: App, saved: Pattern?, history: folder.History }
 
 // A pattern that couldn't be read, or that another window has open, is never written over.
-claim before folder.save(_, _) { io.lock returned _ and folder.load returned _ }
+claim before folder.save(_, _, _) { io.lock returned _ and folder.load returned _ }
 claim never uses files except [files.read, lock, folder.save, folder.print_size]
 
-fn open(home: Path) -> Pattern {
-  found = folder.load(home) catch e {
+fn open(home: Path) -> State {
+  (found, history) = folder.load(home) catch e {
     fail match e {
       io.Error(problem) => Failure { message: "can't read the pattern: {problem}" }
       json.Error(problem) => Failure {
@@ -44,7 +44,8 @@ fn open(home: Path) -> Pattern {
     }
   }
 
-  found else Pattern.new()
+  saved = found else Pattern.new()
+  State { editor: App.new(saved), saved, history }
 }
 
 // Two editors on one folder would each save over the other's work.
@@ -64,15 +65,19 @@ fn lock(home: Path) -> io.Lock {
 fn save_changes(home: Path, edit state: State) {
   claim if succeeds {
     old state.saved == old state.editor.garment
-      or any folder.save(_, written) returned _ { identical(written, old state.editor.garment) }
+      or any folder.save(_, written, _) returned _ { identical(written, old state.editor.garment) }
   }
 
   claim if fails { state.saved is none }
 
   if state.editor.garment == state.saved { return }
   state.saved = none
-  folder.save(home, state.editor.garment)
+  folder.save(home, state.editor.garment, edit state.history)
   state.saved = state.editor.garment
+}
+
+fn arrival_message(place: Str) -> Text {
+  "pattern.json was replaced while it was open. That file is kept in {place}."
 }
 
 // After a failure, the user is told and can carry on, and the save is tried again.
@@ -84,6 +89,7 @@ fn autosave(home: Path, edit state: State) {
   if is_behind and (is_about_to_print or ui.every("save", save_interval)) {
     state.editor.save_failure = none
     save_changes(home, edit state) catch e { state.editor.save_failure = "{e}" }
+    state.editor.arrival = state.history.arrivals.last().map(place => arrival_message(place))
   }
 }
 
@@ -140,11 +146,16 @@ fn run_on_screen(home: Path, edit state: State) -> ui.Ending {
   ending
 }
 
+// The screen is gone by now, so a file that this save finds can only be reported on the terminal.
 fn save_at_exit(home: Path, edit state: State) {
+  var failure: Failure? = none
   save_changes(home, edit state) catch e {
     Console.print(folder.to_json(state.editor.garment))
-    fail Failure { message: "can't save the pattern, so it's printed above: {e}" }
+    failure = Failure { message: "can't save the pattern, so it's printed above: {e}" }
   }
+
+  for place in state.history.arrivals { io.print_error(arrival_message(place)) }
+  if failure is some(reason) { fail reason }
 }
 
 fn run(home: Path) -> ui.Ending {
@@ -153,8 +164,7 @@ fn run(home: Path) -> ui.Ending {
   claim after run_on_screen failed _ { save_changes called }
 
   _lock = lock(home)
-  saved = open(home)
-  var state = State { editor: App.new(saved), saved }
+  var state = open(home)
   ending = run_on_screen(home, edit state) catch failure {
     save_at_exit(home, edit state)
     fail failure

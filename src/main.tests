@@ -156,19 +156,22 @@ test "a change is saved within a quarter of a second, while the keys keep coming
 test "a change that's undone after its save failed halfway doesn't stay on the disk"
     with scenarios {
   scenarios.run(main, autostart: false, () => {
-    write_file("gown/pattern.json", folder.to_json(example.gown()))
     program = start()
-    press(program, "", "Sleeve")
+    program.type_text("e")
+    _ = tasks.sleep(1s)
 
     // The new file is synced and takes the old one's place, and then the folder can't be synced.
     main_host().edit_disk(disk => disk.syncs_before_failure = 1)
     press(program, "X", "Not saved")
+    expect saved_gown()?.pieces.size == 2
     press(program, "u", "Front")
     main_host().edit_disk(disk => disk.syncs_before_failure = none)
     program.type_text("q")
     expect program.wait_for_exit(1s) == 0 and saved_gown() == example.gown()
   })
 }
+
+const most_calls = 70
 
 test "wherever a save fails, the disk ends up with the pattern on the screen" with scenarios {
   set_time_limit(120s)
@@ -177,11 +180,12 @@ test "wherever a save fails, the disk ends up with the pattern on the screen" wi
     program = start()
     press(program, "", "Sleeve")
 
-    // A save makes fewer than 25 calls.
-    good_calls = each(0..25)
+    // A save, with its copy of the file that was opened, makes fewer calls than this.
+    good_calls = each(0..=most_calls)
     main_host().edit_disk(disk => disk.failing_calls = [good_calls])
     program.type_text("X")
-    _ = becomes_true(400ms, () => screen(program).contains("Not saved"))
+    has_failed = becomes_true(400ms, () => screen(program).contains("Not saved"))
+    expect good_calls < most_calls or not has_failed
     main_host().edit_disk(disk => disk.failing_calls = [])
 
     next = each("", "u", "ur", "X")
@@ -197,6 +201,7 @@ test "wherever a save fails, the disk ends up with the pattern on the screen" wi
     var twin = Desk(example.gown())
     twin.press("X{next}")
     expect saved_gown() == twin.state.garment
+    expect earlier_copy(1) == folder.to_json(example.gown()) and earlier_copy(2) is none
   })
 }
 
@@ -276,9 +281,10 @@ fn earlier_copy(number: Int) -> Text? { read_file("gown/earlier/{number}/pattern
 test "a piece that's removed just before quitting is still in a copy of the file" with scenarios {
   scenarios.run(main, autostart: false, () => {
     visit("gown", "e")
-    expect earlier_copy(1) is none
+    main_host().edit_disk(disk => { expect not disk.is_folder("gown/earlier") })
     yesterday = read_file("gown/pattern.json")
     visit("gown", "X")
+    main_host().edit_disk(disk => { expect disk.is_folder("gown/earlier") })
     expect earlier_copy(1) == yesterday
     press(start_command("gown/earlier/1", has_terminal: true), "", "Front  Back  Sleeve")
 
@@ -310,6 +316,37 @@ test "a file that arrives while the pattern is open is kept, and the screen says
     var gown = example.gown()
     gown.set_usual_margin(7)
     expect saved_gown() == gown
+  })
+}
+
+test "a file's arrival is still told after more keys, a printing or a quick exit" with scenarios {
+  scenarios.run(main, autostart: false, () => {
+    program = start()
+    program.type_text("e")
+    _ = tasks.sleep(1s)
+    write_file("gown/pattern.json", "first")
+    press(program, "wp", "Wrote")
+    press(program, "\t", "Corner 2")
+    expect screen(program).contains("{replaced} earlier/1.")
+
+    write_file("gown/pattern.json", "second")
+    program.type_text("wq")
+    expect program.wait_for_exit(1s) == 0 and earlier_copy(2) == "second"
+    expect program.terminal_output().trim().ends_with("{replaced} earlier/2.")
+  })
+}
+
+test "if the copy can't be made, the file is left alone and the save fails" with scenarios {
+  scenarios.run(main, autostart: false, () => {
+    visit("gown", "e")
+    yesterday = read_file("gown/pattern.json")
+    write_file("gown/earlier", "a plain file")
+    program = start()
+    press(program, "X", "Not saved")
+    program.type_text("q")
+    expect program.wait_for_exit(1s) == 1 and program.terminal_output().contains(`"name": "Sleeve"`)
+    expect read_file("gown/pattern.json") == yesterday
+      and read_file("gown/earlier") == "a plain file"
   })
 }
 

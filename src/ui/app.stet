@@ -59,6 +59,8 @@ pub type App {
   pub notice: Notice? = none,
   // Why the latest changes aren't on the disk.
   pub save_failure: Text? = none,
+  // Says that the file was replaced from outside. No key clears it, since one may be held down.
+  pub arrival: Text? = none,
   // The sizes that the user has asked for, which the caller takes and prints.
   pub sizes_to_print: List<Size> = [],
   // These are frozen because the whole App is copied at every key.

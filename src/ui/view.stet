@@ -32,6 +32,7 @@ pub fn show(edit state: App) {
     })
   }
 
+  if state.arrival is some(message) { ui.text(message, style: styles.wrong) }
   if state.save_failure is some(reason) { ui.text("Not saved: {reason}", style: styles.wrong) }
   status_line(state)
   ui.label(key_hints(state.mode), style: styles.muted)
