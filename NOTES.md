@@ -2,8 +2,8 @@
 
 ## Open questions about the spec
 - **Should the file that was opened be copied, if it's replaced or deleted from outside before my
-  first change?** It isn't, since this program never saves over it. So a piece that I then remove comes
-  back only by undo. It could instead be copied too.
+  first change?** It isn't, since this program never saves over it. So a piece that I then remove
+  comes back only by undo. It could instead be copied too.
 
 ## Rules that must always hold
 1. If two edges that I paired differ by more than I allowed, along the stitching line, I'm told in
@@ -43,7 +43,8 @@
   line. A free edge that's left short of margin at its middle is labeled so on the page. A piece may
   have several folds.
 - An edge whose middle faces a corner exactly is crowded if either of that corner's edges crowds it.
-- A crowded free edge is labeled "no room for margin" even if its margin is 0, or is stopped by a fold.
+- A crowded free edge is labeled "no room for margin" even if its margin is 0, or is stopped by a
+  fold.
 - A corner may be up to 0.5 mm past a fold's line, since corners are rounded, and the margins then
   stop level with it.
 - A sharp corner's margin is squared off, two margins beyond the corner.
@@ -62,8 +63,8 @@
   fails, the pattern is printed on the terminal.
 - A file counts as this run's own if it has the very bytes that the run last saved, or tried to. One
   that can't be read for its copy isn't saved over. A save that's tried again makes no second copy.
-- A copy is made in earlier/.unfinished, and gets its number once it's whole. Any name in earlier that's
-  all digits counts as a number.
+- A copy is made in earlier/.unfinished, and gets its number once it's whole. Any name in earlier
+  that's all digits counts as a number.
 - The line about the latest file that arrived stays on the screen for the rest of the run. Each one
   is also reported on the terminal at exit.
 - A folder is open in one window at a time. If its pattern.json can't be read, it isn't opened, and
