@@ -99,7 +99,9 @@ pub fn covers(ring: [Side], dot: Dot) -> Bool {
 }
 
 // Whether any of a triangle is inside a ring with these sides. Only touching it doesn't count.
-pub fn overlaps(ring: [Side], triangle: [Dot; 3]) -> Bool {
+pub fn overlaps(ring: [Side], triangle: [Dot]) -> Bool {
+  require triangle.size == 3
+
   walls = sides(hull(triangle))
   middle = Dot { x: triangle.sum(dot => dot.x) / 3, y: triangle.sum(dot => dot.y) / 3 }
   ring.any(side => side.enters(walls)) or covers(ring, middle)

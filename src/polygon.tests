@@ -33,5 +33,5 @@ test "a triangle overlaps a ring if any of it is inside, and not if they only to
   )
   triangle = ring([(-3, 0), (0, 6), (3, 0)])
   around = if each(false, true) { ring(corners) } else { ring(corners).reversed() }
-  expect overlaps(sides(around), [triangle[0], triangle[1], triangle[2]]) == wanted
+  expect overlaps(sides(around), triangle) == wanted
 }

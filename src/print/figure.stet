@@ -1,5 +1,4 @@
 // One piece as it's printed: its lines, its notches and its labels.
-import arrays
 import /src/draft { Draft, Edge }
 import /src/path { Bounds, Station, Vec, vec }
 import /src/pattern { Pattern }
@@ -86,7 +85,7 @@ fn Figure.draw_notch(
 
   across = path.right_of(outward) * notch_half_width
   triangle = [on_cut - across, on_cut + outward * notch_height, on_cut + across]
-  if polygon.overlaps(stitching, arrays.map(triangle, at => Dot.near(at))) { return }
+  if polygon.overlaps(stitching, triangle.map(at => Dot.near(at))) { return }
   drawing.fill(triangle.map(at => at + shift))
 }
 
