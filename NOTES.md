@@ -1,29 +1,44 @@
 # Notes
 
 ## Open questions about the spec
-- **Should the file that was opened be copied, if it's replaced or deleted from outside before my
-  first change?** It isn't, since this program never saves over it. So a piece that I then remove
-  comes back only by undo. It could instead be copied too.
+None.
 
 ## Rules that must always hold
-1. If two edges that I paired differ by more than I allowed, along the stitching line, I'm told in
-   every size where they do, and in no other.
-2. Two edges that I paired have the same number of notches, and the notches meet when I sew.
+1. A band is flagged in just the sizes where it's further from its wanted length than I allowed,
+   along the stitching line.
+2. Each edge of a run has as many notches as its part of the band. With the band stretched or
+   gathered evenly along its run, every notch meets its partner, and every join mark meets the end of
+   an edge, in every size.
 3. An edge on a fold never gets a margin.
-4. Every edge that I sew has its whole margin, and its partner has the same one. The exceptions are
-   a dart, the end of an edge beside a fold, and a gap that README.md's rule doesn't find.
+4. Every edge that I sew has its whole margin, and all of a seam's edges have the same one. The
+   exceptions are a dart, the end of an edge beside a fold, and a gap that README.md's rule doesn't
+   find.
 5. Each corner moves from one size to the next by just what I set.
 6. The pages, taped together, give every piece whole and at its true size.
 7. I don't lose my pattern: not to a wrong key, a crash, or a file that can't be read.
 8. A size with a crowded seam is flagged and never printed, and the other sizes aren't held back.
 9. A pattern that was in the folder is never saved over without a copy, unless this run wrote it.
+10. Once made, a run's edges and their order never change.
 
 ## Other rules
 - Lengths are typed, and seams are compared, in tenths of a millimeter. A comma is a decimal point,
   so 1,200 is 1.2 mm.
 - Each seam has its own allowed mismatch, which starts at 2 mm. A difference of exactly that much is
   allowed. A mismatch is flagged on the screen and on the pages, and the size still prints.
-- An edge has one partner. To sew it to two others, split it with a corner and pair each part.
+- A seam joins one edge, its band, to a run of 1 to 20 edges, which may repeat. The band is the edge
+  where s was pressed, in seams that were saved before there were runs too. An edge is in one seam at
+  most.
+- While a run is chosen, a fold, an edge in another seam, the band and a 21st edge are refused, and
+  the run is kept. Making the seam is one undo.
+- The wanted length is the seam's percent of the run, to the nearest tenth, with a half rounded up.
+  The run's length is the sum of its edges' lengths as shown, counting repeats. The percent is a whole
+  number from 50 to 300, and starts at 100.
+- A seam of two edges at 100 percent shows no percent, and if it's flagged, each edge says how much too
+  long or short it is. In any other seam the band says so, and the run's edges say "check the band".
+- The band has a part for each edge of the run, in order from its first corner. The parts are in
+  proportion to the edges' lengths before rounding, so that the marks don't drift along a long run.
+  If there are several, each names the piece that it's sewn to, shortened if need be.
+- For narrow gaps, a band and an edge of its run are sewn to each other. Two edges of a run aren't.
 - Corners are within 2 m of the origin in every size, other lengths are at most 4 m, a seam has 0 to
   99 notches, and a curve's handle reaches at most twice the distance between its corners, each way.
 - A new pattern has the sizes 500 g, 1000 g, 1500 g (the base) and 2000 g, and prints on A4.
@@ -36,7 +51,8 @@
 - The usual margin starts at 6 mm. A seam or a free edge may have its own, and only a free edge's may
   be 0. A new seam has the usual one, whatever its edges had. However a seam ends, each edge that's
   left has the usual one too.
-- A new seam has one notch. Notches divide an edge evenly, and are printed pointing outward.
+- A new seam has one notch. Notches divide each edge of the run evenly, and each part of the band,
+  and are printed pointing outward.
 - A notch's triangle is left out if any of it would be inside the stitching line. Its line stays.
 - Seams are lettered in the order they were made, so unpairing one reletters those after it.
 - A fold is straight. The margins beside it stop at its line, and a notch there is printed on that
@@ -48,8 +64,9 @@
 - A corner may be up to 0.5 mm past a fold's line, since corners are rounded, and the margins then
   stop level with it.
 - A sharp corner's margin is squared off, two margins beyond the corner.
-- A paired edge has to be unpaired before it's split or loses a corner. Removing a piece removes its
-  seams. Removing a corner leaves a straight edge, which is treated as the edge before it was.
+- An edge in a seam has to be unpaired before it's split, loses a corner or goes on a fold. Unpairing
+  any of a seam's edges, or removing any of their pieces, ends the whole seam.
+- Removing a corner leaves a straight edge, which is treated as the edge before it was.
 - A size isn't printed if a piece in it touches or crosses itself, passes its own fold, has been
   graded inside out, has a seam that a fold leaves short of margin at its middle, or has a crowded
   seam. The screen gives the first of those that applies.
@@ -63,6 +80,8 @@
   fails, the pattern is printed on the terminal.
 - A file counts as this run's own if it has the very bytes that the run last saved, or tried to. One
   that can't be read for its copy isn't saved over. A save that's tried again makes no second copy.
+- If the file that was opened is replaced or deleted from outside before the first change, it isn't
+  copied, since this program never saves over it.
 - A copy is made in earlier/.unfinished, and gets its number once it's whole. Any name in earlier
   that's all digits counts as a number.
 - The line about the latest file that arrived stays on the screen for the rest of the run. Each one
