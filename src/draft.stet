@@ -63,7 +63,7 @@ fn draft_edge(drawn: Piece, corner: Size, size: Size, sewn: Sewing) -> Edge {
 spec fn is_as_sewn(edge: Edge, sewn: Sewing) -> Bool {
   (if sewn.folds.has(edge.id) { edge.is_fold and edge.margin == 0 } else { not edge.is_fold })
     and every index, seam in sewn.seams {
-      if seam.first == edge.id or seam.second == edge.id {
+      if sewing.is_in(seam, edge.id) {
         edge.seam == index
           and edge.notches.size == seam.notches
           and edge.margin > 0

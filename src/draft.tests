@@ -95,7 +95,7 @@ test "a notch on a curve is on the curve" {
 test "near a fold, the margin at a notch reaches only to the fold's line" {
   var garment = one_piece(each("0 0; 80 0; 30 140; 0 100", "0 0; -80 0; -30 140; 0 100"))
   garment.place_on_fold(spot(0, 3))
-  garment.pair(spot(0, 2), spot(0, 0))
+  garment.pair(spot(0, 2), [spot(0, 0)])
   garment.set_margin(spot(0, 2), 20)
   garment.add_notches(spot(0, 2), 2)
   drafted = Draft.new(garment, 0, 0)
@@ -123,12 +123,12 @@ test "the notches meet when a seam is sewn, whichever ends are pinned together" 
     garment = garments.any_garment(seed)
     for seam in garment.sewing.seams {
       for size in 0..garment.sizes.size {
-        ones = notch_distances(garment, seam.first, size)
-        others = notch_distances(garment, seam.second, size)
+        ones = notch_distances(garment, seam.band, size)
+        others = notch_distances(garment, seam.run[0], size)
         expect ones.size == seam.notches and others.size == seam.notches
 
-        length = tape.edge_length(garment, seam.first, size)
-        ease = length / tape.edge_length(garment, seam.second, size)
+        length = tape.edge_length(garment, seam.band, size)
+        ease = length / tape.edge_length(garment, seam.run[0], size)
         for i, along in ones {
           slack = 0.02 * (1.0 + ease)
           expect (along - others[i] * ease).abs() < slack

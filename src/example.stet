@@ -51,11 +51,11 @@ pub fn gown() -> Pattern {
   add(edit garment, "Back", body(back_neck, 190))
   add(edit garment, "Sleeve", sleeve)
 
-  garment.pair(of_front(1), of_back(1))
-  garment.pair(of_front(3), of_back(3))
-  garment.pair(of_front(2), of_sleeve(2))
-  garment.pair(of_back(2), of_sleeve(3))
-  garment.pair(of_sleeve(1), of_sleeve(4))
+  garment.pair(of_front(1), [of_back(1)])
+  garment.pair(of_front(3), [of_back(3)])
+  garment.pair(of_front(2), [of_sleeve(2)])
+  garment.pair(of_back(2), [of_sleeve(3)])
+  garment.pair(of_sleeve(1), [of_sleeve(4)])
 
   // By custom, two notches mark the back of an armhole.
   garment.add_notches(of_back(2), 1)

@@ -25,6 +25,6 @@ pub fn two_panels() -> Pattern {
 // The Front's right edge is sewn to the Back's left.
 pub fn sewn_panels() -> Pattern {
   var panels = two_panels()
-  panels.pair(spot(0, 1), spot(1, 3))
+  panels.pair(spot(0, 1), [spot(1, 3)])
   panels
 }

@@ -1,6 +1,8 @@
 import system { FakeDisk }
 import ./example
 import ./fixtures { sewn_panels }
+import ./piece { EdgeId }
+import ./sewing { Seam }
 
 with Fs, Disk, FileInfo, FileControl = FakeDisk.new()
 
@@ -74,8 +76,16 @@ test "a file that was edited to break a rule is refused" {
     (`"folds":[6]`, `"folds":[5]`),  // A fold is curved.
     (`"folds":[6]`, `"folds":[99]`),
     (`"folds"`, `"flods"`),
-    (`"second":8`, `"second":2`),
-    (`"second":8`, `"second":4`),
+    (`"run":[8]`, `"run":[2]`),
+    (`"run":[8]`, `"run":[4]`),
+    (`"run":[8]`, `"run":[8,2]`),   // The band is in its own run.
+    (`"run":[8]`, `"run":[8,10]`),  // An edge is in two runs.
+    (`"run":[8]`, `"run":[8,6]`),   // A fold is in a run.
+    (`"run":[8]`, `"run":[8,99]`),
+    (`"run":[8]`, `"run":[]`),
+    (`"run":[8]`, `"run":[8,8,8,8,8,8,8,8,8,8,8,8,8,8,8,8,8,8,8,8,8]`),
+    (`"percent":100`, `"percent":49`),
+    (`"percent":100`, `"percent":301`),
     (`"edge":7`, `"edge":11`),
     (`"usual_margin":6.0`, `"usual_margin":0`),
     (`"base":2`, `"base":4`),
@@ -87,4 +97,14 @@ test "a file that was edited to break a rule is refused" {
   expect saved.contains(right)
   io.save("./pattern.json", saved.replace(right, wrong))
   expect load(".") fails json.Error(_)
+}
+
+test "a seam that was saved before there were runs has its first edge as its band" {
+  saved = json.encode(sewn_panels())
+  (before, some(rest)) = saved.cut_text(`"seams":[`) else panic("it has seams")
+  (_, some(after)) = rest.cut_text("}]") else panic("they end")
+  earlier_seam = `{"first":8,"second":2,"allowed_mismatch":0.5,"notches":3,"margin":4.0}`
+  io.save("./pattern.json", before + `"seams":[` + earlier_seam + "]" + after)
+  expect load(".").0?.sewing.seams
+    == [Seam { band: EdgeId(8), run: [EdgeId(2)], allowed_mismatch: 0.5, notches: 3, margin: 4 }]
 }

@@ -96,7 +96,7 @@ fn add_seams(edit garment: Pattern, edit rng: Rng) {
   rng.shuffle(edit free)
   for i in 0..free.size * 2 / 5 {
     (first, second) = (free[2 * i], free[2 * i + 1])
-    garment.pair(first, second)
+    garment.pair(first, [second])
     garment.add_notches(first, i8(rng.below(6) - 1))
     if rng.chance(0.5) {
       garment.set_margin(second, margins[1 + rng.below(margins.size - 1)])
@@ -132,7 +132,7 @@ pub fn beside_a_fold(seed: Int) -> Pattern {
     garment.set_curve(spot(0, 1), shape)
   }
 
-  if rng.chance(0.5) { garment.pair(spot(0, 1), spot(0, 3)) }
+  if rng.chance(0.5) { garment.pair(spot(0, 1), [spot(0, 3)]) }
   garment.set_margin(spot(0, 1), margins[1 + rng.below(margins.size - 1)])
   garment
 }
@@ -170,10 +170,10 @@ pub fn with_a_gap(seed: Int) -> Pattern {
   }
 
   if rng.chance(0.3) {
-    garment.pair(near, far)
+    garment.pair(near, [far])
   } else {
-    if rng.chance(0.5) { garment.pair(near, spot(0, corners.size - 1)) }
-    if rng.chance(0.5) { garment.pair(spot(0, far.corner + 2), far) }
+    if rng.chance(0.5) { garment.pair(near, [spot(0, corners.size - 1)]) }
+    if rng.chance(0.5) { garment.pair(spot(0, far.corner + 2), [far]) }
   }
 
   for side in [near, far] {

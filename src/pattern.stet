@@ -4,7 +4,7 @@ import unicode
 import ./curve { Curve }
 import ./piece { Corner, EdgeId, End, Name, Piece }
 import ./refusal { Refusal }
-import ./sewing { Seam, Sewing }
+import ./sewing { Percent, Seam, Sewing }
 import ./units { Length, Mm, Point, Shift }
 
 // A corner, or the edge that leaves it, by its position in the pattern.
@@ -44,8 +44,8 @@ pub type Pattern {
     add_size,
     remove_size,
   ] { keeps_places(old @pieces, @pieces) }
-  // Nor does any seam come or go, or allow another amount, except by these.
-  claim every method except [pair, release, remove_piece, set_allowed_mismatch] {
+  // Nor does any seam come or go, or get another run, percent or allowance, except by these.
+  claim every method except [pair, release, remove_piece, set_allowed_mismatch, set_percent] {
     sewing.keeps_checks(old @sewing.seams, @sewing.seams)
   }
   // Nor does an edge come off its fold, except by these.
@@ -122,6 +122,8 @@ pub fn Pattern.corner(self, spot: Spot) -> read Corner { @pieces[spot.piece].cor
 
 pub fn Pattern.edge_at(self, spot: Spot) -> EdgeId { @corner(spot).edge }
 
+pub fn Pattern.edges_at(self, spots: [Spot]) -> List<EdgeId> { spots.map(spot => @edge_at(spot)) }
+
 pub fn Pattern.spot_of(self, edge: EdgeId) -> Spot {
   claim result.piece < @pieces.size and result.corner < @pieces[result.piece].corners.size
   claim @pieces[result.piece].corners[result.corner].edge == edge
@@ -147,6 +149,10 @@ pub fn Pattern.edge_length(self, edge: EdgeId, size: Size) -> Mm {
 pub fn Pattern.edge_name(self, edge: EdgeId) -> Text {
   spot = @spot_of(edge)
   "{@pieces[spot.piece].name} {spot.corner + 1}-{@pieces[spot.piece].after(spot.corner) + 1}"
+}
+
+pub fn Pattern.edge_names(self, edges: [EdgeId]) -> Text {
+  edges.map(edge => @edge_name(edge)).join(", ")
 }
 
 fn edge_ids(pieces: [Piece]) -> List<EdgeId> {
@@ -264,17 +270,14 @@ pub fn Pattern.remove_corner(edit self, spot: Spot) {
   @pieces[spot.piece] = changed
 }
 
-pub fn Pattern.pair(edit self, first: Spot, second: Spot) {
+pub fn Pattern.pair(edit self, band: Spot, run: [Spot]) {
   claim if succeeds {
-    @sewing.seams == old @sewing.seams + [Seam { first: @edge_at(first), second: @edge_at(second) }]
+    @sewing.seams == old @sewing.seams + [Seam { band: @edge_at(band), run: @edges_at(run) }]
   }
 
-  claim succeeds
-    == (@edge_at(first) != @edge_at(second)
-      and sewing.is_free(old @sewing, @edge_at(first))
-      and sewing.is_free(old @sewing, @edge_at(second)))
+  claim succeeds == sewing.can_pair(old @sewing, @edge_at(band), @edges_at(run))
 
-  @sewing.pair(@edge_at(first), @edge_at(second))
+  @sewing.pair(@edge_at(band), @edges_at(run))
 }
 
 pub fn Pattern.place_on_fold(edit self, spot: Spot) {
@@ -301,6 +304,12 @@ pub fn Pattern.set_allowed_mismatch(edit self, spot: Spot, allowed: Length) {
   claim sewing.allows(old @sewing.seams, @sewing.seams, @edge_at(spot), allowed)
 
   @sewing.set_allowed_mismatch(@edge_at(spot), allowed)
+}
+
+pub fn Pattern.set_percent(edit self, spot: Spot, percent: Percent) {
+  claim sewing.stretches(old @sewing.seams, @sewing.seams, @edge_at(spot), percent)
+
+  @sewing.set_percent(@edge_at(spot), percent)
 }
 
 pub fn Pattern.add_notches(edit self, spot: Spot, change: i8) {

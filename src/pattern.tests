@@ -88,12 +88,11 @@ test "removing a corner joins its neighbors with a straight edge, down to three 
 test "a seam stays on its edges as other corners and pieces come and go" {
   var pattern = sewn_panels()
   pattern.add_piece("Cuff", points("0 0; 50 0; 0 20"))
-  pattern.pair(spot(2, 0), spot(1, 2))
+  pattern.pair(spot(2, 0), [spot(1, 2)])
   pattern.split_edge(spot(1, 0))
   pattern.remove_piece(0)
   [seam] = pattern.sewing.seams else panic("only the Front's seam goes")
-  expect pattern.edge_name(seam.first) == "Cuff 1-2"
-    and pattern.edge_name(seam.second) == "Back 4-5"
+  expect pattern.edge_name(seam.band) == "Cuff 1-2" and pattern.edge_names(seam.run) == "Back 4-5"
 }
 
 test "a sewn edge isn't split or merged" {
@@ -111,4 +110,17 @@ test "a fold is straight, and both halves of a split one are folds" {
   expect pattern.set_curve(spot(0, 3), bulge) fails :fold_is_straight
   pattern.split_edge(spot(0, 3))
   expect pattern.sewing.folds.has(pattern.edge_at(spot(0, each(3, 4))))
+}
+
+test "no edge of a run is split, merged or folded, and removing any of its pieces ends the seam" {
+  var pattern = two_panels()
+  pattern.add_piece("Band", points("0 0; 200 0; 200 20; 0 20"))
+  pattern.pair(spot(2, 0), [spot(0, 0), spot(1, 0)])
+  index = each(0..3)
+  expect pattern.split_edge(spot(index, 0)) fails :edge_is_paired
+  expect pattern.remove_corner(spot(index, each(0, 1))) fails :corner_is_in_seam
+  expect pattern.place_on_fold(spot(index, 0)) fails :edge_is_paired
+
+  pattern.remove_piece(index)
+  expect pattern.sewing == Sewing.new()
 }

@@ -10,6 +10,7 @@ pub table Refusal    | message: Str {
   edge_has_no_length | "That edge has no length. Move its corners apart first."
   handle_too_far     | "A handle can't reach further than twice the distance between the corners."
   same_edge          | "An edge can't be sewn to itself."
+  run_length         | "A run has from 1 to 20 edges."
   edge_is_paired     | "That edge is in a seam. Unpair it first."
   edge_is_not_paired | "That edge isn't in a seam. Pair it first."
   fold_is_not_sewn   | "That edge is on a fold, so it isn't sewn."

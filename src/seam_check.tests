@@ -1,5 +1,5 @@
 import ./findings
-import ./fixtures { bulge, sewn_panels, spot }
+import ./fixtures { bulge, points, sewn_panels, spot, two_panels }
 import ./units { Shift }
 
 fn compare_all(garment: Pattern) -> List<List<Comparison>> {
@@ -36,7 +36,7 @@ test "exactly the allowed amount passes, and a tenth more doesn't" {
 test "a curve is compared by its length, and not by the distance between its corners" {
   var garment = sewn_panels()
   garment.set_curve(spot(0, 1), bulge)
-  expect compare_all(garment)[0] == [Comparison { first: 158.9, second: 150, is_flagged: true }]
+  expect compare_all(garment)[0] == [Comparison { band: 158.9, wanted: 150, is_flagged: true }]
 }
 
 test "margins don't enter into it" {
@@ -44,4 +44,25 @@ test "margins don't enter into it" {
   garment.set_margin(spot(0, 0), 30)
   garment.place_on_fold(spot(1, 2))
   expect compare_all(garment) == compare_all(sewn_panels())
+}
+
+test "a run is as long as its edges are shown to be, counting repeats" {
+  var garment = two_panels()
+  garment.set_curve(spot(1, 1), bulge)
+  garment.pair(spot(0, 0), [spot(1, 1), spot(1, 0)] + List.filled(18, spot(1, 1)))
+  expect compare_all(garment)[0] == [Comparison { band: 100, wanted: 3119.1, is_flagged: true }]
+
+  // Rounding each edge's half would give 1560.5.
+  garment.set_percent(spot(0, 0), 50)
+  expect compare_all(garment)[0][0].wanted == 1559.6
+}
+
+test "the wanted length is the percent of the run, with a half rounded up" {
+  (width, percent, wanted) =
+    each(("50.5", 150, "75.8"), ("50.3", 150, "75.5"), ("50.1", 51, "25.6"), ("50.1", 149, "74.6"))
+  var garment = two_panels()
+  garment.add_piece("Hem", points("0 0; {width} 0; 0 50"))
+  garment.pair(spot(0, 0), [spot(2, 0)])
+  garment.set_percent(spot(2, 0), percent)
+  expect compare_all(garment)[0][0].wanted.text() == wanted
 }

@@ -1,4 +1,4 @@
-// What becomes of each edge: it's sewn to another, placed on a fold, or left free, as a hem is.
+// What becomes of each edge: it's sewn to others, placed on a fold, or left free, as a hem is.
 // This module knows edges only by their ids, so that its rules are proved apart from any geometry.
 import json { Json }
 import ./piece { EdgeId }
@@ -8,17 +8,57 @@ import ./units { Length }
 pub type StitchMargin = Length where it > 0
 pub type NotchCount = Int where 0 <= it <= 99
 
-// The margin and the notches belong to the seam, so that its two edges can't disagree about them.
+pub type Percent = Int where 50 <= it <= 300
+
+const longest_run = 20
+
+// The edges that a band is sewn along, in order from the band's first corner. An edge may come more
+// than once, as it does when its piece is cut twice.
+pub type Run = List<EdgeId> where 1 <= it.size <= longest_run
+
+// The margin and the notches belong to the seam, so that its edges can't disagree about them.
 pub data Seam {
-  first: EdgeId,
-  second: EdgeId,
+  band: EdgeId,
+  run: Run,
+  // How long the band should be, as a percent of the run.
+  percent: Percent = 100,
   allowed_mismatch: Length = 2,
+  // On each edge of the run.
   notches: NotchCount = 1,
   // With none, it's the usual margin.
   margin: StitchMargin? = none,
 }
 
-pub fn Seam.joins(self, edge: EdgeId) -> Bool { @first == edge or @second == edge }
+pub Seam is Json {
+  version = 2
+
+  fn upgrade(take old: SeamV1) -> Seam {
+    Seam {
+      band: old.first,
+      run: [old.second],
+      allowed_mismatch: old.allowed_mismatch,
+      notches: old.notches,
+      margin: old.margin,
+    }
+  }
+}
+
+// A seam as it was saved before there were runs. `first` is the edge where s was pressed.
+data SeamV1 {
+  first: EdgeId,
+  second: EdgeId,
+  allowed_mismatch: Length = 2,
+  notches: NotchCount = 1,
+  margin: StitchMargin? = none,
+}
+
+pub SeamV1 is Json
+
+pub fn Seam.joins(self, edge: EdgeId) -> Bool { @band == edge or @run.has(edge) }
+
+fn Seam.edges(self) -> List<EdgeId> { [@band] + @run }
+
+pub spec fn is_in(seam: Seam, edge: EdgeId) -> Bool { seam.band == edge or seam.run.has(edge) }
 
 pub type Sewing {
   pub readonly usual_margin: StitchMargin = 6,
@@ -27,13 +67,12 @@ pub type Sewing {
   // For the free edges that don't have the usual margin.
   pub readonly free_margins: Map<EdgeId, Length> = Map(),
 }
-  claim every seam in @seams { seam.first != seam.second }, "an edge is sewn to itself"
+  claim every seam in @seams { not seam.run.has(seam.band) }, "an edge is sewn to itself"
   // allow(slow-guard): a garment has tens of seams, and this is only tested when a file is opened.
   claim share_no_edge(@seams), "an edge is in two seams"
-  claim every seam in @seams { not @folds.has(seam.first) and not @folds.has(seam.second) },
-    "a fold is in a seam"
+  claim every seam in @seams { has_no_fold(seam, @folds) }, "a fold is in a seam"
   // A seam is never dropped or loosened as a side effect, since its check would go with it.
-  claim every method except [pair, release, set_allowed_mismatch] {
+  claim every method except [pair, release, set_allowed_mismatch, set_percent] {
     keeps_checks(old @seams, @seams)
   }
   // Nor is a fold, which would give its edge a margin.
@@ -44,10 +83,16 @@ pub type Sewing {
 
 pub Sewing is Json
 
+spec fn has_no_fold(seam: Seam, folds: Set<EdgeId>) -> Bool {
+  not folds.has(seam.band) and every edge in seam.run { not folds.has(edge) }
+}
+
 spec fn share_no_edge(seams: [Seam]) -> Bool {
   every i in 0..seams.size {
     every j in 0..seams.size {
-      i == j or not (seams[i].joins(seams[j].first) or seams[i].joins(seams[j].second))
+      i == j
+        or (not is_in(seams[i], seams[j].band)
+          and every edge in seams[j].run { not is_in(seams[i], edge) })
     }
   }
 }
@@ -57,16 +102,18 @@ pub spec fn keeps_checks(was: [Seam], now: [Seam]) -> Bool {
 }
 
 spec fn checks_the_same(one: Seam, other: Seam) -> Bool {
-  one.first == other.first
-    and one.second == other.second
+  one.band == other.band
+    and one.run == other.run
+    and one.percent == other.percent
     and one.allowed_mismatch == other.allowed_mismatch
 }
 
 // An edge that was in a seam, and no longer is, has the usual margin.
 pub spec fn resets_unsewn_edges(was: Sewing, now: Sewing) -> Bool {
   every seam in was.seams {
-    (any kept in now.seams { kept.first == seam.first and kept.second == seam.second })
-      or (has_usual_margin(now, seam.first) and has_usual_margin(now, seam.second))
+    (any kept in now.seams { kept.band == seam.band and kept.run == seam.run })
+      or (has_usual_margin(now, seam.band)
+        and every edge in seam.run { has_usual_margin(now, edge) })
   }
 }
 
@@ -89,9 +136,7 @@ pub fn letter(index: Size) -> Text {
 pub fn Sewing.margin(self, edge: EdgeId) -> Length {
   claim if @folds.has(edge) { result == 0 }
   claim every seam in @seams {
-    if seam.first == edge or seam.second == edge {
-      result > 0 and result == (seam.margin else @usual_margin)
-    }
+    if is_in(seam, edge) { result > 0 and result == (seam.margin else @usual_margin) }
   }
 
   claim if has_usual_margin(self, edge) { result == @usual_margin }
@@ -103,7 +148,7 @@ pub fn Sewing.margin(self, edge: EdgeId) -> Length {
 
 pub fn Sewing.notch_count(self, edge: EdgeId) -> NotchCount {
   claim every seam in @seams {
-    if seam.first == edge or seam.second == edge { result == seam.notches }
+    if is_in(seam, edge) { result == seam.notches }
   }
 
   if @seam_of(edge) is some(index) { @seams[index].notches } else { 0 }
@@ -116,30 +161,46 @@ pub fn Sewing.why_not_pair(self, edge: EdgeId) -> Refusal? {
   none
 }
 
-pub fn Sewing.pair(edit self, first: EdgeId, second: EdgeId) {
-  claim if succeeds { @seams == old @seams + [Seam { first, second }] }
-  claim if fails { @seams == old @seams }
-  claim succeeds == (first != second and is_free(old self, first) and is_free(old self, second))
+// The seam that pairing these edges would make. It fails with the reason if they can't be paired.
+pub fn Sewing.plan_seam(self, band: EdgeId, run: [EdgeId]) -> Seam {
+  claim succeeds == can_pair(self, band, run)
+  claim if succeeds { result == Seam { band, run } }
 
-  if first == second { fail Refusal.same_edge }
-  if (@why_not_pair(first) else @why_not_pair(second)) is some(reason) { fail reason }
-  @seams.push(Seam { first, second })
+  if run.has(band) { fail Refusal.same_edge }
+  if @why_not_pair(band) is some(reason) { fail reason }
+  for edge in run {
+    if @why_not_pair(edge) is some(reason) { fail reason }
+  }
+
+  Seam { band, run: Run.of(copy run) else fail Refusal.run_length }
+}
+
+pub fn Sewing.pair(edit self, band: EdgeId, run: [EdgeId]) {
+  claim if succeeds { @seams == old @seams + [Seam { band, run }] }
+  claim if fails { @seams == old @seams }
+  claim succeeds == can_pair(old self, band, run)
+
+  @seams.push(@plan_seam(band, run))
+}
+
+pub spec fn can_pair(sewn: Sewing, band: EdgeId, run: [EdgeId]) -> Bool {
+  1 <= run.size <= 20
+    and is_free(sewn, band)
+    and every edge in run { edge != band and is_free(sewn, edge) }
 }
 
 pub spec fn is_free(sewn: Sewing, edge: EdgeId) -> Bool {
-  not sewn.folds.has(edge)
-    and every seam in sewn.seams { seam.first != edge and seam.second != edge }
+  not sewn.folds.has(edge) and every seam in sewn.seams { not is_in(seam, edge) }
 }
 
-// Makes an edge a free one with the usual margin. Its partner, if it has one, becomes free too.
+// Makes an edge a free one with the usual margin, along with every other edge of its seam.
 pub fn Sewing.release(edit self, edge: EdgeId) {
   claim is_free(self, edge) and keeps_all_but(old self, self, [edge])
 
   // A sewn edge may still have the margin from before it was paired.
   if @seam_of(edge) is some(index) {
     ended = @seams.remove(index)
-    _ = @free_margins.swap_remove(ended.first)
-    _ = @free_margins.swap_remove(ended.second)
+    for freed in ended.edges() { _ = @free_margins.swap_remove(freed) }
   }
 
   _ = @folds.swap_remove(edge)
@@ -150,7 +211,7 @@ pub fn Sewing.release(edit self, edge: EdgeId) {
 pub spec fn keeps_all_but(was: Sewing, now: Sewing, edges: [EdgeId]) -> Bool {
   (every seam in now.seams { was.seams.has(seam) })
     and (every seam in was.seams {
-      edges.has(seam.first) or edges.has(seam.second) or now.seams.has(seam)
+      (any edge in edges { is_in(seam, edge) }) or now.seams.has(seam)
     })
     and every fold in was.folds { edges.has(fold) or now.folds.has(fold) }
 }
@@ -162,7 +223,7 @@ pub fn Sewing.place_on_fold(edit self, edge: EdgeId) {
   @folds.add(edge)
 }
 
-// Sets the margin of an edge and of its partner. With none, they go back to the usual one.
+// Sets the margin of an edge, or of its whole seam. With none, it goes back to the usual one.
 pub fn Sewing.set_margin(edit self, edge: EdgeId, width: Length?) {
   if @folds.has(edge) { fail Refusal.fold_has_no_margin }
   if @seam_of(edge) is some(index) {
@@ -190,12 +251,21 @@ pub fn Sewing.set_allowed_mismatch(edit self, edge: EdgeId, allowed: Length) {
 // The seam of this edge allows that much, and all else is as it was.
 pub spec fn allows(was: [Seam], now: [Seam], edge: EdgeId, allowed: Length) -> Bool {
   now.size == was.size and every i, seam in was {
-    now[i]
-      == if seam.first == edge or seam.second == edge {
-        Seam { ..seam, allowed_mismatch: allowed }
-      } else {
-        seam
-      }
+    now[i] == if is_in(seam, edge) { Seam { ..seam, allowed_mismatch: allowed } } else { seam }
+  }
+}
+
+pub fn Sewing.set_percent(edit self, edge: EdgeId, percent: Percent) {
+  claim stretches(old @seams, @seams, edge, percent)
+
+  index = @seam_of(edge) else fail Refusal.edge_is_not_paired
+  @seams[index].percent = percent
+}
+
+// The seam of this edge has that percent, and all else is as it was.
+pub spec fn stretches(was: [Seam], now: [Seam], edge: EdgeId, percent: Percent) -> Bool {
+  now.size == was.size and every i, seam in was {
+    now[i] == if is_in(seam, edge) { Seam { ..seam, percent } } else { seam }
   }
 }
 
@@ -216,8 +286,5 @@ pub fn Sewing.treat_alike(edit self, model: EdgeId, added: EdgeId) {
 
 // Every edge that this says anything about.
 pub fn Sewing.edges(self) -> List<EdgeId> {
-  @seams.map(seam => seam.first)
-    + @seams.map(seam => seam.second)
-    + @folds.keys()
-    + @free_margins.keys()
+  @seams.flat_map(seam => seam.edges()) + @folds.keys() + @free_margins.keys()
 }

@@ -5,16 +5,16 @@ const hem = EdgeId(4)
 
 fn one_seam_and_a_fold() -> Sewing {
   var sewing = Sewing.new()
-  sewing.pair(side, other_side)
+  sewing.pair(side, [other_side])
   sewing.place_on_fold(center)
   sewing
 }
 
 test "an edge is in one seam or on a fold, and never both" {
   var sewing = one_seam_and_a_fold()
-  expect sewing.pair(hem, hem) fails :same_edge
-  expect sewing.pair(hem, other_side) fails :edge_is_paired
-  expect sewing.pair(center, hem) fails :fold_is_not_sewn
+  expect sewing.pair(hem, [hem]) fails :same_edge
+  expect sewing.pair(hem, [other_side]) fails :edge_is_paired
+  expect sewing.pair(center, [hem]) fails :fold_is_not_sewn
   expect sewing.place_on_fold(side) fails :edge_is_paired
 }
 
@@ -50,10 +50,36 @@ test "notches come and go on both edges together" {
 
 test "a seam that was saved with its edges' old margins doesn't give them back" {
   var sewing = json.decode_saved<Sewing>(
-    `{"seams":[{"first":1,"second":2}],"free_margins":[[1,0],[2,15],[4,10]]}`
+    `{"seams":[{"band":1,"run":[2]}],"free_margins":[[1,0],[2,15],[4,10]]}`
   )
   sewing.release(each(side, other_side))
   expect [side, other_side, hem].map(edge => sewing.margin(edge)) == [6, 6, 10]
+}
+
+const band = EdgeId(5)
+const neck = EdgeId(6)
+
+test "a run has 1 to 20 free edges, which may repeat, and never its own band" {
+  var sewing = one_seam_and_a_fold()
+  expect sewing.pair(band, [hem, band]) fails :same_edge
+  expect sewing.pair(band, [hem, other_side]) fails :edge_is_paired
+  expect sewing.pair(band, [hem, center]) fails :fold_is_not_sewn
+  expect sewing.pair(band, List.filled(each(0, 21), hem)) fails :run_length
+
+  sewing.pair(band, List.filled(19, hem) + [neck])
+  expect sewing.pair(neck, [EdgeId(7)]) fails :edge_is_paired
+}
+
+test "all of a seam's edges share its margin, and releasing any gives them all the usual one" {
+  var sewing = Sewing.new()
+  edges = [band, hem, neck]
+  for edge in edges { sewing.set_margin(edge, 15) }
+  sewing.pair(band, [hem, neck, hem])
+  sewing.set_margin(edges[each(0..3)], 4)
+  expect edges.map(edge => sewing.margin(edge)) == [4, 4, 4]
+
+  sewing.release(edges[each(0..3)])
+  expect sewing == Sewing.new()
 }
 
 expect [0, 25, 26, 701, 702].map(i => letter(i)) == ["A", "Z", "AA", "ZZ", "AAA"]

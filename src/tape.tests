@@ -53,12 +53,16 @@ pub fn edge_length(garment: Pattern, edge: EdgeId, size: Size) -> F64 {
 
 // Each length is rounded to a tenth, and a curve may be measured 0.05 mm short before that.
 pub fn expect_true_comparison(compared: Comparison, garment: Pattern, seam: Seam, size: Size) {
-  for (edge, measured) in [(seam.first, compared.first), (seam.second, compared.second)] {
-    line = stitching(garment, find(garment, edge), size)
-    expect (F64(measured) - length(line)).abs() < if line.size == 2 { 0.0501 } else { 0.1 }
+  for (edges, measured) in [
+    (List.filled(1, seam.band), compared.band),
+    (seam.run, compared.wanted),
+  ] {
+    lines = edges.map(edge => stitching(garment, find(garment, edge), size))
+    slack = lines.sum(line => if line.size == 2 { 0.0501 } else { 0.1 })
+    expect (F64(measured) - lines.sum(line => length(line))).abs() < slack
   }
 
-  difference = max(compared.first, compared.second) - min(compared.first, compared.second)
+  difference = max(compared.band, compared.wanted) - min(compared.band, compared.wanted)
   expect compared.is_flagged == (difference > seam.allowed_mismatch)
 }
 
@@ -105,7 +109,7 @@ pub fn measure(garment: Pattern, index: Size, size: Size) -> List<Measured> {
   sewn = garment.sewing
   List.filled_by(corners.size, corner => {
     id = corners[corner].edge
-    seam = sewn.seams.find_where(each => each.first == id or each.second == id)
+    seam = sewn.seams.find_where(each => each.band == id or each.run.has(id))
     own_margin: Length? = if seam is some(i) {
       sewn.seams[i].margin
     } else {

@@ -105,7 +105,7 @@ fn Figure.edge_label(self, garment: Pattern, edge: Edge) -> Label {
   compared = seam_check.compare(garment, seam, @size)
   if not compared.is_flagged { return Label { text: "{sewing.letter(index)} · {margin}" } }
 
-  is_longer = (compared.first > compared.second) == (seam.first == edge.id)
+  is_longer = (compared.band > compared.wanted) == (seam.band == edge.id)
   problem = "{typed(compared.mismatch())} mm too {if is_longer { "long" } else { "short" }}"
   Label { text: "{sewing.letter(index)} · {margin} · {problem}!", font: :bold }
 }

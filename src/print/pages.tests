@@ -55,7 +55,7 @@ fn half_open_back() -> Pattern {
 test "a seam that a fold leaves no margin for isn't printed" {
   var garment = half_open_back()
   garment.add_piece("Placket", points("0 0; 50 0; 0 30"))
-  garment.pair(spot(0, 4), spot(1, 0))
+  garment.pair(spot(0, 4), [spot(1, 0)])
   expect printed(garment, 0) fails Unprintable {
     reason: "Back: a seam is too near its fold to have its margin",
   }
@@ -74,7 +74,7 @@ fn legs(inside: Str) -> List<Point> {
 fn trousers(inside: Str) -> Pattern {
   var garment = Pattern.new()
   for _ in 0..2 { garment.add_piece("Legs", legs(inside)) }
-  garment.pair(spot(0, 1), spot(1, 1))
+  garment.pair(spot(0, 1), [spot(1, 1)])
   garment
 }
 
@@ -110,8 +110,8 @@ fn darted() -> Pattern {
 
 test "the sides of a dart may share its gap only if they're sewn to each other" {
   var (dart, slit) = (darted(), darted())
-  dart.pair(spot(0, 1), spot(0, 2))
-  slit.pair(spot(0, 1), spot(0, 4))
+  dart.pair(spot(0, 1), [spot(0, 2)])
+  slit.pair(spot(0, 1), [spot(0, 4)])
   size = each(0..4)
   expect printed(dart, size).pdf.count(`(A \267 6 mm)`) == 2
   expect printed(slit, size) fails Unprintable {
@@ -121,7 +121,7 @@ test "the sides of a dart may share its gap only if they're sewn to each other" 
 
 test "each side of a narrow dart has its notch's line, and no triangle on the other's label" {
   var dart = darted()
-  dart.pair(spot(0, 1), spot(0, 2))
+  dart.pair(spot(0, 1), [spot(0, 2)])
   [sheet] = taping.tape_together(taping.read_pages(printed(dart, 0).pdf)) else panic("one page")
   expect not sheet.marks.lines.any(line => line.kind is :filled)
 

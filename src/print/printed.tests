@@ -302,10 +302,10 @@ fn Found.wanted_label(self, garment: Pattern, edge: Measured, seams: [Comparison
   (compared, label) = (seams[index], "{letters[index..index + 1]} · {margin}")
   if not compared.is_flagged { return label }
 
-  (own, partner) = if garment.sewing.seams[index].first == edge.id {
-    (compared.first, compared.second)
+  (own, partner) = if garment.sewing.seams[index].band == edge.id {
+    (compared.band, compared.wanted)
   } else {
-    (compared.second, compared.first)
+    (compared.wanted, compared.band)
   }
 
   if own > partner {
@@ -362,7 +362,7 @@ test "a warning about many seams stays on the paper" {
   var garment = Pattern.new()
   for i in 0..30 {
     garment.add_piece("Gusset", points("0 0; 60 0; 0 40"))
-    garment.pair(spot(i, 0), spot(i, 2))
+    garment.pair(spot(i, 0), [spot(i, 2)])
   }
 
   for page in printed(garment, 0) {
@@ -375,7 +375,7 @@ test "a warning about many seams stays on the paper" {
 test "a mismatch on a short edge at the side of a page isn't cut off" {
   var garment = Pattern.new()
   garment.add_piece("Tab", points("0 0; 8 0; 8 60; 0 60"))
-  garment.pair(spot(0, 0), spot(0, 1))
+  garment.pair(spot(0, 0), [spot(0, 1)])
   garment.set_usual_margin(3)
   [sheet] = taping.tape_together(printed(garment, 0)) else panic("it has one page")
   expect sheet.marks.words.any(words => words.text == "A · 3 mm · 52 mm too short!")
@@ -514,7 +514,7 @@ test "no lettering is cut off, however narrow the pieces and long the names" {
       (width, height) = ([2, 8, 12, 60][rng.below(4)], [2, 8, 150, 300][rng.below(4)])
       corners = points("0 0; {width} 0; {width} {height}; 0 {height}")
       garment.add_piece("n".repeat(1 + rng.below(60)), corners)
-      if rng.chance(0.5) { garment.pair(spot(index, 0), spot(index, 1)) }
+      if rng.chance(0.5) { garment.pair(spot(index, 0), [spot(index, 1)]) }
     }
 
     for sheet in taping.tape_together(printed(garment, 0)) { expect_all_lettering_on(sheet) }

@@ -266,7 +266,7 @@ pub fn App.start_pairing(edit self) {
 
 pub fn App.finish_pairing(edit self, first: Spot) {
   second = @spot
-  @change(garment => garment.pair(first, second))
+  @change(garment => garment.pair(first, [second]))
   @mode = :selecting
 }
 

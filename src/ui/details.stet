@@ -79,7 +79,7 @@ fn sewing_details(state: App) {
   index = state.seam_index() else return ui.label("Not paired", style: styles.muted)
   seam = state.garment.sewing.seams[index]
   ui.label("")
-  names = "{state.garment.edge_name(seam.first)} to {state.garment.edge_name(seam.second)}"
+  names = report.seam_edges(state, seam)
   ui.text("Seam {sewing.letter(index)}: {names}", style: styles.heading)
   ui.label(report.terms(seam))
   report.size_rows(state, index)

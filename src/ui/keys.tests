@@ -199,7 +199,7 @@ fn expect_folds_bare_and_partners_alike(garment: Pattern, size: Size) {
   edges = Map.of(drafts.flat_map(drafted => drafted.edges), edge => (edge.id, edge))
   for fold in garment.sewing.folds { expect edges[fold].margin == 0 }
   for seam in garment.sewing.seams {
-    (first, second) = (edges[seam.first], edges[seam.second])
+    (first, second) = (edges[seam.band], edges[seam.run[0]])
     expect first.notches.size == second.notches.size and first.margin == second.margin
   }
 }

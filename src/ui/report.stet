@@ -18,7 +18,7 @@ pub fn show(state: App) {
       }
 
       for index, seam in state.garment.sewing.seams {
-        edges = "{state.garment.edge_name(seam.first)} to {state.garment.edge_name(seam.second)}"
+        edges = seam_edges(state, seam)
         ui.text("{sewing.letter(index)}: {edges}. {terms(seam)}.", style: styles.heading)
         size_rows(state, index)
       }
@@ -38,11 +38,15 @@ fn faults(state: App) {
   }
 }
 
+pub fn seam_edges(state: App, seam: Seam) -> Text {
+  "{state.garment.edge_name(seam.band)} to {state.garment.edge_names(seam.run)}"
+}
+
 pub fn terms(seam: Seam) -> Text {
   "{seam.notches.with_noun("notch", "notches")}, {typed(seam.allowed_mismatch)} mm allowed"
 }
 
-// A row for each size, with the lengths of a seam's two edges and their difference. A size's name
+// A row for each size, with the band's length, the wanted one and their difference. A size's name
 // is shortened only if the numbers need the room.
 pub fn size_rows(state: App, seam: Size) {
   longest_name = widest(state.garment.sizes)
@@ -65,7 +69,7 @@ fn widest(texts: [Text]) -> Size {
 }
 
 fn numbers(compared: Comparison) -> Text {
-  columns = [compared.first, compared.second, compared.mismatch()].map(mm => mm.text().pad_start(5))
+  columns = [compared.band, compared.wanted, compared.mismatch()].map(mm => mm.text().pad_start(5))
   " {columns.join(" ")} {if compared.is_flagged { "✗" } else { "✓" }}"
 }
 

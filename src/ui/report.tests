@@ -23,18 +23,18 @@ fn read_rows(screen: Str, garment: Pattern, heading: Str) -> List<Comparison> {
       row.cut_text("│").0.words().list() else panic("{row} isn't a row")
     expect read_mm(difference) == (read_mm(first) - read_mm(second)).abs()
     expect mark is "✗" | "✓"
-    Comparison { first: read_mm(first), second: read_mm(second), is_flagged: mark == "✗" }
+    Comparison { band: read_mm(first), wanted: read_mm(second), is_flagged: mark == "✗" }
   })
 }
 
 fn edge_names(garment: Pattern, seam: Seam) -> Text {
-  names = [seam.first, seam.second].map(edge => {
+  names = ([seam.band] + seam.run).map(edge => {
     at = tape.find(garment, edge)
     drawn = garment.pieces[at.piece]
     "{drawn.name} {at.corner + 1}-{(at.corner + 1) % drawn.corners.size + 1}"
   })
 
-  names.join(" to ")
+  "{names[0]} to {names[1..].join(", ")}"
 }
 
 // The report's rows, for each seam and then each size.
@@ -68,7 +68,7 @@ test "the report has each seam's true lengths in each size, and flags just the m
       for size, row in rows {
         tape.expect_true_comparison(row, garment, seam, size)
         flags.push(row.is_flagged)
-        if (row.first - row.second).abs() == seam.allowed_mismatch { close_calls += 1 }
+        if (row.band - row.wanted).abs() == seam.allowed_mismatch { close_calls += 1 }
       }
     }
   }
@@ -108,7 +108,7 @@ test "the size tabs and the status line flag what the report does" {
 fn expect_marks(screen: Str, garment: Pattern, index: Size, flags: [Bool]) {
   picture = screen.lines()[3..].map(line => line.cut_text("│").0).first_items(94).join("\n")
   for seam, each in garment.sewing.seams {
-    count = [each.first, each.second].count(edge => tape.find(garment, edge).piece == index)
+    count = Set.of([each.band] + each.run).count(edge => tape.find(garment, edge).piece == index)
     expect picture.count(letter(seam)) == count
     expect picture.count("{letter(seam)}!") == if flags[seam] { count } else { 0 }
   }
@@ -140,7 +140,7 @@ test "in each size, the picture and the panel beside it agree with the report" {
     expect (F64(read_mm(length.cut(' ').0)) - true_length).abs() < 0.1
 
     edge = garment.edge_at(at)
-    if garment.sewing.seams.find_where(seam => seam.first == edge or seam.second == edge)
+    if garment.sewing.seams.find_where(seam => seam.band == edge or seam.run.has(edge))
         is some(index) {
       expect screen.contains("Seam {letter(index)}: ")
       expect read_rows(screen, garment, "mm allowed") == report[index]
