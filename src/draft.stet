@@ -1,11 +1,11 @@
-// One piece worked out in one size: its stitching line, its notches and its cutting line. The
+// One piece worked out in one size: its stitching line, its marks and its cutting line. The
 // screen and the pages both draw from this.
 import ./cut_line { Stretch }
 import ./path { Station, Vec }
 import ./pattern { Pattern }
-import ./piece { EdgeId, Piece }
+import ./piece { EdgeId }
 import ./polygon { Dot, Side }
-import ./sewing { Sewing }
+import ./sewing { Seam, Sewing }
 import ./units { Length }
 
 // Why a piece can't be cut out in some size.
@@ -17,6 +17,13 @@ pub table Fault  | message: Str {
   crowded_seam   | "a seam is in a gap too narrow for its margin"
 }
 
+// A stretch of an edge, whose ends are shares of the edge's length from its first corner.
+pub data Part { from: F64, to: F64 }
+
+pub fn Part.at(self, share: F64) -> F64 { @from + (@to - @from) * share }
+
+const whole_edge = Part { from: 0.0, to: 1.0 }
+
 pub data Edge {
   id: EdgeId,
   line: List<Vec>,
@@ -24,7 +31,12 @@ pub data Edge {
   is_fold: Bool,
   // Its position among the seams, if it's sewn.
   seam: Size?,
+  is_band: Bool,
+  // A band has one for each edge of its run, and any other edge is all one part.
+  parts: List<Part>,
   notches: List<Station>,
+  // Where each part meets the next.
+  joins: List<Station>,
 }
 
 pub type Draft {
@@ -34,49 +46,89 @@ pub type Draft {
   is_clockwise: Bool,
 }
 
-// Notches divide an edge into equal parts. So they meet their partners whichever way round the two
-// edges are laid, and any difference in length is shared out evenly between them.
-fn place_notches(line: [Vec], count: Size) -> List<Station> {
-  claim result.size == count
+// The run's lengths aren't rounded here, or the errors would add up along the band.
+fn band_parts(garment: Pattern, seam: Seam, size: Size) -> List<Part> {
+  claim result.size == seam.run.size
 
-  List.filled_by(count, i => path.station(line, F64(i + 1) / F64(count + 1)))
+  if seam.run.size == 1 { return [whole_edge] }
+  lengths = seam.run.map(edge => {
+    spot = garment.spot_of(edge)
+    path.length(garment.pieces[spot.piece].edge(spot.corner, size).flatten())
+  })
+
+  // A run with no length at all can't be cut out, but its band is still shown.
+  weights = if lengths.sum() > 0.0 { lengths } else { List.filled(lengths.size, 1.0) }
+  List.filled_by(weights.size, i => Part {
+    from: weights[..i].sum() / weights.sum(),
+    to: weights[..i + 1].sum() / weights.sum(),
+  })
 }
 
-fn draft_edge(drawn: Piece, corner: Size, size: Size, sewn: Sewing) -> Edge {
-  claim result.id == drawn.corners[corner].edge
-  claim is_as_sewn(result, sewn)
+// Notches divide each part evenly. So they meet their partners whichever way round an edge is laid
+// on its part, and any difference in length is shared out evenly between them.
+fn place_notches(line: [Vec], parts: [Part], count: Size) -> List<Station> {
+  claim result.size == parts.size * count
 
+  List.filled_by(parts.size * count, i => {
+    path.station(line, parts[i / count].at(F64(i % count + 1) / F64(count + 1)))
+  })
+}
+
+fn draft_edge(garment: Pattern, index: Size, corner: Size, size: Size) -> Edge {
+  claim result.id == garment.pieces[index].corners[corner].edge
+  claim is_as_sewn(result, garment.sewing)
+
+  drawn = garment.pieces[index]
+  sewn = garment.sewing
   id = drawn.corners[corner].edge
   line = drawn.edge(corner, size).flatten()
-  notches = place_notches(line, sewn.notch_count(id))
+  seam = sewn.seam_of(id)
+  var is_band = false, parts: List<Part> = [whole_edge]
+  if seam is some(i) and sewn.seams[i].band == id {
+    (is_band, parts) = (true, band_parts(garment, sewn.seams[i], size))
+  }
+
+  notches = place_notches(line, parts, sewn.notch_count(id))
+  joins = parts[1..].map(part => path.station(line, part.from))
   Edge {
     id,
     line,
     margin: sewn.margin(id),
     is_fold: sewn.folds.has(id),
-    seam: sewn.seam_of(id),
+    seam,
+    is_band,
+    parts,
     notches,
+    joins,
   }
 }
 
-// A fold has no margin, and each edge of a seam has that seam's notches and its margin.
+// A fold has no margin, and each edge of a seam has that seam's margin. Each edge of a run has the
+// seam's notches, and the band has as many for each of them, with a join mark between each two.
 spec fn is_as_sewn(edge: Edge, sewn: Sewing) -> Bool {
   (if sewn.folds.has(edge.id) { edge.is_fold and edge.margin == 0 } else { not edge.is_fold })
     and every index, seam in sewn.seams {
       if sewing.is_in(seam, edge.id) {
+        part_count = if seam.band == edge.id { seam.run.size } else { 1 }
         edge.seam == index
-          and edge.notches.size == seam.notches
+          and edge.is_band == (seam.band == edge.id)
+          and edge.parts.size == part_count
+          and edge.notches.size == part_count * seam.notches
+          and edge.joins.size == part_count - 1
           and edge.margin > 0
           and edge.margin == (seam.margin else sewn.usual_margin)
       }
     }
 }
 
-fn draft_edges(drawn: Piece, size: Size, sewn: Sewing) -> List<Edge> {
-  claim result.size == drawn.corners.size
-  claim every i, edge in result { edge.id == drawn.corners[i].edge and is_as_sewn(edge, sewn) }
+fn draft_edges(garment: Pattern, index: Size, size: Size) -> List<Edge> {
+  claim result.size == garment.pieces[index].corners.size
+  claim every i, edge in result {
+    edge.id == garment.pieces[index].corners[i].edge and is_as_sewn(edge, garment.sewing)
+  }
 
-  List.filled_by(drawn.corners.size, corner => draft_edge(drawn, corner, size, sewn))
+  count = garment.pieces[index].corners.size
+  List.filled_by(count, corner => draft_edge(garment, index, corner, size))
 }
 
 pub fn Draft.new(garment: Pattern, index: Size, size: Size) -> Draft {
@@ -89,8 +141,8 @@ pub fn Draft.new(garment: Pattern, index: Size, size: Size) -> Draft {
     every edge in result.edges { edge.seam is none or not result.is_crowded(edge) }
   }
 
-  edges = draft_edges(garment.pieces[index], size, garment.sewing)
-  base = draft_edges(garment.pieces[index], garment.base, garment.sewing)
+  edges = draft_edges(garment, index, size)
+  base = draft_edges(garment, index, garment.base)
   var drafted = Draft { edges, fault: none, is_clockwise: runs_clockwise(edges) }
   drafted.fault = drafted.find_fault(base)
   drafted
@@ -178,7 +230,7 @@ pub fn Draft.is_short_of_margin(self, edge: Edge) -> Bool {
 }
 
 // Whether the gap outside an edge's middle is no wider than the margins on its two sides. The sides
-// of a dart may share their gap, since they're sewn to each other.
+// of a dart may share their gap, since they're sewn to each other, which two edges of a run aren't.
 pub fn Draft.is_crowded(self, edge: Edge) -> Bool {
   middle = path.station(edge.line, 0.5)
   distances = @edges.map(other => {
@@ -191,7 +243,7 @@ pub fn Draft.is_crowded(self, edge: Edge) -> Bool {
 
   // If the edge faces a corner, both of that corner's edges come first.
   for i, other in @edges {
-    is_dart = edge.seam is not none and edge.seam == other.seam
+    is_dart = edge.seam is not none and edge.seam == other.seam and (edge.is_band or other.is_band)
     if distances[i] > gap or is_dart { continue }
     if path.nearest_tenth(gap) <= edge.margin + other.margin { return true }
   }

@@ -1,7 +1,9 @@
 import math
 import random
 import ./curve { Curve, Handle }
-import ./fixtures { bulge, points, sewn_panels, spot, two_panels }
+import ./example
+import ./findings
+import ./fixtures { bulge, gown_with_neckband, points, sewn_panels, spot, two_panels }
 import ./garments
 import ./path { vec }
 import ./tape
@@ -104,15 +106,28 @@ test "near a fold, the margin at a notch reaches only to the fold's line" {
     == [20, 18.8, 9.4]
 }
 
-// How far each notch is along an edge, by a tape measure that's laid from its first corner.
-fn notch_distances(garment: Pattern, id: EdgeId, size: Size) -> List<F64> {
+// How far each mark is along an edge, by a tape measure that's laid from its first corner.
+fn mark_distances(
+  garment: Pattern,
+  id: EdgeId,
+  size: Size,
+  marks: fn(Edge) -> List<Station>,
+) -> List<F64> {
   at = tape.find(garment, id)
   line = tape.stitching(garment, at, size)
-  Draft.new(garment, at.piece, size).edges[at.corner].notches.map(notch => {
-    (along, gap) = tape.nearest(line, notch.at)
+  marks(Draft.new(garment, at.piece, size).edges[at.corner]).map(mark => {
+    (along, gap) = tape.nearest(line, mark.at)
     expect gap < 0.02
     along
   })
+}
+
+fn notch_distances(garment: Pattern, id: EdgeId, size: Size) -> List<F64> {
+  mark_distances(garment, id, size, edge => edge.notches)
+}
+
+fn join_distances(garment: Pattern, id: EdgeId, size: Size) -> List<F64> {
+  mark_distances(garment, id, size, edge => edge.joins)
 }
 
 // Whoever sews it pins the ends together, and eases the longer edge in evenly.
@@ -143,6 +158,91 @@ test "the notches meet when a seam is sewn, whichever ends are pinned together" 
   }
 
   expect met > 1000
+}
+
+// Whoever sews it walks along the run, and pulls or gathers the band evenly to reach the end.
+test "along a run, every notch meets its partner, and every join mark the end of an edge" {
+  set_time_limit(120s)
+  var met = 0
+  for seed in 0..30 {
+    garment = garments.with_bands(seed)
+    for seam in garment.sewing.seams {
+      for size in 0..garment.sizes.size {
+        var walked = 0.0, ends = List<F64>(), partners = List<F64>()
+        for edge in seam.run {
+          notches = notch_distances(garment, edge, size)
+          expect notches.size == seam.notches and join_distances(garment, edge, size).is_empty()
+          length = tape.edge_length(garment, edge, size)
+          is_turned = ends.size % 2 == 1
+          laid = if is_turned { notches.reversed().map(along => length - along) } else { notches }
+          partners += laid.map(along => walked + along)
+          walked += length
+          ends.push(walked)
+        }
+
+        ease = tape.edge_length(garment, seam.band, size) / walked
+        slack = 0.02 * (1.0 + ease)
+        expect_places(
+          notch_distances(garment, seam.band, size),
+          partners.map(at => at * ease),
+          slack,
+        )
+        inner_ends = ends[..ends.size - 1].map(at => at * ease)
+        expect_places(join_distances(garment, seam.band, size), inner_ends, slack)
+        met += partners.size + inner_ends.size
+      }
+    }
+  }
+
+  expect met > 3000
+}
+
+fn expect_places(found: [F64], wanted: [F64], slack: F64 = 0.1) {
+  expect found.size == wanted.size
+  for i, along in found { expect (along - wanted[i]).abs() < slack }
+}
+
+test "a neckband's marks follow the necks' lengths in each size" {
+  gown = gown_with_neckband()
+  band = gown.edge_at(spot(3, 0))
+  expect_places(join_distances(gown, band, 2), [26.5, 64.0, 101.5])
+  expect_places(notch_distances(gown, band, 2), [13.3, 45.3, 82.7, 114.7])
+  expect_places(join_distances(gown, band, 0), [22.2, 55.0, 87.8])
+  expect_places(notch_distances(gown, band, 0), [11.1, 38.6, 71.4, 98.9])
+
+  (neck, size) = (gown.edge_at(spot(each(0, 1), 4)), each(0..4))
+  expect_places(notch_distances(gown, neck, size), [tape.edge_length(gown, neck, size) / 2.0])
+}
+
+test "a band's parts start from its first corner" {
+  var gown = example.gown()
+  gown.add_piece("Half", points("0 0; 64 0; 64 20; 0 20"))
+  gown.place_on_fold(spot(3, 1))
+  gown.pair(spot(3, 2), [spot(1, 4), spot(0, 4)])
+  gown.set_percent(spot(3, 2), 85)
+  expect findings.in_size(gown, 2).seams[5].wanted == 64
+  expect_places(Draft.new(gown, 3, 2).edges[2].joins.map(join => 64.0 - join.at.x), [26.5])
+}
+
+test "an edge that's repeated has its notches once, and the band has them on each part" {
+  var hat = one_piece("0 0; 60 0; 30 70")
+  hat.add_piece("Brim", points("0 0; 240 0; 240 30; 0 30"))
+  hat.pair(spot(1, 0), List.filled(4, spot(0, 0)))
+  hat.add_notches(spot(0, 0), 1)
+  (gore, brim, size) = (hat.edge_at(spot(0, 0)), hat.edge_at(spot(1, 0)), each(0..4))
+  expect findings.in_size(hat, size).is_sound()
+  expect_places(notch_distances(hat, gore, size), [20.0, 40.0])
+  expect_places(join_distances(hat, brim, size), [60.0, 120.0, 180.0])
+  expect_places(notch_distances(hat, brim, size), [
+    20.0, 40.0, 80.0, 100.0, 140.0, 160.0, 200.0, 220.0,
+  ])
+}
+
+test "a band is still marked if its run has no length" {
+  var garment = one_piece("0 0; 0 0; 0 0")
+  garment.add_piece("Band", points("0 0; 90 0; 0 20"))
+  garment.pair(spot(1, 0), [spot(0, 0), spot(0, 1)])
+  expect_places(join_distances(garment, garment.edge_at(spot(1, 0)), 0), [45.0])
 }
 
 test "a piece that can't be cut out has a fault, and no cutting line" {

@@ -1,7 +1,8 @@
 // Small patterns for the tests to share.
 import ./curve { Curve, Handle }
+import ./example
 import ./pattern { Pattern, Spot }
-import ./units { Point }
+import ./units { Point, Shift }
 
 // Reads corners such as "0 0; 10 0; 0 10".
 pub fn points(text: Str) -> List<Point> {
@@ -27,4 +28,14 @@ pub fn sewn_panels() -> Pattern {
   var panels = two_panels()
   panels.pair(spot(0, 1), [spot(1, 3)])
   panels
+}
+
+// The example gown, with a Band that's sewn around its neck at 85 percent, and is graded to fit.
+pub fn gown_with_neckband() -> Pattern {
+  var gown = example.gown()
+  gown.add_piece("Band", points("0 0; 128 0; 128 20; 0 20"))
+  gown.pair(spot(3, 0), [spot(1, 4), spot(0, 4), spot(0, 4), spot(1, 4)])
+  gown.set_percent(spot(3, 0), 85)
+  for corner in [1, 2] { gown.grade(spot(3, corner), none, Shift { x: 9, y: 0 }) }
+  gown
 }

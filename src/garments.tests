@@ -12,15 +12,28 @@ import ./units { Length, Mm, Point, Shift }
 
 const margins: List<Length> = [0, 0.1, 3, 6, 10, 20]
 
+// Its seams each have two edges, at 100 percent.
 pub fn any_garment(seed: Int) -> Pattern {
-  var rng = random.new(seed), garment = Pattern.new()
+  var rng = random.new(seed), garment = loose_pieces(edit rng)
+  add_seams(edit garment, edit rng)
+  garment
+}
+
+// Its seams have runs of any length, whose edges may repeat, and most have a percent.
+pub fn with_bands(seed: Int) -> Pattern {
+  var rng = random.new(seed), garment = loose_pieces(edit rng)
+  add_bands(edit garment, edit rng)
+  garment
+}
+
+fn loose_pieces(edit rng: Rng) -> Pattern {
+  var garment = Pattern.new()
   if rng.chance(0.5) { garment.paper = :letter }
   if rng.chance(0.3) { garment.add_size(:smallest, "400 g") }
   if rng.chance(0.3) { garment.remove_size(1) }
   garment.set_base(rng.below(garment.sizes.size))
   garment.set_usual_margin(margins[2 + rng.below(3)])
   for _ in 0..2 + rng.below(4) { garment = with_sound_piece(garment, edit rng) }
-  add_seams(edit garment, edit rng)
   garment
 }
 
@@ -111,6 +124,30 @@ fn add_seams(edit garment: Pattern, edit rng: Rng) {
     if not is_sound(garment, first.piece) or not is_sound(garment, second.piece) {
       garment.release(first)
     }
+  }
+}
+
+// As there, each seam is flagged in only some sizes.
+fn add_bands(edit garment: Pattern, edit rng: Rng) {
+  var free = tape.spots(garment).filter(at => not garment.sewing.folds.has(garment.edge_at(at)))
+  rng.shuffle(edit free)
+  for edges in free.chunks(4).filter(chunk => chunk.size > 1) {
+    count = [1, 2, 2, 3, 4, 6, 20][rng.below(7)]
+    run = List.filled_by(count, _ => edges[1 + rng.below(edges.size - 1)])
+    garment.pair(edges[0], run)
+    garment.add_notches(run[0], i8(rng.below(4) - 1))
+    percent = [50, 85, 100, 100, 133, 300][rng.below(6)]
+    garment.set_percent(run[count - 1], percent)
+    if rng.chance(0.5) {
+      garment.set_margin(run[0], margins[1 + rng.below(margins.size - 1)])
+    }
+
+    size = rng.below(garment.sizes.size)
+    band = tape.length(tape.stitching(garment, edges[0], size))
+    wanted = run.sum(at => tape.length(tape.stitching(garment, at, size))) * F64(percent) / 100.0
+    allowed = tenths((band - wanted).abs() + between(edit rng, -0.2, 0.2))
+    if Length.of(allowed.abs()) is some(length) { garment.set_allowed_mismatch(edges[0], length) }
+    if not edges.all(at => is_sound(garment, at.piece)) { garment.release(edges[0]) }
   }
 }
 

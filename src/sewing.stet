@@ -146,6 +146,7 @@ pub fn Sewing.margin(self, edge: EdgeId) -> Length {
   @free_margins.get(edge) else @usual_margin
 }
 
+// A band has this many on each of its parts.
 pub fn Sewing.notch_count(self, edge: EdgeId) -> NotchCount {
   claim every seam in @seams {
     if is_in(seam, edge) { result == seam.notches }

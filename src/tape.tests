@@ -95,6 +95,9 @@ pub data Measured {
   is_fold: Bool,
   margin: F64,
   seam: Size?,
+  // If it's a band, the edges that it's sewn along, and their lengths.
+  run: List<EdgeId>,
+  run_lengths: List<F64>,
 }
 
 pub fn measure(garment: Pattern, index: Size, size: Size) -> List<Measured> {
@@ -118,7 +121,10 @@ pub fn measure(garment: Pattern, index: Size, size: Size) -> List<Measured> {
 
     is_fold = sewn.folds.has(id)
     margin = if is_fold { 0.0 } else { F64(own_margin else sewn.usual_margin) }
-    Measured { id, line: lines[corner], is_clockwise: twice_area < 0.0, is_fold, margin, seam }
+    run = sewn.seams.filter(each => each.band == id).flat_map(each => copy each.run)
+    run_lengths = run.map(edge => edge_length(garment, edge, size))
+    is_clockwise = twice_area < 0.0
+    Measured { id, line: lines[corner], is_clockwise, is_fold, margin, seam, run, run_lengths }
   })
 }
 
@@ -139,8 +145,16 @@ pub fn Measured.place(self, share: F64) -> Place {
   panic("the share is less than 1")
 }
 
+// Where each of its parts ends, as a share of its length, after a 0 for where the first begins.
+pub fn Measured.part_ends(self) -> List<F64> {
+  if @run.is_empty() { return [0.0, 1.0] }
+  var ends: List<F64> = [0.0]
+  for each in @run_lengths { ends.push(ends[ends.size - 1] + each / @run_lengths.sum()) }
+  ends
+}
+
 // How much of the gap outside an edge's middle is left over by its margin and the facing edge's.
-// There's no end of room if it faces nothing, or the edge that it's sewn to.
+// There's no end of room if it faces nothing, or an edge that it's sewn to.
 pub fn spare_room(edges: [Measured], edge: Measured) -> F64 {
   middle = edge.place(0.5)
   var nearest = F64.infinity(), spare = F64.infinity()
@@ -151,7 +165,7 @@ pub fn spare_room(edges: [Measured], edge: Measured) -> F64 {
       share = start.cross(middle.outward) / middle.outward.cross(step)
       if not (0.0 < distance < nearest and -1e-9 <= share <= 1.0 + 1e-9) { continue }
       nearest = distance
-      is_dart = edge.seam is not none and edge.seam == other.seam
+      is_dart = edge.run.has(other.id) or other.run.has(edge.id)
       spare = if is_dart { F64.infinity() } else { distance - edge.margin - other.margin }
     }
   }

@@ -1,4 +1,5 @@
-// One piece as it's printed: its lines, its notches and its labels.
+// One piece as it's printed: its lines, its marks and its labels.
+import math
 import /src/draft { Draft, Edge }
 import /src/path { Bounds, Station, Vec, vec }
 import /src/pattern { Pattern }
@@ -11,6 +12,11 @@ import ./pdf { Drawing, Lettering }
 // A notch is a triangle outside the cutting line, since a snip could cut through so small a margin.
 const notch_height = 3.0
 const notch_half_width = 1.8
+
+// A join mark is a ring on the stitching line. It has no line across the margin, since that's all
+// that some notches have.
+const join_radius = 1.0
+const join_sides = 16
 
 // Room around the cutting line, for the notches and the scissors.
 const border = 4.5
@@ -39,6 +45,7 @@ pub fn Figure.draw(self, garment: Pattern, shift: Vec, sheet: Vec, edit drawing:
   for edge in @drafted.edges {
     if not edge.is_fold { drawing.stroke(edge.line.map(at => at + shift), :dashed) }
     for notch in edge.notches { @draw_notch(edge, notch, stitching, shift, edit drawing) }
+    for join in edge.joins { drawing.stroke(ring_around(join.at + shift), :light) }
     @label_edge(garment, edge, shift, sheet, edit drawing)
   }
 
@@ -87,6 +94,11 @@ fn Figure.draw_notch(
   triangle = [on_cut - across, on_cut + outward * notch_height, on_cut + across]
   if polygon.overlaps(stitching, triangle.map(at => Dot.near(at))) { return }
   drawing.fill(triangle.map(at => at + shift))
+}
+
+fn ring_around(center: Vec) -> List<Vec> {
+  angles = List.filled_by(join_sides, i => math.tau * F64(i) / F64(join_sides))
+  path.closed(angles.map(angle => center + vec(angle.cos(), angle.sin()) * join_radius))
 }
 
 fn fitted(text: Str, width: F64, tallest: F64) -> F64 {

@@ -133,3 +133,20 @@ test "each side of a narrow dart has its notch's line, and no triangle on the ot
     expect (path.length(stem) - 6.0).abs() < 0.005
   }
 }
+
+test "two edges of a run may not share a gap, but a band and an edge of its run may" {
+  var garment = Pattern.new()
+  garment.add_piece("Legs", legs("58"))
+  garment.add_piece("Strip", points("0 0; 140 0; 140 20; 0 20"))
+  var darted_run = copy garment
+  garment.pair(spot(1, 0), [spot(0, 1), spot(0, 3)])
+  size = each(0..4)
+  expect not findings.in_size(garment, size).seams[0].is_flagged
+  expect printed(garment, size) fails Unprintable { reason: too_narrow }
+
+  garment.set_usual_margin(3.9)
+  expect printed(garment, size).page_count == 1
+
+  darted_run.pair(spot(0, 1), [spot(1, 0), spot(0, 3)])
+  expect printed(darted_run, size).page_count == 1
+}

@@ -219,10 +219,12 @@ fn Found.intrusion(self, triangle: [Vec]) -> F64 {
   deepest
 }
 
+fn Found.stems(self) -> List<List<Vec>> { lines_of(@marks, :light).filter(line => line.size == 2) }
+
 // A notch is a line from the stitching out across the margin, with a triangle standing on its end
 // unless that would reach inside the stitching line. Returns whether it has the triangle.
 fn Found.expect_notch(self, edge: Measured, place: tape.Place) -> Bool {
-  [stem] = lines_of(@marks, :light).filter(line => (line[0] - place.at).length() < hair)
+  [stem] = @stems().filter(line => (line[0] - place.at).length() < hair)
     else panic("one notch starts there")
   triangles =
     lines_of(@marks, :filled).filter(ring => (ring[0].mix(ring[2], 0.5) - stem[1]).length() < 0.005)
@@ -247,17 +249,39 @@ fn Found.expect_notch(self, edge: Measured, place: tape.Place) -> Bool {
   triangles.size == 1
 }
 
+// A join mark is a closed ring around its place, which no notch is. Returns how many there are.
+fn Found.expect_join_marks(self) -> Size {
+  var count = 0
+  for edge in @edges {
+    ends = edge.part_ends()
+    for share in ends[1..ends.size - 1] {
+      center = edge.place(share).at
+      [ring] = lines_of(@marks, :light)
+          .filter(line => { line.all(at => ((at - center).length() - 1.0).abs() < hair) })
+        else panic("one ring is around it")
+      expect ring.first() == ring.last() and tape.length(ring) > 6.0
+      count += 1
+    }
+  }
+
+  count
+}
+
 // Says of each notch whether it has a triangle.
 fn Found.expect_notches(self, garment: Pattern) -> List<Bool> {
   var notches = List<Bool>()
   for edge in @edges {
     count = garment.sewing.seams[edge.seam else continue].notches
-    for i in 1..=count {
-      notches.push(@expect_notch(edge, edge.place(F64(i) / F64(count + 1))))
+    ends = edge.part_ends()
+    for part in 1..ends.size {
+      for i in 1..=count {
+        share = ends[part - 1] + (ends[part] - ends[part - 1]) * F64(i) / F64(count + 1)
+        notches.push(@expect_notch(edge, edge.place(share)))
+      }
     }
   }
 
-  expect lines_of(@marks, :light).size == notches.size
+  expect lines_of(@marks, :light).size == notches.size + @expect_join_marks()
   expect lines_of(@marks, :filled).size == notches.count(has_triangle => has_triangle)
   notches
 }
@@ -273,6 +297,20 @@ test "on the pages, both edges of a seam have its notches, at the same shares of
   }
 
   expect checked > 500
+}
+
+test "on the pages, a band has notches on each of its parts, and a join mark between each two" {
+  set_time_limit(120s)
+  var notches = 0, joins = 0
+  for seed in 30..60 {
+    garment = garments.with_bands(seed)
+    for found in find_pieces(garment, seed % garment.sizes.size) {
+      notches += found.expect_notches(garment).size
+      joins += found.expect_join_marks()
+    }
+  }
+
+  expect notches > 500 and joins > 200
 }
 
 test "in a gap, a notch has its triangle just where that stays outside the stitching line" {

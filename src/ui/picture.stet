@@ -94,6 +94,7 @@ fn edge_style(state: App, edge: Edge) -> Style {
 fn label_edge(state: App, drafted: Draft, edge: Edge, canvas: Plot, edit frame: Frame) {
   style = edge_style(state, edge)
   for notch in edge.notches { canvas.label(edit frame, notch.at, "◆", style) }
+  for join in edge.joins { canvas.label(edit frame, join.at, "╋", style) }
 
   middle = path.station(edge.line, 0.5)
   inside = middle.at - drafted.outward(middle) * (canvas.cell_width() * 2.5)

@@ -1,5 +1,5 @@
 import /src/example
-import /src/fixtures { spot }
+import /src/fixtures { gown_with_neckband, spot }
 import /src/pattern { Pattern }
 import /src/units { Shift }
 import ./desk { Desk }
@@ -10,6 +10,13 @@ test "the picture numbers the corners, letters the seams and marks the fold" {
   expect ["[1]", "6", "A", "C", "fold", "◆"].all(mark => screen.contains(mark))
   expect user.screen("\t\t").contains("[3]") and user.screen("\x1b[Z").contains("[2]")
   expect not user.screen("]").contains("fold")
+}
+
+test "a band has a join mark between each two of its notches, and the run has none" {
+  var user = Desk(gown_with_neckband())
+  expect not user.screen("").contains("╋")
+  marks = user.screen("[").char_list().filter(char => char is '◆' | '╋')
+  expect marks == "◆╋◆╋◆╋◆".char_list()
 }
 
 test "a size with a mismatch is marked, whichever size is shown" {
