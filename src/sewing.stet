@@ -56,6 +56,9 @@ pub SeamV1 is Json
 
 pub fn Seam.joins(self, edge: EdgeId) -> Bool { @band == edge or @run.has(edge) }
 
+// Two edges that should be equally long, so that it doesn't matter which is the band.
+pub fn Seam.is_plain(self) -> Bool { @run.size == 1 and @percent == 100 }
+
 fn Seam.edges(self) -> List<EdgeId> { [@band] + @run }
 
 pub spec fn is_in(seam: Seam, edge: EdgeId) -> Bool { seam.band == edge or seam.run.has(edge) }

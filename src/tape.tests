@@ -51,16 +51,22 @@ pub fn edge_length(garment: Pattern, edge: EdgeId, size: Size) -> F64 {
   length(stitching(garment, find(garment, edge), size))
 }
 
-// Each length is rounded to a tenth, and a curve may be measured 0.05 mm short before that.
+// With how far the program's may be from it. Each length is rounded to a tenth, and a curve may be
+// measured 0.05 mm short before that.
+fn total_length(garment: Pattern, edges: [EdgeId], size: Size) -> (F64, F64) {
+  lines = edges.map(edge => stitching(garment, find(garment, edge), size))
+  (lines.sum(line => length(line)), lines.sum(line => if line.size == 2 { 0.0501 } else { 0.1 }))
+}
+
 pub fn expect_true_comparison(compared: Comparison, garment: Pattern, seam: Seam, size: Size) {
-  for (edges, measured) in [
-    (List.filled(1, seam.band), compared.band),
-    (seam.run, compared.wanted),
-  ] {
-    lines = edges.map(edge => stitching(garment, find(garment, edge), size))
-    slack = lines.sum(line => if line.size == 2 { 0.0501 } else { 0.1 })
-    expect (F64(measured) - lines.sum(line => length(line))).abs() < slack
-  }
+  (band, band_slack) = total_length(garment, [seam.band], size)
+  expect (F64(compared.band) - band).abs() < band_slack
+
+  // Any percent but 100 is rounded again.
+  (run, run_slack) = total_length(garment, seam.run, size)
+  share = F64(seam.percent) / 100.0
+  rounding = if seam.percent == 100 { 0.0 } else { 0.05 }
+  expect (F64(compared.wanted) - run * share).abs() < run_slack * share + rounding
 
   difference = max(compared.band, compared.wanted) - min(compared.band, compared.wanted)
   expect compared.is_flagged == (difference > seam.allowed_mismatch)

@@ -79,8 +79,17 @@ fn sewing_details(state: App) {
   index = state.seam_index() else return ui.label("Not paired", style: styles.muted)
   seam = state.garment.sewing.seams[index]
   ui.label("")
-  names = report.seam_edges(state, seam)
-  ui.text("Seam {sewing.letter(index)}: {names}", style: styles.heading)
+  title = "Seam {sewing.letter(index)}"
+  if seam.is_plain() {
+    ui.text("{title}: {report.seam_edges(state, seam)}", style: styles.heading)
+  } else {
+    ui.label("{title}: {state.garment.edge_name(seam.band)}", style: styles.heading)
+  }
+
   ui.label(report.terms(seam))
   report.size_rows(state, index)
+
+  // The run gets only the room that's left, so that a long one can't squeeze the numbers.
+  if seam.is_plain() { return }
+  ui.column(height: :fill, () => ui.text("Along {state.garment.edge_names(seam.run)}"))
 }

@@ -43,7 +43,8 @@ pub fn seam_edges(state: App, seam: Seam) -> Text {
 }
 
 pub fn terms(seam: Seam) -> Text {
-  "{seam.notches.with_noun("notch", "notches")}, {typed(seam.allowed_mismatch)} mm allowed"
+  percent = if seam.is_plain() { "" } else { "{seam.percent}%, " }
+  "{percent}{seam.notches.with_noun("notch", "notches")}, {typed(seam.allowed_mismatch)} mm allowed"
 }
 
 // A row for each size, with the band's length, the wanted one and their difference. A size's name

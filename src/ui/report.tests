@@ -1,6 +1,6 @@
 // Reads the lengths and the flags off the screen, and holds them against a tape measure.
 import extra/tui
-import /src/fixtures { sewn_panels, spot }
+import /src/fixtures { gown_with_neckband, points, sewn_panels, spot }
 import /src/garments
 import /src/pattern { Pattern }
 import /src/tape
@@ -57,11 +57,16 @@ fn large_desk(garment: Pattern) -> Desk {
   user
 }
 
+fn generated(seed: Int, has_bands: Bool) -> Pattern {
+  if has_bands { garments.with_bands(seed) } else { garments.any_garment(seed) }
+}
+
 test "the report has each seam's true lengths in each size, and flags just the mismatches" {
   set_time_limit(120s)
+  has_bands = each(false, true)
   var flags = List<Bool>(), close_calls = 0
-  for seed in 0..60 {
-    garment = garments.any_garment(seed)
+  for seed in 0..if has_bands { 100 } else { 60 } {
+    garment = generated(seed, has_bands)
     var user = large_desk(garment)
     for index, rows in read_report(edit user) {
       seam = garment.sewing.seams[index]
@@ -79,7 +84,7 @@ test "the report has each seam's true lengths in each size, and flags just the m
 
 test "the size tabs and the status line flag what the report does" {
   set_time_limit(120s)
-  garment = garments.any_garment(each(0..30))
+  garment = generated(each(0..30), each(false, true))
   var user = large_desk(garment)
   report = read_report(edit user)
   lines = user.screen("").lines().map(line => line.words().list().join(" "))
@@ -116,7 +121,7 @@ fn expect_marks(screen: Str, garment: Pattern, index: Size, flags: [Bool]) {
 
 test "in each size, the picture and the panel beside it agree with the report" {
   set_time_limit(120s)
-  garment = garments.any_garment(each(0..8))
+  garment = generated(each(0..8), each(false, true))
   var user = large_desk(garment)
   report = read_report(edit user)
   for at in tape.spots(garment) {
@@ -173,4 +178,41 @@ test "the report has each size's whole name if there's room, and its numbers reg
   row = user.screen("v").lines()[4]
   expect row.contains(" 147.0 150.0   3.0 ✗")
   expect row.contains(name) or tui.display_width(name) > 50
+}
+
+test "the list and the panel give a band's percent, its run, and its own and wanted lengths" {
+  var garment = gown_with_neckband()
+  garment.move_corner(spot(3, 1), Shift { x: 2, y: 0 })
+  var user = large_desk(garment)
+  run = "Back 5-6, Front 5-6, Front 5-6, Back 5-6"
+  list = user.screen("v")
+  expect list.contains("F: Band 1-2 to {run}. 85%, 1 notch, 2 mm allowed.")
+  expect list.count("%") == 1
+
+  panel = user.screen("v" + each("[", "\t\t\t\t"))
+  expect panel.contains("Seam F: Band 1-2") and panel.contains("Along Back 5-6, Front 5-6")
+  for screen in [list, panel] {
+    rows = read_rows(screen, garment, "85%, 1 notch")
+    expect rows.map(row => (row.band, row.wanted))
+      == [(112, 110.2), (121, 119.2), (130, 128), (139, 137)]
+  }
+}
+
+test "no run pushes the panel's numbers out of view, and the list names all of it" {
+  name = each("Gore", "Sleeve, cut 2 on the bias", "n".repeat(300))
+  var garment = Pattern.new()
+  for _ in 0..2 { garment.add_piece(name, points("-2000 0; 2000 0; 0 50")) }
+  garment.grade(spot(0, 0), 0, Shift { x: 0, y: 3 })
+  garment.pair(spot(0, 0), List.filled(each(2, 20), spot(1, 0)))
+  garment.set_percent(spot(0, 0), each(100, 300))
+  seam = garment.sewing.seams[0]
+  var user = Desk(garment)
+  for size, row in read_rows(user.screen(""), garment, "{seam.percent}%, 1 notch") {
+    tape.expect_true_comparison(row, garment, seam, size)
+  }
+
+  if name.size < 30 {
+    prose = user.screen("v").replace("│", " ").words().list().join(" ")
+    expect prose.contains(edge_names(garment, seam))
+  }
 }
