@@ -13,8 +13,8 @@ pub type Mode =
   | selecting
   | drawing(Sketch)
   | bending(Grip)
-  // Choosing a partner for this edge. The pattern can't be changed meanwhile.
-  | pairing(Spot)
+  // Choosing a band's run. The pattern can't be changed meanwhile.
+  | pairing(Pairing)
   | reading_report
   | reading_help
 
@@ -35,6 +35,9 @@ pub fn Sketch.place_corner(edit self) {
 }
 
 pub fn Sketch.take_back(edit self) { @pen = @corners.pop() else return }
+
+// A seam that's being chosen, and isn't in the pattern yet.
+pub data Pairing { band: Spot, run: List<Spot> = [] }
 
 // A line that stays on the screen until the next key.
 pub data Notice { text: Text, is_warning: Bool }
@@ -261,12 +264,26 @@ pub fn App.seam(self) -> Seam? { @garment.sewing.seams[try @seam_index()] }
 
 pub fn App.start_pairing(edit self) {
   if @garment.sewing.why_not_pair(@garment.edge_at(@spot)) is some(reason) { fail reason }
-  @mode = :pairing(@spot)
+  @mode = :pairing(Pairing { band: @spot })
 }
 
-pub fn App.finish_pairing(edit self, first: Spot) {
-  second = @spot
-  @change(garment => garment.pair(first, [second]))
+// An edge is refused now if the seam would be refused for it later.
+pub fn App.add_to_run(edit self) {
+  :pairing(chosen) = edit @mode else return
+  run = chosen.run + [@spot]
+  _ = @garment.sewing.plan_seam(@garment.edge_at(chosen.band), @garment.edges_at(run))
+  chosen.run = run
+}
+
+pub fn App.take_back_from_run(edit self) {
+  if edit @mode is :pairing(chosen) { _ = chosen.run.pop() }
+}
+
+// If no edge was added, the run is the selected one.
+pub fn App.finish_pairing(edit self) {
+  :pairing(chosen) = copy @mode else return
+  run: List<Spot> = if chosen.run.is_empty() { [@spot] } else { chosen.run }
+  @change(garment => garment.pair(chosen.band, run))
   @mode = :selecting
 }
 

@@ -1,6 +1,6 @@
 // A user at an 80 by 24 terminal, for the tests to share.
 import extra/term_ui as ui
-import /src/pattern { Pattern }
+import /src/pattern { Pattern, Spot }
 import ./app { App }
 import ./view
 
@@ -8,6 +8,7 @@ pub const up = "\x1b[A"
 pub const down = "\x1b[B"
 pub const right = "\x1b[C"
 pub const left = "\x1b[D"
+pub const backspace = "\x7f"
 pub const escape = "\x1b"
 
 pub data Desk { state: App, session: ui.Session }
@@ -23,3 +24,9 @@ pub fn Desk.screen(edit self, typed: Str) -> Text {
 }
 
 pub fn Desk.press(edit self, typed: Str) { _ = @screen(typed) }
+
+// Selects an edge by the keys.
+pub fn Desk.select(edit self, spot: Spot) {
+  while @state.spot.piece != spot.piece { @press("]") }
+  while @state.spot != spot { @press("\t") }
+}

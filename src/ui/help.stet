@@ -9,6 +9,7 @@ const first_column: List<(Text, Text)> = [
   ("[ ]", "previous or next piece"),
   ("< >", "smaller or larger size"),
   ("o z", "overlay all sizes, close-up"),
+  ("v", "list every seam in every size"),
   ("", "Draw"),
   ("n N X", "new piece, rename it, remove it"),
   ("←↑↓→", "move the corner"),
@@ -24,11 +25,12 @@ const first_column: List<(Text, Text)> = [
 const second_column: List<(Text, Text)> = [
   ("", "Sew"),
   ("s S", "pair the edge, unpair it"),
+  (" ", "after s, Space adds an edge to the"),
+  (" ", "run, and Backspace takes one back"),
   ("f", "put it on a fold, or take it off"),
   ("+ -", "more or fewer notches"),
   ("a", "allowed mismatch"),
   ("m M", "its margin, the usual margin"),
-  ("v", "list every seam in every size"),
   ("", "Sizes"),
   ("g G", "corner's move per size, one step"),
   ("( )", "add a smaller or a larger size"),

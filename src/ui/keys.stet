@@ -1,7 +1,6 @@
 // What each key does.
 import extra/tui { Key, Mods }
 import /src/example
-import /src/pattern { Spot }
 import /src/refusal { Refusal }
 import /src/units { Distance, Shift }
 import ./app { App, Grip }
@@ -26,7 +25,7 @@ fn dispatch(edit state: App, key: Key, mods: Mods) {
     :selecting => select(edit state, key, mods)
     :drawing(_) => draw(edit state, key)
     :bending(grip) => bend(edit state, grip, key)
-    :pairing(first) => choose_partner(edit state, first, key, mods)
+    :pairing(_) => choose_run(edit state, key, mods)
     :reading_report | :reading_help => if key is :escape | :enter | :char('q' | 'v' | '?') {
       state.mode = :selecting
     }
@@ -121,10 +120,12 @@ fn change_sewing(edit state: App, key: Key) {
   }
 }
 
-fn choose_partner(edit state: App, first: Spot, key: Key, mods: Mods) {
+fn choose_run(edit state: App, key: Key, mods: Mods) {
   if look_around(edit state, key, mods) { return }
   match key {
-    :enter | :char('s') => state.finish_pairing(first)
+    :char(' ') => state.add_to_run()
+    :backspace => state.take_back_from_run()
+    :enter | :char('s') => state.finish_pairing()
     :escape => state.mode = :selecting
     else => {}
   }

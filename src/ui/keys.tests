@@ -134,6 +134,7 @@ test "a discarded sketch can be brought back" {
 test "the help fits the screen" {
   var user = Desk(Pattern.new())
   screen = user.screen("?")
+  expect screen.contains("Space adds") and screen.contains("Backspace")
   expect screen.contains("quit") and screen.contains("US Letter") and not screen.contains("…")
 }
 
@@ -172,6 +173,8 @@ const gestures: List<Text> = [
   "s",
   "s]\r",
   "s\t\r",
+  "s] \t ",
+  "s]\t\t\t\t  [ \r",
   "S",
   "f",
   "+",
@@ -199,8 +202,9 @@ fn expect_folds_bare_and_partners_alike(garment: Pattern, size: Size) {
   edges = Map.of(drafts.flat_map(drafted => drafted.edges), edge => (edge.id, edge))
   for fold in garment.sewing.folds { expect edges[fold].margin == 0 }
   for seam in garment.sewing.seams {
-    (first, second) = (edges[seam.band], edges[seam.run[0]])
-    expect first.notches.size == second.notches.size and first.margin == second.margin
+    (band, run) = (edges[seam.band], seam.run.map(id => edges[id]))
+    expect band.notches.size == run.sum(edge => edge.notches.size)
+    expect run.all(edge => edge.margin == band.margin)
   }
 }
 

@@ -82,7 +82,8 @@ fn is_flagged(state: App, seam: Size) -> Bool {
 }
 
 fn edge_style(state: App, edge: Edge) -> Style {
-  if state.mode is :pairing(first) and state.garment.edge_at(first) == edge.id {
+  if state.mode is :pairing(chosen)
+      and state.garment.edges_at([chosen.band] + chosen.run).has(edge.id) {
     return styles.waiting_for_partner
   }
 

@@ -2,7 +2,7 @@
 import extra/term_ui as ui
 import extra/tui { Event, Run }
 import /src/units
-import ./app { App, Mode }
+import ./app { App, Mode, Pairing }
 import ./details
 import ./help
 import ./keys
@@ -23,7 +23,13 @@ pub fn show(edit state: App) {
     welcome()
   } else {
     ui.row(height: :fill, gap: 1, () => {
-      ui.canvas((edit frame) => picture.draw(state, edit frame))
+      ui.column(width: :fill, () => {
+        ui.canvas((edit frame) => picture.draw(state, edit frame))
+        if state.mode is :pairing(chosen) and not chosen.run.is_empty() {
+          run_so_far(state, chosen)
+        }
+      })
+
       ui.panel(
         "Arrows move {units.typed(state.step)} mm (keys 1 to 4)",
         width: :fixed(36),
@@ -47,12 +53,31 @@ fn welcome() {
   })
 }
 
+const most_run_rows = 12
+
+// It takes its room from the picture, and not from the panel. If the names are too long for all of
+// it to show, the end does, since that's what Backspace takes back.
+fn run_so_far(state: App, chosen: Pairing) {
+  names = state.garment.edge_names(state.garment.edges_at(chosen.run))
+  run = Run { text: "Run so far: {names}", style: styles.waiting_for_partner }
+  ui.with_size(height: :fit, (columns, _) => {
+    rows = tui.wrap([run], columns)
+    if rows.size > most_run_rows { ui.label("…", style: run.style) }
+    for row in rows.last_items(most_run_rows) { ui.styled_text(row, wraps: false) }
+  })
+}
+
+fn pairing_status(state: App, chosen: Pairing) -> Text {
+  band = state.garment.edge_name(state.garment.edge_at(chosen.band))
+  if chosen.run.is_empty() { return "Select the edge that {band} is sewn to." }
+  "Enter sews {band} to this run of {chosen.run.size.with_noun("edge", "edges")}."
+}
+
 fn status_line(state: App) {
   if state.notice is some(notice) {
     ui.text(notice.text, style: if notice.is_warning { styles.wrong } else { styles.plain })
-  } else if state.mode is :pairing(first) {
-    name = state.garment.edge_name(state.garment.edge_at(first))
-    ui.label("Select the edge that {name} is sewn to.", style: styles.waiting_for_partner)
+  } else if state.mode is :pairing(chosen) {
+    ui.label(pairing_status(state, chosen), style: styles.waiting_for_partner)
   } else {
     ui.label(report.summary(state) else "", style: styles.wrong)
   }
@@ -62,7 +87,7 @@ table key_hints(mode: Mode) -> Str {
   :selecting                       => "Tab corner  [ ] piece  < > size  c curve  s sew  g grade  p print  ? all keys"
   :drawing(_)                      => "Space corner  t type one  Backspace take back  Enter finish  Esc discard"
   :bending(_)                      => "Arrows bend  Tab both handles or one  t type them  Enter done"
-  :pairing(_)                      => "Tab next edge  [ ] piece  Enter pair them  Esc cancel"
+  :pairing(_)                      => "Tab edge  [ ] piece  Space add  Backspace take back  Enter pair  Esc cancel"
   :reading_report or :reading_help => "Up and Down scroll  Esc back"
 }
 
