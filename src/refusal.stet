@@ -17,6 +17,7 @@ pub table Refusal    | message: Str {
   fold_has_no_margin | "An edge on a fold never gets a margin."
   seam_needs_margin  | "A seam needs a margin of more than 0."
   notch_count        | "A seam has from 0 to 99 notches."
+  not_a_percent      | "Type a whole number from 50 to 300."
   fold_is_straight   | "A fold has to be straight."
   corner_is_in_seam  | "An edge at that corner is in a seam. Unpair it first."
   nothing_to_undo    | "There's nothing to undo."

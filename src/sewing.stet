@@ -10,6 +10,11 @@ pub type NotchCount = Int where 0 <= it <= 99
 
 pub type Percent = Int where 50 <= it <= 300
 
+pub fn read_percent(text: Str) -> Percent {
+  number = text.trim().trim_suffix("%").trim().to_int() else fail Refusal.not_a_percent
+  Percent.of(number) else fail Refusal.not_a_percent
+}
+
 const longest_run = 20
 
 // The edges that a band is sewn along, in order from the band's first corner. An edge may come more

@@ -46,7 +46,7 @@ fn last_run(user: Desk) -> Text {
   user.state.garment.edge_names(seam.run)
 }
 
-test "a neckband is sewn along four edges, and is compared with their sum" {
+test "a neckband is sewn along four edges, stretched, and graded until it fits" {
   var user = gown_and_band()
   user.press("s")
   for neck in [back_neck, front_neck, front_neck, back_neck] { _ = press_on(edit user, neck, " ") }
@@ -58,6 +58,11 @@ test "a neckband is sewn along four edges, and is compared with their sum" {
   expect last_run(user) == run and screen.contains("Seam F: Band 1-2")
   expect rows(screen)
     == ["128.0 129.6 1.6 ✓", "128.0 140.2 12.2 ✗", "128.0 150.6 22.6 ✗", "128.0 161.2 33.2 ✗"]
+
+  expect rows(user.screen("%85\r"))
+    == ["128.0 110.2 17.8 ✗", "128.0 119.2 8.8 ✗", "128.0 128.0 0.0 ✓", "128.0 137.0 9.0 ✗"]
+  expect not press_on(edit user, spot(3, 1), "g9 0\r\tg9 0\r").contains("✗")
+  expect user.state.garment == gown_with_neckband()
 }
 
 test "a refused edge keeps the run, Backspace shortens it, and the seam is one undo" {
@@ -135,4 +140,39 @@ test "a seam's edges share its margin, stay whole, and leave it together" {
 
   screen = user.screen("u")
   expect user.state.garment == sewn and screen.contains("85%") and screen.contains("Margin 4 mm")
+}
+
+fn ruffled_hem(length: Str) -> Desk {
+  var user = Desk(Pattern.new())
+  user.press(rectangle("Hem", "50.5", "50") + rectangle("Ruffle", length, "20") + "s[\r")
+  user
+}
+
+test "a ruffle is flagged only if it's further than allowed from its wanted length" {
+  (length, verdict) =
+    each(("77.8", "2.0 ✓"), ("73.8", "2.0 ✓"), ("77.9", "2.1 ✗"), ("73.7", "2.1 ✗"))
+  var user = ruffled_hem(length)
+  expect user.screen("%").contains("Length of the band: Ruffle 1-2")
+  screen = user.screen("150\r")
+  expect screen.contains("150%") and rows(screen) == List.filled(4, "{length} 75.8 {verdict}")
+}
+
+test "a percent is a whole number from 50 to 300, and only a seam has one" {
+  var user = ruffled_hem("77.8")
+  before = copy user.state.garment
+  expect user.screen("%{each("49", "301", "85.5", "-85", "%")}\r").contains("Type a whole number")
+  expect user.screen("{escape}\t%").contains("isn't in a seam") and user.state.garment == before
+
+  (typed, percent) = each(("50", 50), ("300", 300), (" 85 %", 85))
+  _ = press_on(edit user, spot(1, 0), "%{typed}\r")
+  expect user.state.garment.sewing.seams[0].percent == percent
+  expect not user.screen("%100\r").contains("%") and user.state.garment == before
+}
+
+test "the other questions about a band's seam don't speak of two edges" {
+  var user = ruffled_hem("77.8")
+  (key, plain, stretched) =
+    each(("m", "its partner", "every edge"), ("a", "two edges", "wanted length"))
+  expect user.screen(key).contains(plain)
+  expect user.screen("{escape}%150\r{key}").contains(stretched)
 }

@@ -29,7 +29,7 @@ const second_column: List<(Text, Text)> = [
   (" ", "run, and Backspace takes one back"),
   ("f", "put it on a fold, or take it off"),
   ("+ -", "more or fewer notches"),
-  ("a", "allowed mismatch"),
+  ("a %", "allowed mismatch, band's stretch"),
   ("m M", "its margin, the usual margin"),
   ("", "Sizes"),
   ("g G", "corner's move per size, one step"),

@@ -112,8 +112,9 @@ fn change_sewing(edit state: App, key: Key) {
     :char('f') => state.toggle_fold()
     :char('m') if state.is_on_fold() => fail Refusal.fold_has_no_margin
     :char('m') => state.ask(:margin)
-    :char('a') if state.seam() is none => fail Refusal.edge_is_not_paired
+    :char('a' | '%') if state.seam() is none => fail Refusal.edge_is_not_paired
     :char('a') => state.ask(:allowed_mismatch)
+    :char('%') => state.ask(:percent)
     :char('+' | '=') => state.change(garment => garment.add_notches(spot, 1))
     :char('-') => state.change(garment => garment.add_notches(spot, -1))
     else => {}

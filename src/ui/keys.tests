@@ -134,7 +134,7 @@ test "a discarded sketch can be brought back" {
 test "the help fits the screen" {
   var user = Desk(Pattern.new())
   screen = user.screen("?")
-  expect screen.contains("Space adds") and screen.contains("Backspace")
+  expect screen.contains("Space adds") and screen.contains("Backspace") and screen.contains("%")
   expect screen.contains("quit") and screen.contains("US Letter") and not screen.contains("…")
 }
 
@@ -180,6 +180,7 @@ const gestures: List<Text> = [
   "+",
   "-",
   "a0\r",
+  "%85\r",
   "m0\r",
   "m30\r",
   "M3\r",
