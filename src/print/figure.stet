@@ -115,11 +115,16 @@ fn Figure.edge_label(self, garment: Pattern, edge: Edge) -> Label {
   index = garment.sewing.seam_of(edge.id) else return Label { text: margin }
   seam = garment.sewing.seams[index]
   compared = seam_check.compare(garment, seam, @size)
-  if not compared.is_flagged { return Label { text: "{sewing.letter(index)} · {margin}" } }
+  percent = if edge.is_band and seam.percent != 100 { " · {seam.percent}%" } else { "" }
+  terms = "{sewing.letter(index)} · {margin}{percent}"
+  if not compared.is_flagged { return Label { text: terms } }
+  if not edge.is_band and not seam.is_plain() {
+    return Label { text: "{terms} · check the band!", font: :bold }
+  }
 
-  is_longer = (compared.band > compared.wanted) == (seam.band == edge.id)
+  is_longer = (compared.band > compared.wanted) == edge.is_band
   problem = "{typed(compared.mismatch())} mm too {if is_longer { "long" } else { "short" }}"
-  Label { text: "{sewing.letter(index)} · {margin} · {problem}!", font: :bold }
+  Label { text: "{terms} · {problem}!", font: :bold }
 }
 
 // The label runs along the edge, just inside it, and is never upside down.

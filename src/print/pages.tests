@@ -1,6 +1,6 @@
 // test/pages.py reads the built program's pages back, tapes them together and measures them.
 import /src/example
-import /src/fixtures { points, sewn_panels, spot }
+import /src/fixtures { gown_with_neckband, points, sewn_panels, spot }
 import /src/path { vec }
 import /src/units { Length, Point, Shift, typed }
 import ./taping
@@ -149,4 +149,15 @@ test "two edges of a run may not share a gap, but a band and an edge of its run 
 
   darted_run.pair(spot(0, 1), [spot(1, 0), spot(0, 3)])
   expect printed(darted_run, size).page_count == 1
+}
+
+test "a flagged neckband says by how much, and both necks say to check it" {
+  var gown = gown_with_neckband()
+  fitting = printed(gown, 0).pdf
+  expect fitting.count(`(F \267 6 mm \267 85%)`) == 1 and fitting.count(`(F \267 6 mm)`) == 2
+
+  for corner in [1, 2] { gown.grade(spot(3, corner), none, Shift { x: 0, y: 0 }) }
+  pdf = printed(gown, 0).pdf
+  expect pdf.count(`(F \267 6 mm \267 85% \267 17.8 mm too long!)`) == 1
+  expect pdf.count(`(F \267 6 mm \267 check the band!)`) == 2
 }

@@ -337,10 +337,15 @@ fn Found.wanted_label(self, garment: Pattern, edge: Measured, seams: [Comparison
 
   margin = if edge.margin == 0.0 { "no margin" } else { "{edge.margin} mm" }
   index = edge.seam else return margin
-  (compared, label) = (seams[index], "{letters[index..index + 1]} · {margin}")
+  (seam, compared) = (garment.sewing.seams[index], seams[index])
+  var label = "{letters[index..index + 1]} · {margin}"
+  if seam.band == edge.id and seam.percent != 100 { label.add(" · {seam.percent}%") }
   if not compared.is_flagged { return label }
+  if seam.band != edge.id and (seam.run.size > 1 or seam.percent != 100) {
+    return "{label} · check the band!"
+  }
 
-  (own, partner) = if garment.sewing.seams[index].band == edge.id {
+  (own, partner) = if seam.band == edge.id {
     (compared.band, compared.wanted)
   } else {
     (compared.wanted, compared.band)
@@ -394,6 +399,25 @@ test "each edge's label and each page's heading tell of just the mismatches in t
   }
 
   expect flagged_count > 100
+}
+
+test "a band's label has its percent and its mismatch, and its run's labels point to it" {
+  set_time_limit(120s)
+  var seen = Map<Text, Int>()
+  for seed in 60..110 {
+    garment = garments.with_bands(seed)
+    size = seed % garment.sizes.size
+    seams = findings.in_size(garment, size).seams
+    for found in find_pieces(garment, size) {
+      wanted = found.edges.map(edge => found.wanted_label(garment, edge, seams))
+      expect found.marks.words.map(words => words.text).first_items(wanted.size) == wanted
+      for phrase in ["%", "too long", "too short", "check the band"] {
+        seen.get_or_insert(phrase, 0) += wanted.count(label => label.contains(phrase))
+      }
+    }
+  }
+
+  expect seen.all((_, count) => count >= 10)
 }
 
 test "a warning about many seams stays on the paper" {
