@@ -1,7 +1,9 @@
 // What's written on a printed piece, and where.
-import /src/draft { Draft, Edge }
+import unicode
+import /src/draft { Draft, Edge, Part }
 import /src/path { Bounds, Vec, vec }
 import /src/pattern { Pattern }
+import /src/polygon { Dot }
 import /src/seam_check
 import /src/sewing
 import /src/units { typed }
@@ -12,12 +14,46 @@ const smallest_type = 1.8
 
 pub data Label { text: Text, center: Vec, lettering: Lettering }
 
-// One for each edge, in order, and then the piece's name and its size.
+// One for each edge, in order, and then the names of any band's parts, the piece's name and its
+// size.
 pub fn of_piece(garment: Pattern, drafted: Draft, index: Size, size: Size) -> List<Label> {
-  on_edges =
+  var on_edges =
     drafted.edges.map(edge => edge_label(drafted, edge, edge_wording(garment, drafted, edge, size)))
   (center, room) = roomiest_place(drafted.edges.flat_map(edge => edge.line))
-  on_edges + title(garment.pieces[index].name, garment.sizes[size], center, room * 1.5)
+  (name, size_name) = (garment.pieces[index].name, garment.sizes[size])
+  bands = drafted.edges.filter(edge => edge.parts.size > 1)
+  if bands.is_empty() { return on_edges + title(name, size_name, center, room * 1.5) }
+
+  // The other edges' labels stay where they are. The parts' names go next to the stitching line,
+  // and the band's own label and the title make way for them.
+  var space = Space { outline: drafted.stitching_sides() }, part_names = List<Label>()
+  for i, edge in drafted.edges {
+    if edge.parts.size == 1 { space.taken.push(on_edges[i]) }
+  }
+
+  for band in bands {
+    for i, partner in partner_names(garment, band) {
+      part_names += space.place(part_name_choices(drafted, band, band.parts[i], partner))
+    }
+  }
+
+  for i, edge in drafted.edges {
+    if edge.parts.size > 1 {
+      on_edges[i] = space.place(band_label_choices(drafted, edge, on_edges[i]))[0]
+    }
+  }
+
+  depth = room + names_depth / 2.0
+  centers =
+    [center] + slides().map(share => inside(drafted, path.station(bands[0].line, share), depth))
+  titles =
+    [room * 1.5, room, 0.0].flat_map(width => centers.map(at => title(name, size_name, at, width)))
+  on_edges + part_names + space.place(titles)
+}
+
+fn partner_names(garment: Pattern, band: Edge) -> List<Text> {
+  seam = garment.sewing.seams[band.seam else panic("a band is in a seam")]
+  seam.run.map(edge => garment.pieces[garment.spot_of(edge).piece].name)
 }
 
 fn fitted(text: Str, width: F64, tallest: F64) -> F64 {
@@ -52,12 +88,118 @@ fn edge_label(drafted: Draft, edge: Edge, wording: Wording) -> Label {
   along(drafted, path.station(edge.line, 0.5), height + 0.5, wording, height)
 }
 
+const tallest_part_name = 2.5
+
+// How far inside the stitching line the parts' names may reach.
+const names_depth = tallest_part_name * 2.0 * half_height
+
+// It takes less and less of the part's length, at its middle or toward either end. It shrinks
+// before it's shortened.
+fn part_name_choices(drafted: Draft, band: Edge, part: Part, name: Str) -> List<List<Label>> {
+  length = path.length(band.line) * (part.to - part.from)
+  var choices = List<List<Label>>()
+  for share in [0.8, 0.6, 0.4, 0.2] {
+    text = shortened(name, length * share)
+    tallest = if text == name { tallest_part_name } else { smallest_type }
+    for middle in [0.5, 0.1 + share / 2.0, 0.9 - share / 2.0] {
+      place = path.station(band.line, part.at(middle))
+      for height in [fitted(text, length * share, tallest), smallest_type] {
+        choices.push([along(drafted, place, height * half_height, Wording { text }, height)])
+      }
+    }
+  }
+
+  choices
+}
+
+// As much of a name as fits in the smallest type, and never less than its first letter. The pages
+// can't print an ellipsis, so a period shows that there's more.
+fn shortened(name: Str, width: F64) -> Text {
+  if pdf.text_width(name, smallest_type) <= width { return name }
+  room = (width / pdf.text_width(".", smallest_type)).to_int() else panic("an edge is finite")
+  if room < 2 { return unicode.first_graphemes(name, 1) }
+  "{unicode.first_graphemes(name, room - 1).trim_end()}."
+}
+
+// It's behind the parts' names. It may be smaller, further in or off the middle.
+fn band_label_choices(drafted: Draft, band: Edge, usual: Label) -> List<List<Label>> {
+  wording = Wording { text: usual.text, font: usual.lettering.font }
+  var choices = List<List<Label>>()
+  for share in slides() {
+    place = path.station(band.line, share)
+    for height in [usual.lettering.height, smallest_type] {
+      for gap in [0.1, 1.5, 3.0, 6.0] {
+        depth = names_depth + gap + height * half_height
+        choices.push([along(drafted, place, depth, wording, height)])
+      }
+    }
+  }
+
+  choices
+}
+
+// Shares of a band's length, from its middle outward.
+fn slides() -> List<F64> {
+  List.filled_by(19, i => 0.5 + 0.05 * F64((i + 1) / 2) * if i % 2 == 0 { 1.0 } else { -1.0 })
+}
+
+// A piece's stitching line, and the labels that have been placed on it.
+type Space { outline: List<polygon.Side>, taken: List<Label> = [] }
+
+// Takes the first choice that covers no other label, and prefers one that's wholly on the piece. If
+// the piece is too small for any, it takes the first regardless.
+fn Space.place(edit self, choices: [List<Label>]) -> List<Label> {
+  chosen = copy choices.first_where(choice => @is_clear(choice) and @holds(choice))
+    else choices.first_where(choice => @is_clear(choice))
+    else choices[0]
+  @taken += chosen
+  chosen
+}
+
+fn Space.is_clear(self, choice: [Label]) -> Bool {
+  not choice.any(label => @taken.any(other => label.covers(other)))
+}
+
+fn Space.holds(self, choice: [Label]) -> Bool {
+  choice.all(label => {
+    half = label.lettering.heading * label.half_size().x
+    [label.center - half, label.center + half].all(end => polygon.covers(@outline, Dot.near(end)))
+  })
+}
+
+// In heights of the type. These leave room for accents and tails, and for letters that are wider
+// than the estimate.
+const half_height = 0.65
+const end_room = 0.2
+
+fn Label.half_size(self) -> Vec {
+  height = @lettering.height
+  vec(pdf.text_width(@text, height) / 2.0 + height * end_room, height * half_height)
+}
+
+// How far it reaches from its center, along a unit vector.
+fn Label.reach(self, axis: Vec) -> F64 {
+  @half_size().dot(vec(@lettering.heading.dot(axis), @lettering.heading.cross(axis)).abs())
+}
+
+// Two rectangles are apart just if there's a gap between them along a side of one.
+fn Label.covers(self, other: Label) -> Bool {
+  (one, another) = (@lettering.heading, other.lettering.heading)
+  [one, path.right_of(one), another, path.right_of(another)].all(axis => {
+    (other.center - @center).dot(axis).abs() < @reach(axis) + other.reach(axis)
+  })
+}
+
+fn inside(drafted: Draft, place: path.Station, depth: F64) -> Vec {
+  place.at - drafted.outward(place) * depth
+}
+
 // It runs along an edge, with its middle this far inside, and is never upside down.
 fn along(drafted: Draft, place: path.Station, depth: F64, wording: Wording, height: F64) -> Label {
   heading = if place.heading.x < 0.0 { -place.heading } else { place.heading }
   Label {
     text: wording.text,
-    center: place.at - drafted.outward(place) * depth,
+    center: inside(drafted, place, depth),
     lettering: Lettering { height, font: wording.font, heading },
   }
 }

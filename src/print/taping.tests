@@ -4,7 +4,7 @@ import /src/path { Bounds, Vec, vec }
 
 pub type Kind = cut | stitch | light | filled
 pub data Line { kind: Kind, points: List<Vec> }
-pub data Words { text: Text, start: Vec, heading: Vec, height: F64 }
+pub data Words { text: Text, start: Vec, heading: Vec, height: F64, is_bold: Bool }
 pub data Marks { lines: List<Line> = [], words: List<Words> = [] }
 
 // Helvetica's letters are about this wide on average.
@@ -13,6 +13,22 @@ pub fn Words.end(self) -> Vec {
 }
 
 pub fn Words.middle(self) -> Vec { @start.mix(@end(), 0.5) }
+
+// Whether any of a grid of places on this lettering is on the other. It reaches from its tails to a
+// whole height over its baseline.
+pub fn Words.covers(self, other: Words) -> Bool {
+  steps = @text.char_count() * 4
+  for step in 0..=steps {
+    for rise in [-0.2, 0.1, 0.4, 0.7, 1.0] {
+      at = @start.mix(@end(), F64(step) / F64(steps)) + @heading.perpendicular() * (@height * rise)
+      (across, up) = (other.heading.dot(at - other.start), other.heading.cross(at - other.start))
+      is_beside = 0.0 < across < (other.end() - other.start).length()
+      if is_beside and -0.2 < up / other.height < 1.0 { return true }
+    }
+  }
+
+  false
+}
 
 // A page has marks of its own, and shows the part of a figure that's inside its window.
 pub data Page { paper: Vec, marks: Marks, window: Bounds, figure: Text, figure_frame: Frame }
@@ -39,7 +55,8 @@ fn read_words(line: Str, frame: Frame) -> Words {
   [height, a, b, c, d, x, y] = numbers(line.cut('(').0) else panic("{line} isn't lettering")
   expect (vec(a, b).length() - 1.0).abs() < 0.002 and vec(c, d) == vec(-b, a)
   text = between(line, "(", ") Tj").replace(`\267`, "·")
-  Words { text, start: frame.of(x, y), heading: vec(a, b), height: height * frame.scale }
+  is_bold = line.starts_with("BT /Bold ")
+  Words { text, start: frame.of(x, y), heading: vec(a, b), height: height * frame.scale, is_bold }
 }
 
 // Follows a stream's operators, and stops at any that it doesn't know.
