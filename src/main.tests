@@ -6,6 +6,7 @@ import server/scenarios {
   HostProcess, becomes_true, main_host, read_file, start_command, write_file,
 }
 import ./example
+import ./fixtures { gown_with_neckband }
 import ./ui/desk { Desk }
 import ./units { Mm }
 
@@ -274,6 +275,40 @@ fn visit(home: Str, keys: Str) {
   program = start_command(home, has_terminal: true)
   program.type_text("{keys}q")
   expect program.wait_for_exit(2s) == 0
+}
+
+fn printed_sizes() -> List<Text?> {
+  ["500", "1000", "1500", "2000"][..].map(grams => read_file("gown/size-{grams}-g.pdf"))
+}
+
+test "README.md's neckband is the same when it's opened again, and prints the same" with scenarios {
+  scenarios.run(main, autostart: false, () => {
+    band = "enBand\r t128 0\rt128 20\rt0 20\r\r"
+    (necks, grading) = ("s]]\t\t\t\t [\t\t\t\t  ]\t\t\t\t \r", "]]\tg9 0\r\tg9 0\r")
+    visit("gown", "{band}{necks}%85\r{grading}P")
+    first = printed_sizes()
+    expect saved_gown() == gown_with_neckband() and not first.has(none)
+
+    for grams in ["500", "1000", "1500", "2000"] {
+      scenarios.remove_file("gown/size-{grams}-g.pdf")
+    }
+
+    visit("gown", "P")
+    expect saved_gown() == gown_with_neckband() and printed_sizes() == first
+  })
+}
+
+test "a run along both sides of a narrow gap is printed only once its margins fit" with scenarios {
+  scenarios.run(main, autostart: false, () => {
+    program = start()
+    legs = "nLegs\r t50 0\rt50 70\rt58 70\rt58 0\rt120 0\rt120 150\rt0 150\r\r"
+    strip = "nStrip\r t140 0\rt140 20\rt0 20\r\r"
+    press(program, "{legs}{strip}s[\t \t\t \r", "140.0 140.0   0.0 ✓")
+    press_and_read(program, "P", "2000 g {too_narrow}")
+    expect printed_sizes().all(pdf => pdf is none)
+    press_and_read(program, "M3.9\rP", "Wrote size-2000-g.pdf")
+    expect not printed_sizes().has(none)
+  })
 }
 
 fn earlier_copy(number: Int) -> Text? { read_file("gown/earlier/{number}/pattern.json") }

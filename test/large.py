@@ -8,8 +8,11 @@ import time
 from terminal import Program
 
 
-def write_flowers(folder, pieces, corners, sizes, radius, reach, margin):
-    """Each piece is a ring of curved petals, and each edge is sewn to one on the next piece."""
+def write_flowers(folder, pieces, corners, sizes, radius, reach, margin, run=None):
+    """Each piece is a ring of curved petals, and each edge is sewn to one on the next piece.
+
+    With a run, it's a band along that edge so many times. Otherwise it's saved as it was before runs.
+    """
     def corner(piece, i):
         angle = 2 * math.pi * i / corners
         middle = angle + math.pi / corners
@@ -18,8 +21,13 @@ def write_flowers(folder, pieces, corners, sizes, radius, reach, margin):
         places = [{"x": round(r * math.cos(angle), 1), "y": round(r * math.sin(angle), 1)} for r in radii]
         return {"places": places, "edge": piece * corners + i, "curve": {"start": handle, "end": handle}}
 
+    def edges(band, other):
+        if run is None:
+            return {"first": band, "second": other}
+        return {"stet_version": 2, "band": band, "run": [other] * run, "percent": 300}
+
     seams = [
-        {"first": piece * corners + i, "second": (piece + 1) * corners + i, "notches": 99 if i == 0 else 2}
+        {**edges(piece * corners + i, (piece + 1) * corners + i), "notches": 99 if i == 0 else 2}
         for piece in range(0, pieces, 2)
         for i in range(corners)
     ]
@@ -46,7 +54,9 @@ def exercise(folder, last_size):
     timed(program, "2 corners selected", "\t" * 2 + "w", "US Letter")
     timed(program, "2 moves and a removal", "1" + "\x1b[C" * 2 + "X", "Removed")
     timed(program, "undo, and the report", "uv", "along the stitching line")
-    timed(program, "every size printed", "qP", f"size-s{last_size}.pdf")
+
+    # Only the letters that change are sent, unless Ctrl-L draws the whole screen again.
+    timed(program, "every size printed", "qP\x0c", f"size-s{last_size}.pdf")
     program.quit()
 
 
@@ -56,3 +66,9 @@ exercise("many", 9)
 # The whole board, with the longest handles and the widest margin.
 write_flowers("wide", pieces=2, corners=4, sizes=2, radius=2000, reach=2, margin=4000)
 exercise("wide", 1)
+
+# Both again, with the longest runs.
+write_flowers("many-bands", pieces=20, corners=24, sizes=10, radius=100, reach=0.4, margin=6, run=20)
+exercise("many-bands", 9)
+write_flowers("wide-bands", pieces=2, corners=4, sizes=2, radius=2000, reach=2, margin=4000, run=20)
+exercise("wide-bands", 1)
