@@ -54,6 +54,8 @@ pub type Pattern {
   }
   // However a seam ends, its edges have the usual margin.
   claim every method { sewing.resets_unsewn_edges(old @sewing, @sewing) }
+  // Once made, a run's edges and their order never change.
+  claim every method { sewing.keeps_runs(old @sewing.seams, @sewing.seams) }
 
 pub Pattern is Json { is_saved = true }
 
@@ -241,6 +243,8 @@ pub fn Pattern.split_edge(edit self, spot: Spot) {
     has_one_corner_fewer(@pieces[spot.piece], (old @pieces)[spot.piece], spot.corner + 1)
   }
 
+  claim if succeeds { sewing.is_unsewn(old @sewing, old @edge_at(spot)) }
+
   edge = @edge_at(spot)
   if @sewing.seam_of(edge) is not none { fail Refusal.edge_is_paired }
   new_edge = @unused_edge_ids(1)[0]
@@ -257,6 +261,13 @@ pub fn Pattern.remove_corner(edit self, spot: Spot) {
   }
 
   claim sewing.keeps_all_but(old @sewing, @sewing, [old @edge_at(spot)])
+  claim if succeeds {
+    sewing.is_unsewn(old @sewing, old @edge_at(spot))
+      and sewing.is_unsewn(
+        old @sewing,
+        old @edge_at(Spot { ..spot, corner: @pieces[spot.piece].before(spot.corner) }),
+      )
+  }
 
   leaving = @edge_at(spot)
   arriving = @edge_at(Spot { ..spot, corner: @pieces[spot.piece].before(spot.corner) })

@@ -88,6 +88,7 @@ pub type Sewing {
     every fold in old @folds { @folds.has(fold) }
   }
   claim every method { resets_unsewn_edges(old self, self) }
+  claim every method { keeps_runs(old @seams, @seams) }
 
 pub Sewing is Json
 
@@ -114,6 +115,13 @@ spec fn checks_the_same(one: Seam, other: Seam) -> Bool {
     and one.run == other.run
     and one.percent == other.percent
     and one.allowed_mismatch == other.allowed_mismatch
+}
+
+// For as long as an edge is a band, it has the same run.
+pub spec fn keeps_runs(was: [Seam], now: [Seam]) -> Bool {
+  every before in was {
+    every after in now { after.band != before.band or after.run == before.run }
+  }
 }
 
 // An edge that was in a seam, and no longer is, has the usual margin.
@@ -199,7 +207,11 @@ pub spec fn can_pair(sewn: Sewing, band: EdgeId, run: [EdgeId]) -> Bool {
 }
 
 pub spec fn is_free(sewn: Sewing, edge: EdgeId) -> Bool {
-  not sewn.folds.has(edge) and every seam in sewn.seams { not is_in(seam, edge) }
+  not sewn.folds.has(edge) and is_unsewn(sewn, edge)
+}
+
+pub spec fn is_unsewn(sewn: Sewing, edge: EdgeId) -> Bool {
+  every seam in sewn.seams { not is_in(seam, edge) }
 }
 
 // Makes an edge a free one with the usual margin, along with every other edge of its seam.
@@ -209,7 +221,7 @@ pub fn Sewing.release(edit self, edge: EdgeId) {
   // A sewn edge may still have the margin from before it was paired.
   if @seam_of(edge) is some(index) {
     ended = @seams.remove(index)
-    for freed in ended.edges() { _ = @free_margins.swap_remove(freed) }
+    @free_margins.retain((other, _) => not ended.joins(other))
   }
 
   _ = @folds.swap_remove(edge)
