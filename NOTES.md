@@ -37,7 +37,13 @@ None.
   long or short it is. In any other seam the band says so, and the run's edges say "check the band".
 - The band has a part for each edge of the run, in order from its first corner. The parts are in
   proportion to the edges' lengths before rounding, so that the marks don't drift along a long run.
-  If there are several, each names the piece that it's sewn to, shortened if need be.
+  If there are several, each names the piece that it's sewn to, shortened if need be. A shortened
+  name ends in a period, unless there's room for only its first letter.
+- A join mark is ╋ on the screen, and a ring on the stitching line on the pages.
+- The parts' names go next to the stitching line, so the band's label and the piece's name and size
+  move or shrink to keep clear. If there's no clear place, they're printed anyway.
+- If a whole run has no length in some size, the screen shows its band with equal parts.
+- A percent may be typed with a % after it.
 - For narrow gaps, a band and an edge of its run are sewn to each other. Two edges of a run aren't.
 - Corners are within 2 m of the origin in every size, other lengths are at most 4 m, a seam has 0 to
   99 notches, and a curve's handle reaches at most twice the distance between its corners, each way.
