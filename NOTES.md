@@ -1,7 +1,11 @@
 # Notes
 
 ## Open questions about the spec
-None.
+Should a sewn edge take notches that I place, as for wires that leave by a side seam? The ticket only
+rules out a fold. But a notch on one edge of a seam would have no partner, against SPEC.md and rule 2,
+and a seam doesn't know which way round its edges are laid, so it can't place the partner. For now, k
+is refused on a sewn edge, and pairing takes placed notches off. To allow them, a seam would have to
+ask which corners meet.
 
 ## Rules that must always hold
 1. A band is flagged in just the sizes where it's further from its wanted length than I allowed,
@@ -19,6 +23,8 @@ None.
 8. A size with a crowded seam is flagged and never printed, and the other sizes aren't held back.
 9. A pattern that was in the folder is never saved over without a copy, unless this run wrote it.
 10. Once made, a run's edges and their order never change.
+11. A notch that I placed is at the percent that I typed, in every size.
+12. Placing notches moves no corner, and changes no length or margin.
 
 ## Other rules
 - Lengths are typed, and seams are compared, in tenths of a millimeter. A comma is a decimal point,
@@ -43,7 +49,7 @@ None.
 - The parts' names go next to the stitching line, so the band's label and the piece's name and size
   move or shrink to keep clear. If there's no clear place, they're printed anyway.
 - If a whole run has no length in some size, the screen shows its band with equal parts.
-- A percent may be typed with a % after it.
+- A band's percent may be typed with a % after it.
 - For narrow gaps, a band and an edge of its run are sewn to each other. Two edges of a run aren't.
 - Corners are within 2 m of the origin in every size, other lengths are at most 4 m, a seam has 0 to
   99 notches, and a curve's handle reaches at most twice the distance between its corners, each way.
@@ -60,6 +66,14 @@ None.
 - A new seam has one notch. Notches divide each edge of the run evenly, and each part of the band,
   and are printed pointing outward.
 - A notch's triangle is left out if any of it would be inside the stitching line. Its line stays.
+- I can place up to ten notches on a free edge, at whole percents from 1 to 99 of its stitching line,
+  from its first corner. They're typed as digits alone, with no sign or %. A repeat counts once toward
+  the ten, and `0 0` is refused. An answer that changes nothing isn't an undo.
+- A fold or a sewn edge has no placed notches. Putting an edge on a fold, pairing it, splitting it or
+  removing either of its corners takes them off, and the screen says so. Only undo brings them back.
+- A placed notch can always be seen on the pages. Its triangle moves out by up to 0.5 mm to clear the
+  stitching line, as on an inward curve with no margin. If it still has to be left out, the notch's
+  line is at least 2 mm long, and reaches inside the stitching line if need be.
 - Seams are lettered in the order they were made, so unpairing one reletters those after it.
 - A fold is straight. The margins beside it stop at its line, and a notch there is printed on that
   line. A free edge that's left short of margin at its middle is labeled so on the page. A piece may
