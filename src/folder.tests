@@ -1,6 +1,6 @@
 import system { FakeDisk }
 import ./example
-import ./fixtures { sewn_panels }
+import ./fixtures { sewn_panels, spot }
 import ./piece { EdgeId }
 import ./sewing { Seam }
 
@@ -97,6 +97,35 @@ test "a file that was edited to break a rule is refused" {
   expect saved.contains(right)
   io.save("./pattern.json", saved.replace(right, wrong))
   expect load(".") fails json.Error(_)
+}
+
+test "placed notches read back, unless the file was edited to break their rules" {
+  var gown = example.gown()
+  gown.place_notches(spot(1, 5), [20, 60])
+  replace_with(gown)
+  expect load(".").0 == gown
+
+  wrong = each(
+    "[6,[20]]",  // A fold.
+    "[2,[20]]",  // A band.
+    "[8,[20]]",  // An edge of a run.
+    "[99,[20]]",
+    "[12,[]]",
+    "[12,[0]]",
+    "[12,[100]]",
+    "[12,[60,20]]",
+    "[12,[20,20]]",
+    "[12,[1,2,3,4,5,6,7,8,9,10,11]]",
+  )
+  io.save("./pattern.json", json.encode(gown).replace("[12,[20,60]]", wrong))
+  expect load(".") fails json.Error(_)
+}
+
+test "a pattern that was saved before notches could be placed has none" {
+  earlier = json.encode(example.gown()).replace(`,"placed_notches":[]`, "")
+  expect not earlier.contains("placed")
+  io.save("./pattern.json", earlier)
+  expect load(".").0 == example.gown()
 }
 
 test "a seam that was saved before there were runs has its first edge as its band" {

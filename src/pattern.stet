@@ -4,7 +4,7 @@ import unicode
 import ./curve { Curve }
 import ./piece { Corner, EdgeId, End, Name, Piece }
 import ./refusal { Refusal }
-import ./sewing { Percent, Seam, Sewing }
+import ./sewing { NotchPercent, Percent, Seam, Sewing }
 import ./units { Length, Mm, Point, Shift }
 
 // A corner, or the edge that leaves it, by its position in the pattern.
@@ -33,6 +33,9 @@ pub type Pattern {
     has_edges_of(pieces, sewing), "the sewing names an edge that no piece has",
     has_straight_folds(pieces, sewing), "a fold is curved",
     has_distinct_names(sizes), "two sizes have the same name"
+  // No notch is placed on a fold, or on a sewn edge, where it would have no partner to meet.
+  // allow(slow-guard): a garment has tens of seams, and this is only tested when a file is opened.
+  claim every edge, _ in @sewing.placed_notches { sewing.is_free(@sewing, edge) }
   // No corner moves in any size, except by these, which each claim what they do to the corners.
   claim every method except [
     add_piece,
@@ -250,6 +253,7 @@ pub fn Pattern.split_edge(edit self, spot: Spot) {
   new_edge = @unused_edge_ids(1)[0]
   @pieces[spot.piece].split_edge(spot.corner, @base, new_edge)
   @sewing.treat_alike(edge, new_edge)
+  @sewing.take_off_notches(edge)
 }
 
 pub fn Pattern.remove_corner(edit self, spot: Spot) {
@@ -278,6 +282,7 @@ pub fn Pattern.remove_corner(edit self, spot: Spot) {
   var changed = copy @pieces[spot.piece]
   changed.remove_corner(spot.corner)
   @sewing.release(leaving)
+  @sewing.take_off_notches(arriving)
   @pieces[spot.piece] = changed
 }
 
@@ -325,6 +330,10 @@ pub fn Pattern.set_percent(edit self, spot: Spot, percent: Percent) {
 
 pub fn Pattern.add_notches(edit self, spot: Spot, change: i8) {
   @sewing.add_notches(@edge_at(spot), change)
+}
+
+pub fn Pattern.place_notches(edit self, spot: Spot, percents: [NotchPercent]) {
+  @sewing.place_notches(@edge_at(spot), percents)
 }
 
 // Sets how far a corner moves from one size to the next: at one step, or with none at all of them.

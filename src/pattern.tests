@@ -124,3 +124,30 @@ test "no edge of a run is split, merged or folded, and removing any of its piece
   pattern.remove_piece(index)
   expect pattern.sewing == Sewing.new()
 }
+
+fn Pattern.all_placed(self, index: Size) -> List<List<NotchPercent>> {
+  @pieces[index].corners.map(corner => @sewing.placed_on(corner.edge))
+}
+
+fn notched_panels() -> Pattern {
+  var pattern = two_panels()
+  for corner in 0..4 { pattern.place_notches(spot(0, corner), [10 + corner]) }
+  pattern
+}
+
+test "splitting an edge, or removing either of its corners, takes off just its placed notches" {
+  var split = notched_panels(), second = notched_panels(), first = notched_panels()
+  split.split_edge(spot(0, 0))
+  expect split.all_placed(0) == [[], [], [11], [12], [13]]
+  second.remove_corner(spot(0, 1))
+  expect second.all_placed(0) == [[], [12], [13]]
+  first.remove_corner(spot(0, 0))
+  expect first.all_placed(0) == [[11], [12], []]
+}
+
+test "a new edge doesn't get the placed notches of a removed one whose id it has" {
+  var pattern = notched_panels()
+  pattern.remove_piece(0)
+  pattern.add_piece("Front", points("0 0; 100 0; 100 150; 0 150"))
+  expect pattern.all_placed(1) == [[], [], [], []]
+}

@@ -15,6 +15,23 @@ pub fn read_percent(text: Str) -> Percent {
   Percent.of(number) else fail Refusal.not_a_percent
 }
 
+// How far a notch is along its edge's stitching line, from the first corner.
+pub type NotchPercent = Int where 1 <= it <= 99
+
+const most_placed = 10
+
+type PlacedNotches = List<NotchPercent>
+  where 1 <= it.size <= most_placed, "an edge has from 1 to 10 placed notches",
+    is_rising(it), "placed notches go smallest first, with no repeats"
+
+fn is_rising(percents: [NotchPercent]) -> Bool {
+  for i in 1..percents.size {
+    if percents[i - 1] >= percents[i] { return false }
+  }
+
+  true
+}
+
 const longest_run = 20
 
 // The edges that a band is sewn along, in order from the band's first corner. An edge may come more
@@ -74,6 +91,8 @@ pub type Sewing {
   pub readonly folds: Set<EdgeId> = Set(),
   // For the free edges that don't have the usual margin.
   pub readonly free_margins: Map<EdgeId, Length> = Map(),
+  // The notches that the user placed, for the edges that have any.
+  pub readonly placed_notches: Map<EdgeId, PlacedNotches> = Map(),
 }
   claim every seam in @seams { not seam.run.has(seam.band) }, "an edge is sewn to itself"
   // allow(slow-guard): a garment has tens of seams, and this is only tested when a file is opened.
@@ -171,6 +190,30 @@ pub fn Sewing.notch_count(self, edge: EdgeId) -> NotchCount {
   if @seam_of(edge) is some(index) { @seams[index].notches } else { 0 }
 }
 
+// The percents of the notches that the user placed on an edge, smallest first.
+pub fn Sewing.placed_on(self, edge: EdgeId) -> List<NotchPercent> {
+  @placed_notches.get(edge) else []
+}
+
+// Says why notches can't be placed on an edge, if they can't.
+pub fn Sewing.why_not_notch(self, edge: EdgeId) -> Refusal? {
+  if @folds.has(edge) { return :fold_has_no_notch }
+  if @seam_of(edge) is not none { return :notch_needs_partner }
+  none
+}
+
+// These replace the ones that were placed there before. They may repeat, and come in any order.
+pub fn Sewing.place_notches(edit self, edge: EdgeId, percents: [NotchPercent]) {
+  if @why_not_notch(edge) is some(reason) { fail reason }
+  if percents.is_empty() { return @take_off_notches(edge) }
+  var rising = percents.sorted()
+  rising.dedup()
+  if rising.size > most_placed { fail Refusal.too_many_placed }
+  @placed_notches[edge] = rising
+}
+
+pub fn Sewing.take_off_notches(edit self, edge: EdgeId) { _ = @placed_notches.swap_remove(edge) }
+
 // Says why an edge can't go into a new seam, if it can't.
 pub fn Sewing.why_not_pair(self, edge: EdgeId) -> Refusal? {
   if @folds.has(edge) { return :fold_is_not_sewn }
@@ -197,7 +240,9 @@ pub fn Sewing.pair(edit self, band: EdgeId, run: [EdgeId]) {
   claim if fails { @seams == old @seams }
   claim succeeds == can_pair(old self, band, run)
 
-  @seams.push(@plan_seam(band, run))
+  seam = @plan_seam(band, run)
+  @placed_notches.retain((edge, _) => not seam.joins(edge))
+  @seams.push(seam)
 }
 
 pub spec fn can_pair(sewn: Sewing, band: EdgeId, run: [EdgeId]) -> Bool {
@@ -214,7 +259,8 @@ pub spec fn is_unsewn(sewn: Sewing, edge: EdgeId) -> Bool {
   every seam in sewn.seams { not is_in(seam, edge) }
 }
 
-// Makes an edge a free one with the usual margin, along with every other edge of its seam.
+// Makes an edge a free one with the usual margin and no notches, along with every other edge of its
+// seam.
 pub fn Sewing.release(edit self, edge: EdgeId) {
   claim is_free(self, edge) and keeps_all_but(old self, self, [edge])
 
@@ -226,6 +272,7 @@ pub fn Sewing.release(edit self, edge: EdgeId) {
 
   _ = @folds.swap_remove(edge)
   _ = @free_margins.swap_remove(edge)
+  @take_off_notches(edge)
 }
 
 // No seam is new, and every seam and fold is still there unless it had one of these edges.
@@ -241,6 +288,7 @@ pub fn Sewing.place_on_fold(edit self, edge: EdgeId) {
   claim if succeeds { @folds.has(edge) }
 
   if @seam_of(edge) is not none { fail Refusal.edge_is_paired }
+  @take_off_notches(edge)
   @folds.add(edge)
 }
 
@@ -307,5 +355,8 @@ pub fn Sewing.treat_alike(edit self, model: EdgeId, added: EdgeId) {
 
 // Every edge that this says anything about.
 pub fn Sewing.edges(self) -> List<EdgeId> {
-  @seams.flat_map(seam => seam.edges()) + @folds.keys() + @free_margins.keys()
+  @seams.flat_map(seam => seam.edges())
+    + @folds.keys()
+    + @free_margins.keys()
+    + @placed_notches.keys()
 }

@@ -82,4 +82,36 @@ test "all of a seam's edges share its margin, and releasing any gives them all t
   expect sewing == Sewing.new()
 }
 
+test "placed notches are kept smallest first, once each, and replace those before" {
+  var sewing = one_seam_and_a_fold()
+  sewing.place_notches(hem, [75, 25, 25])
+  expect sewing.placed_on(hem) == [25, 75] and sewing.placed_on(neck) == []
+  sewing.place_notches(hem, [10])
+  expect sewing.placed_on(hem) == [10]
+  sewing.place_notches(hem, [])
+  expect sewing == one_seam_and_a_fold()
+}
+
+test "an edge takes ten placed notches, not counting repeats" {
+  var sewing = Sewing.new()
+  sewing.place_notches(hem, [1, 2, 3, 4, 5, 6, 7, 8, 9, 99, 1])
+  expect sewing.place_notches(hem, [1, 2, 3, 4, 5, 6, 7, 8, 9, 10, 11]) fails :too_many_placed
+  expect sewing.placed_on(hem) == [1, 2, 3, 4, 5, 6, 7, 8, 9, 99]
+}
+
+test "no notch is placed on a fold or a sewn edge, or stays on an edge that becomes one" {
+  var sewing = one_seam_and_a_fold()
+  expect sewing.place_notches(center, [20]) fails :fold_has_no_notch
+  expect sewing.place_notches(each(side, other_side), [20]) fails :notch_needs_partner
+
+  edges = [band, neck, hem, EdgeId(7)]
+  for edge in edges { sewing.place_notches(edge, [20]) }
+  expect sewing.pair(band, [neck, center]) fails :fold_is_not_sewn
+  expect sewing.placed_notches.size == 4
+
+  sewing.pair(band, [neck])
+  sewing.place_on_fold(hem)
+  expect sewing.placed_notches.keys() == [EdgeId(7)]
+}
+
 expect [0, 25, 26, 701, 702].map(i => letter(i)) == ["A", "Z", "AA", "ZZ", "AAA"]
