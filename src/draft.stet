@@ -34,6 +34,7 @@ pub data Edge {
   is_band: Bool,
   // A band has one for each edge of its run, and any other edge is all one part.
   parts: List<Part>,
+  // Its seam's, or if it's free, those that the user placed.
   notches: List<Station>,
   // Where each part meets the next.
   joins: List<Station>,
@@ -88,7 +89,12 @@ fn draft_edge(garment: Pattern, index: Size, corner: Size, size: Size) -> Edge {
     (is_band, parts) = (true, band_parts(garment, sewn.seams[i], size))
   }
 
-  notches = place_notches(line, parts, sewn.notch_count(id))
+  notches = if seam is none {
+    sewn.placed_on(id).map(percent => path.station(line, F64(percent) / 100.0))
+  } else {
+    place_notches(line, parts, sewn.notch_count(id))
+  }
+
   joins = parts[1..].map(part => path.station(line, part.from))
   Edge {
     id,

@@ -202,6 +202,38 @@ fn expect_places(found: [F64], wanted: [F64], slack: F64 = 0.1) {
   for i, along in found { expect (along - wanted[i]).abs() < slack }
 }
 
+test "a placed notch is at its percent of the edge, from the first corner, in every size" {
+  set_time_limit(120s)
+  var checked = 0
+  for seed in 0..20 {
+    garment = garments.with_placed_notches(seed)
+    for edge, percents in garment.sewing.placed_notches {
+      for size in 0..garment.sizes.size {
+        length = tape.edge_length(garment, edge, size)
+        wanted = percents.map(percent => length * F64(percent) / 100.0)
+        expect_places(notch_distances(garment, edge, size), wanted, 0.02)
+        checked += wanted.size
+      }
+    }
+  }
+
+  expect checked > 1000
+}
+
+test "the gown's placed notches keep their shares of a straight edge and a curved one" {
+  var gown = example.gown()
+  gown.place_notches(spot(1, 5), [20, 60])
+  gown.place_notches(spot(0, 4), [25])
+  (size, first, second, on_neck) = each(
+    (0, 30.6, 91.8, 9.7),
+    (1, 34.3, 102.9, 10.3),
+    (2, 38.0, 114.0, 11.0),
+    (3, 41.7, 125.1, 11.7),
+  )
+  expect_places(notch_distances(gown, gown.edge_at(spot(1, 5)), size), [first, second])
+  expect_places(notch_distances(gown, gown.edge_at(spot(0, 4)), size), [on_neck])
+}
+
 test "a neckband's marks follow the necks' lengths in each size" {
   gown = gown_with_neckband()
   band = gown.edge_at(spot(3, 0))

@@ -7,6 +7,7 @@ import ./draft { Draft }
 import ./fixtures { points, spot }
 import ./path { Vec, vec }
 import ./pattern { Pattern }
+import ./sewing { NotchPercent }
 import ./tape
 import ./units { Length, Mm, Point, Shift }
 
@@ -23,6 +24,17 @@ pub fn any_garment(seed: Int) -> Pattern {
 pub fn with_bands(seed: Int) -> Pattern {
   var rng = random.new(seed), garment = loose_pieces(edit rng)
   add_bands(edit garment, edit rng)
+  garment
+}
+
+// Each free edge has up to ten placed notches.
+pub fn with_placed_notches(seed: Int) -> Pattern {
+  var rng = random.new(seed), garment = any_garment(seed)
+  for at in tape.spots(garment) {
+    percents = List.filled_by(rng.below(11), _ => NotchPercent(1 + rng.below(99)))
+    garment.place_notches(at, percents) catch :fold_has_no_notch | :notch_needs_partner {}
+  }
+
   garment
 }
 

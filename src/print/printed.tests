@@ -1,5 +1,6 @@
 // Prints generated garments, tapes their pages together, and holds a tape measure against them.
 import random
+import /src/example
 import /src/findings
 import /src/fixtures { gown_with_neckband, points, spot }
 import /src/garments
@@ -314,6 +315,15 @@ test "on the pages, a band has notches on each of its parts, and a join mark bet
   }
 
   expect notches > 500 and joins > 200
+}
+
+test "the gown's ties are marked like any notch, with their triangles on the cutting line" {
+  var gown = example.gown()
+  gown.place_notches(spot(1, 5), [20, 60])
+  back = find_pieces(gown, each(0..4))[1]
+  opening = back.edges[5]
+  expect opening.margin == 20.0 and lines_of(back.marks, :filled).size == 4 + 2
+  for share in [0.2, 0.6] { expect back.expect_notch(opening, opening.place(share)) }
 }
 
 test "in a gap, a notch has its triangle just where that stays outside the stitching line" {
