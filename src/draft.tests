@@ -206,7 +206,7 @@ test "a placed notch is at its percent of the edge, from the first corner, in ev
   set_time_limit(120s)
   var checked = 0
   for seed in 0..20 {
-    garment = garments.with_placed_notches(seed)
+    garment = garments.with_placed_notches(garments.any_garment(seed), seed)
     for edge, percents in garment.sewing.placed_notches {
       for size in 0..garment.sizes.size {
         length = tape.edge_length(garment, edge, size)

@@ -27,9 +27,9 @@ pub fn with_bands(seed: Int) -> Pattern {
   garment
 }
 
-// Each free edge has up to ten placed notches.
-pub fn with_placed_notches(seed: Int) -> Pattern {
-  var rng = random.new(seed), garment = any_garment(seed)
+// Gives each free edge up to ten placed notches.
+pub fn with_placed_notches(take garment: Pattern, seed: Int) -> Pattern {
+  var rng = random.new(seed)
   for at in tape.spots(garment) {
     percents = List.filled_by(rng.below(11), _ => NotchPercent(1 + rng.below(99)))
     garment.place_notches(at, percents) catch :fold_has_no_notch | :notch_needs_partner {}

@@ -11,6 +11,11 @@ import ./pdf { Drawing }
 const notch_height = 3.0
 const notch_half_width = 1.8
 
+// A placed notch may have no margin for its line to cross. So its triangle may stand this far off
+// the cutting line, which clears an inward curve, and without one its line is at least this long.
+const placed_lifts = [0.0, 0.05, 0.2, 0.5]
+const shortest_placed_line = 2.0
+
 // A join mark is a ring on the stitching line. It has no line across the margin, since that's all
 // that some notches have.
 const join_radius = 1.0
@@ -70,13 +75,19 @@ fn Figure.draw_notch(
   edit drawing: Drawing,
 ) {
   outward = @drafted.outward(notch)
-  on_cut = notch.at + outward * @drafted.margin_at(edge, notch)
-  drawing.stroke([notch.at + shift, on_cut + shift], :light)
-
+  margin = @drafted.margin_at(edge, notch)
+  is_placed = edge.seam is none
   across = path.right_of(outward) * notch_half_width
-  triangle = [on_cut - across, on_cut + outward * notch_height, on_cut + across]
-  if polygon.overlaps(stitching, triangle.map(at => Dot.near(at))) { return }
-  drawing.fill(triangle.map(at => at + shift))
+  for lift in if is_placed { placed_lifts[..] } else { [0.0][..] } {
+    base = notch.at + outward * (margin + lift)
+    triangle = [base - across, base + outward * notch_height, base + across]
+    if polygon.overlaps(stitching, triangle.map(at => Dot.near(at))) { continue }
+    drawing.stroke([notch.at + shift, base + shift], :light)
+    return drawing.fill(triangle.map(at => at + shift))
+  }
+
+  inside = if is_placed { max(shortest_placed_line - margin, 0.0) } else { 0.0 }
+  drawing.stroke([notch.at - outward * inside + shift, notch.at + outward * margin + shift], :light)
 }
 
 fn ring_around(center: Vec) -> List<Vec> {
