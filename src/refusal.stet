@@ -19,6 +19,7 @@ pub table Refusal     | message: Str {
   notch_count         | "A seam has from 0 to 99 notches."
   fold_has_no_notch   | "An edge on a fold can't have notches."
   notch_needs_partner | "That edge is in a seam, whose notches have to match. Use + and - for those."
+  not_notch_percents  | "Type whole numbers from 1 to 99 with spaces between them, or 0 alone."
   too_many_placed     | "You can place up to ten notches on an edge."
   not_a_percent       | "Type a whole number from 50 to 300."
   fold_is_straight    | "A fold has to be straight."

@@ -18,6 +18,18 @@ pub fn read_percent(text: Str) -> Percent {
 // How far a notch is along its edge's stitching line, from the first corner.
 pub type NotchPercent = Int where 1 <= it <= 99
 
+// A 0 alone stands for none.
+pub fn read_notches(text: Str) -> List<NotchPercent> {
+  if text.trim() == "0" { return [] }
+  var percents = List<NotchPercent>()
+  for word in text.words() {
+    number = word.parse_digits(10) else fail Refusal.not_notch_percents
+    percents.push(NotchPercent.of(number) else fail Refusal.not_notch_percents)
+  }
+
+  percents
+}
+
 const most_placed = 10
 
 type PlacedNotches = List<NotchPercent>

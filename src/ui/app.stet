@@ -262,6 +262,16 @@ pub fn App.seam_index(self) -> Size? { @garment.sewing.seam_of(@garment.edge_at(
 
 pub fn App.seam(self) -> Seam? { @garment.sewing.seams[try @seam_index()] }
 
+pub fn App.ask_notches(edit self) {
+  if @garment.sewing.why_not_notch(@garment.edge_at(@spot)) is some(reason) { fail reason }
+  @ask(:notches)
+}
+
+// The selected edge's placed notches, as they would be typed.
+pub fn App.placed_notches(self) -> Text {
+  @garment.sewing.placed_on(@garment.edge_at(@spot)).map(percent => "{percent}").join(" ")
+}
+
 pub fn App.start_pairing(edit self) {
   if @garment.sewing.why_not_pair(@garment.edge_at(@spot)) is some(reason) { fail reason }
   @mode = :pairing(Pairing { band: @spot })

@@ -76,6 +76,8 @@ fn sewing_details(state: App) {
 
   edge = state.garment.edge_at(state.spot)
   ui.label("Margin {typed(state.garment.sewing.margin(edge))} mm")
+  placed = state.placed_notches()
+  if not placed.is_empty() { ui.text("Notches at {placed} %") }
   index = state.seam_index() else return ui.label("Not paired", style: styles.muted)
   seam = state.garment.sewing.seams[index]
   ui.label("")

@@ -17,9 +17,9 @@ const first_column: List<(Text, Text)> = [
   ("t", "type where it goes"),
   ("i x", "insert a corner, remove it"),
   ("c l", "curve the edge, make it a line"),
+  ("k", "place notches on the edge"),
   ("", "Your work is saved as you go"),
-  ("u r", "undo, redo"),
-  ("q", "quit"),
+  ("u r q", "undo, redo, quit"),
 ]
 
 const second_column: List<(Text, Text)> = [

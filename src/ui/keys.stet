@@ -115,6 +115,7 @@ fn change_sewing(edit state: App, key: Key) {
     :char('a' | '%') if state.seam() is none => fail Refusal.edge_is_not_paired
     :char('a') => state.ask(:allowed_mismatch)
     :char('%') => state.ask(:percent)
+    :char('k') => state.ask_notches()
     :char('+' | '=') => state.change(garment => garment.add_notches(spot, 1))
     :char('-') => state.change(garment => garment.add_notches(spot, -1))
     else => {}

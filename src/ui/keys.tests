@@ -135,6 +135,7 @@ test "the help fits the screen" {
   var user = Desk(Pattern.new())
   screen = user.screen("?")
   expect screen.contains("Space adds") and screen.contains("Backspace") and screen.contains("%")
+  expect screen.contains("k     place notches")
   expect screen.contains("quit") and screen.contains("US Letter") and not screen.contains("…")
 }
 
@@ -179,6 +180,8 @@ const gestures: List<Text> = [
   "f",
   "+",
   "-",
+  "k20 60\r",
+  "k0\r",
   "a0\r",
   "%85\r",
   "m0\r",
@@ -201,7 +204,10 @@ const gestures: List<Text> = [
 fn expect_folds_bare_and_partners_alike(garment: Pattern, size: Size) {
   drafts = List.filled_by(garment.pieces.size, index => Draft.new(garment, index, size))
   edges = Map.of(drafts.flat_map(drafted => drafted.edges), edge => (edge.id, edge))
-  for fold in garment.sewing.folds { expect edges[fold].margin == 0 }
+  for fold in garment.sewing.folds {
+    expect edges[fold].margin == 0 and edges[fold].notches.is_empty()
+  }
+
   for seam in garment.sewing.seams {
     (band, run) = (edges[seam.band], seam.run.map(id => edges[id]))
     expect band.notches.size == run.sum(edge => edge.notches.size)

@@ -21,6 +21,7 @@ pub table Question | title: Str           | hint: Str {
   usual_margin     | "Usual margin"       | "In mm, for every edge that doesn't have its own."
   allowed_mismatch | "Allowed mismatch"   | "How many mm this seam's two edges may differ by."
   percent          | "Length of the band" | "How long it should be, as a whole percent of its run, from 50 to 300. Under 100 it's stretched, and over 100 it's gathered."
+  notches          | "Place notches"      | "Up to ten whole percents of the edge's length, from its first corner, such as 20 60. Type 0 to take them all off."
 }
 
 // A question that's open. `problem` says why the last answer was refused.
@@ -31,6 +32,10 @@ fn asked_seam(state: App) -> Seam { state.seam() else panic("it's only asked of 
 pub fn full_title(state: App, question: Question) -> Text {
   if question is :percent {
     return "{question.title}: {state.garment.edge_name(asked_seam(state).band)}"
+  }
+
+  if question is :notches {
+    return "{question.title}: {state.garment.edge_name(state.garment.edge_at(state.spot))}"
   }
 
   if question is not :growth_at_step { return question.title }
@@ -62,6 +67,7 @@ pub fn current_value(state: App, question: Question) -> Text {
     :usual_margin => units.typed(state.garment.sewing.usual_margin)
     :allowed_mismatch => units.typed(asked_seam(state).allowed_mismatch)
     :percent => "{asked_seam(state).percent}"
+    :notches => state.placed_notches()
   }
 }
 
@@ -107,5 +113,6 @@ fn apply(edit state: App, question: Question, answer: Str) {
     :allowed_mismatch =>
       state.change(garment => garment.set_allowed_mismatch(spot, units.read_length(answer)))
     :percent => state.change(garment => garment.set_percent(spot, sewing.read_percent(answer)))
+    :notches => state.change(garment => garment.place_notches(spot, sewing.read_notches(answer)))
   }
 }

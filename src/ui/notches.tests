@@ -1,0 +1,92 @@
+// Places notches by the keys.
+import /src/draft { Draft }
+import /src/example
+import /src/fixtures { points, spot }
+import /src/path
+import /src/pattern { Pattern }
+import /src/units { Point }
+import ./desk { Desk, escape }
+
+const draw_bib = "nBib\r t80 0\rt80 50\rt0 50\r\r"
+
+fn with_bib() -> Desk {
+  var user = Desk(Pattern.new())
+  user.press(draw_bib)
+  user
+}
+
+// Where the first piece's notches are in the size that's shown.
+fn notches(user: Desk) -> List<Point> {
+  all = Draft.new(user.state.garment, 0, user.state.size).edges.flat_map(edge => edge.notches)
+  all.map(notch => Point { x: path.nearest_tenth(notch.at.x), y: path.nearest_tenth(notch.at.y) })
+}
+
+// The words in the panel, as one line.
+fn panel(screen: Str) -> Text {
+  screen.lines()
+    .filter_map(line => line.cut_text("│").1)
+    .join(" ")
+    .replace("│", "")
+    .words()
+    .list()
+    .join(" ")
+}
+
+test "an answer replaces the edge's notches, 0 takes them off, and each is one undo" {
+  var user = with_bib()
+  screen = user.screen("\t\tk75 25 25\r")
+  expect notches(user) == points("60 50; 20 50") and screen.count("◆") == 2
+  expect panel(screen).contains("Notches at 25 75 %")
+  expect not user.screen("\t").contains("Notches")
+
+  user.select(spot(0, 2))
+  expect user.screen("k10\r").count("◆") == 1 and notches(user) == points("72 50")
+  user.press("u")
+  expect notches(user) == points("60 50; 20 50")
+  expect not user.screen("k 0 \r").contains("Notches")
+    and user.state.garment == with_bib().state.garment
+  user.press("u")
+  expect notches(user) == points("60 50; 20 50")
+}
+
+test "any other answer is refused with a reason, and the question stays open" {
+  var user = with_bib()
+  user.press("k25\r")
+  wrong = each("100", "-5", "12.5", "0 50", "top", "0 0", "+5", "20,60", "20%", "9".repeat(30))
+  expect user.screen("k{wrong}\r").contains("Type whole numbers from 1 to 99")
+  expect user.screen("{escape}k1 2 3 4 5 6 7 8 9 10 11\r").contains("You can place up to ten")
+  expect user.state.prompt is not none and notches(user) == points("20 0")
+}
+
+test "the panel lists ten notches, the question shows them, and a blank answer keeps them" {
+  var user = with_bib()
+  ten = "1 10 20 30 40 50 60 70 80 99"
+  expect panel(user.screen("k{ten}\r")).contains("Notches at {ten} %")
+  placed = notches(user)
+  expect [placed[0], placed[9]] == points("0.8 0; 79.2 0")
+
+  screen = user.screen("k")
+  expect screen.contains("Place notches: Bib 1-2") and screen.contains(ten)
+  user.press(each("\r", " \r", "5{escape}"))
+  expect user.state.prompt is none and notches(user) == placed
+}
+
+test "a notch keeps its share as the edge is moved and graded, and in a new size" {
+  var user = with_bib()
+  user.press("k25\r\tt120 0\rg10 0\r)Newborn\r")
+  for wanted in points("25 0; 27.5 0; 30 0; 32.5 0; 35 0") {
+    user.press(">")
+    expect notches(user) == [wanted]
+  }
+}
+
+test "k is refused on a fold, and on any edge of a seam" {
+  var user = Desk(example.gown())
+  (edge, reason) = each(
+    (spot(0, 5), "An edge on a fold can't have notches."),
+    (spot(0, 1), "That edge is in a seam"),
+    (spot(1, 1), "That edge is in a seam"),
+  )
+  user.select(edge)
+  expect user.screen("k").contains(reason) and user.state.prompt is none
+}
