@@ -130,6 +130,15 @@ pub fn App.change(edit self, alter: fn(edit Pattern) fails Refusal) {
   @show(Version { garment: changed, spot: @spot, size: @size })
 }
 
+// Makes a change that may take placed notches off, and says so if it does.
+fn App.change_edges(edit self, alter: fn(edit Pattern) fails Refusal) {
+  notched_edges = @garment.sewing.placed_notches.size
+  @change(alter)
+  if @garment.sewing.placed_notches.size < notched_edges {
+    @tell("The notches that you placed there were taken off. Press u to bring them back.")
+  }
+}
+
 spec fn is_latest(versions: [Frozen<Version>], garment: Pattern) -> Bool {
   versions.size > 0 and identical(versions[versions.size - 1].value.garment, garment)
 }
@@ -194,13 +203,13 @@ pub fn App.move_corner(edit self, shift: Shift) {
 
 pub fn App.insert_corner(edit self) {
   spot = @spot
-  @change(garment => garment.split_edge(spot))
+  @change_edges(garment => garment.split_edge(spot))
   @step_corner(1)
 }
 
 pub fn App.remove_corner(edit self) {
   spot = @spot
-  @change(garment => garment.remove_corner(spot))
+  @change_edges(garment => garment.remove_corner(spot))
 }
 
 pub fn App.edge(self) -> Bezier { @garment.pieces[@spot.piece].edge(@spot.corner, @size) }
@@ -293,7 +302,7 @@ pub fn App.take_back_from_run(edit self) {
 pub fn App.finish_pairing(edit self) {
   :pairing(chosen) = copy @mode else return
   run: List<Spot> = if chosen.run.is_empty() { [@spot] } else { chosen.run }
-  @change(garment => garment.pair(chosen.band, run))
+  @change_edges(garment => garment.pair(chosen.band, run))
   @mode = :selecting
 }
 
@@ -305,7 +314,11 @@ pub fn App.unpair(edit self) {
 
 pub fn App.toggle_fold(edit self) {
   (spot, was_on_fold) = (@spot, @is_on_fold())
-  @change(garment => if was_on_fold { garment.release(spot) } else { garment.place_on_fold(spot) })
+  @change_edges(garment => if was_on_fold {
+    garment.release(spot)
+  } else {
+    garment.place_on_fold(spot)
+  })
 }
 
 pub fn App.request_print(edit self, sizes: [Size]) {

@@ -90,3 +90,41 @@ test "k is refused on a fold, and on any edge of a seam" {
   user.select(edge)
   expect user.screen("k").contains(reason) and user.state.prompt is none
 }
+
+const taken_off = "The notches that you placed there were taken off. Press u to bring them back."
+
+test "splitting an edge or removing a corner takes off its notches, says so, and leaves the rest" {
+  var user = with_bib()
+  user.press("k25\r\t".repeat(4))
+  expect user.screen("i").contains(taken_off) and notches(user) == points("80 12.5; 60 50; 0 37.5")
+  expect not user.screen("i").contains("taken off")
+  expect user.screen("uu\tx").contains(taken_off) and notches(user) == points("60 50; 0 37.5")
+  expect not user.screen("x").contains("taken off") and notches(user) == points("60 50; 0 37.5")
+
+  user.press("X" + draw_bib)
+  expect notches(user) == []
+}
+
+test "a fold takes the notches off and says so, and only undo brings them back" {
+  var user = Desk(example.gown())
+  user.select(spot(1, 5))
+  screen = user.screen("k20 60\rf")
+  expect screen.contains(taken_off) and screen.contains("On the fold")
+  expect user.state.garment.sewing.placed_notches.is_empty()
+  expect panel(user.screen("u")).contains("Margin 20 mm Notches at 20 60 %")
+  unfolded = user.screen("ff")
+  expect not unfolded.contains("Notches") and not unfolded.contains("taken off")
+}
+
+test "pairing takes the notches off the band or its run, and says so" {
+  var user = with_bib()
+  user.select(spot(0, each(0, 1, 2)))
+  user.press("k25\r")
+  notched = copy user.state.garment
+  user.select(spot(0, 0))
+  expect not user.screen("s\t \t ").contains("taken off")
+  expect user.screen("\r").contains(taken_off)
+  expect notches(user) == points("15.4 0; 55.4 0; 80 25; 40 50")
+  user.press("u")
+  expect user.state.garment == notched
+}
