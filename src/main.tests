@@ -298,6 +298,25 @@ test "README.md's neckband is the same when it's opened again, and prints the sa
   })
 }
 
+test "README.md's ties are there when the gown is opened again, and print the same" with scenarios {
+  scenarios.run(main, autostart: false, () => {
+    visit("gown", "eP")
+    (plain, to_opening) = (printed_sizes(), "]\t\t\t\t\t")
+    visit("gown", "{to_opening}k20 60\rP")
+    first = printed_sizes()
+    expect not first.has(none) and first.all(pdf => not plain.has(pdf))
+
+    for grams in ["500", "1000", "1500", "2000"] {
+      scenarios.remove_file("gown/size-{grams}-g.pdf")
+    }
+
+    program = start()
+    press(program, to_opening, "Notches at 20 60 %")
+    press_and_read(program, "P", "Wrote size-2000-g.pdf")
+    expect printed_sizes() == first
+  })
+}
+
 test "a run along both sides of a narrow gap is printed only once its margins fit" with scenarios {
   scenarios.run(main, autostart: false, () => {
     program = start()

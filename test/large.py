@@ -8,10 +8,11 @@ import time
 from terminal import Program
 
 
-def write_flowers(folder, pieces, corners, sizes, radius, reach, margin, run=None):
+def write_flowers(folder, pieces, corners, sizes, radius, reach, margin, run=None, placed=None):
     """Each piece is a ring of curved petals, and each edge is sewn to one on the next piece.
 
     With a run, it's a band along that edge so many times. Otherwise it's saved as it was before runs.
+    With placed notches, each edge is free and has those.
     """
     def corner(piece, i):
         angle = 2 * math.pi * i / corners
@@ -37,6 +38,9 @@ def write_flowers(folder, pieces, corners, sizes, radius, reach, margin, run=Non
         "pieces": [{"name": f"P{p}", "corners": [corner(p, i) for i in range(corners)]} for p in range(pieces)],
         "sewing": {"usual_margin": margin, "seams": seams},
     }
+    if placed:
+        notches = [[edge, placed] for edge in range(pieces * corners)]
+        pattern["sewing"] = {"usual_margin": margin, "placed_notches": notches}
     os.mkdir(folder)
     with open(f"{folder}/pattern.json", "w") as file:
         json.dump(pattern, file)
@@ -48,10 +52,12 @@ def timed(program, what, keys, expected):
     print(f"{what}: {time.monotonic() - start:.2f} s")
 
 
-def exercise(folder, last_size):
+def exercise(folder, last_size, places_notches=False):
     print(folder)
     program = Program(folder)
     timed(program, "2 corners selected", "\t" * 2 + "w", "US Letter")
+    if places_notches:
+        timed(program, "10 notches placed", "k11 12 13 14 15 16 17 18 19 20\r\x0c", "Notches at 11")
     timed(program, "2 moves and a removal", "1" + "\x1b[C" * 2 + "X", "Removed")
     timed(program, "undo, and the report", "uv", "along the stitching line")
 
@@ -72,3 +78,8 @@ write_flowers("many-bands", pieces=20, corners=24, sizes=10, radius=100, reach=0
 exercise("many-bands", 9)
 write_flowers("wide-bands", pieces=2, corners=4, sizes=2, radius=2000, reach=2, margin=4000, run=20)
 exercise("wide-bands", 1)
+
+# The first again, with the most placed notches on every edge.
+ten = [1, 10, 20, 30, 40, 50, 60, 70, 80, 99]
+write_flowers("many-notches", pieces=20, corners=24, sizes=10, radius=100, reach=0.4, margin=6, placed=ten)
+exercise("many-notches", 9, places_notches=True)
