@@ -78,6 +78,7 @@ fn place_notches(line: [Vec], parts: [Part], count: Size) -> List<Station> {
 fn draft_edge(garment: Pattern, index: Size, corner: Size, size: Size) -> Edge {
   claim result.id == garment.pieces[index].corners[corner].edge
   claim is_as_sewn(result, garment.sewing)
+  claim is_as_placed(result, garment.sewing)
 
   drawn = garment.pieces[index]
   sewn = garment.sewing
@@ -127,11 +128,22 @@ spec fn is_as_sewn(edge: Edge, sewn: Sewing) -> Bool {
     }
 }
 
+// An edge has a notch at each percent that was placed on it, and outside a seam it has no other.
+spec fn is_as_placed(edge: Edge, sewn: Sewing) -> Bool {
+  percents =
+    sewn.placed_notches.get(edge.id) else return edge.seam is not none or edge.notches.size == 0
+  edge.notches.size == percents.size and every i, percent in percents {
+    identical(edge.notches[i], path.station(edge.line, F64(percent) / 100.0))
+  }
+}
+
 fn draft_edges(garment: Pattern, index: Size, size: Size) -> List<Edge> {
   claim result.size == garment.pieces[index].corners.size
   claim every i, edge in result {
     edge.id == garment.pieces[index].corners[i].edge and is_as_sewn(edge, garment.sewing)
   }
+
+  claim every edge in result { is_as_placed(edge, garment.sewing) }
 
   count = garment.pieces[index].corners.size
   List.filled_by(count, corner => draft_edge(garment, index, corner, size))
@@ -143,6 +155,7 @@ pub fn Draft.new(garment: Pattern, index: Size, size: Size) -> Draft {
     edge.id == garment.pieces[index].corners[i].edge and is_as_sewn(edge, garment.sewing)
   }
 
+  claim every edge in result.edges { is_as_placed(edge, garment.sewing) }
   claim if result.fault is none {
     every edge in result.edges { edge.seam is none or not result.is_crowded(edge) }
   }

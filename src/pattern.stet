@@ -59,6 +59,16 @@ pub type Pattern {
   claim every method { sewing.resets_unsewn_edges(old @sewing, @sewing) }
   // Once made, a run's edges and their order never change.
   claim every method { sewing.keeps_runs(old @sewing.seams, @sewing.seams) }
+  // No placed notch comes, goes or gets another percent, except by these, which each claim where.
+  claim every method except [
+    place_notches,
+    pair,
+    place_on_fold,
+    release,
+    split_edge,
+    remove_corner,
+    remove_piece,
+  ] { sewing.keeps_placed_but(old @sewing, @sewing, []) }
 
 pub Pattern is Json { is_saved = true }
 
@@ -204,6 +214,12 @@ pub fn Pattern.remove_piece(edit self, index: Size) {
     (old @pieces)[index].corners.map(corner => corner.edge),
   )
 
+  claim sewing.keeps_placed_but(
+    old @sewing,
+    @sewing,
+    (old @pieces)[index].corners.map(corner => corner.edge),
+  )
+
   for edge in @pieces[index].corners.map(corner => corner.edge) {
     invariant sewing.resets_unsewn_edges(old @sewing, @sewing)
 
@@ -247,6 +263,11 @@ pub fn Pattern.split_edge(edit self, spot: Spot) {
   }
 
   claim if succeeds { sewing.is_unsewn(old @sewing, old @edge_at(spot)) }
+  claim if succeeds { not @sewing.placed_notches.has(old @edge_at(spot)) }
+  claim if succeeds {
+    second_half = @pieces[spot.piece].corners[spot.corner + 1].edge
+    sewing.keeps_placed_but(old @sewing, @sewing, [old @edge_at(spot), second_half])
+  }
 
   edge = @edge_at(spot)
   if @sewing.seam_of(edge) is not none { fail Refusal.edge_is_paired }
@@ -273,6 +294,16 @@ pub fn Pattern.remove_corner(edit self, spot: Spot) {
       )
   }
 
+  spec met = [
+    old @edge_at(spot),
+    old @edge_at(Spot { ..spot, corner: @pieces[spot.piece].before(spot.corner) }),
+  ]
+  claim if succeeds {
+    every edge in met { not @sewing.placed_notches.has(edge) }
+  }
+
+  claim sewing.keeps_placed_but(old @sewing, @sewing, met)
+
   leaving = @edge_at(spot)
   arriving = @edge_at(Spot { ..spot, corner: @pieces[spot.piece].before(spot.corner) })
   if (@sewing.seam_of(leaving) else @sewing.seam_of(arriving)) is not none {
@@ -292,12 +323,14 @@ pub fn Pattern.pair(edit self, band: Spot, run: [Spot]) {
   }
 
   claim succeeds == sewing.can_pair(old @sewing, @edge_at(band), @edges_at(run))
+  claim sewing.keeps_placed_but(old @sewing, @sewing, [@edge_at(band)] + @edges_at(run))
 
   @sewing.pair(@edge_at(band), @edges_at(run))
 }
 
 pub fn Pattern.place_on_fold(edit self, spot: Spot) {
   claim if succeeds { @sewing.folds.has(@edge_at(spot)) }
+  claim sewing.keeps_placed_but(old @sewing, @sewing, [@edge_at(spot)])
 
   if @corner(spot).curve is not none { fail Refusal.fold_is_straight }
   @sewing.place_on_fold(@edge_at(spot))
@@ -306,6 +339,7 @@ pub fn Pattern.place_on_fold(edit self, spot: Spot) {
 pub fn Pattern.release(edit self, spot: Spot) {
   claim sewing.is_free(@sewing, @edge_at(spot))
   claim sewing.keeps_all_but(old @sewing, @sewing, [@edge_at(spot)])
+  claim sewing.keeps_placed_but(old @sewing, @sewing, [@edge_at(spot)])
 
   @sewing.release(@edge_at(spot))
 }
@@ -333,6 +367,14 @@ pub fn Pattern.add_notches(edit self, spot: Spot, change: i8) {
 }
 
 pub fn Pattern.place_notches(edit self, spot: Spot, percents: [NotchPercent]) {
+  claim if succeeds { sewing.has_placed(@sewing, @edge_at(spot), percents) }
+  claim if sewing.is_free(old @sewing, @edge_at(spot)) and percents.size <= 10 { succeeds }
+  claim sewing.keeps_placed_but(old @sewing, @sewing, [@edge_at(spot)])
+
+  // Nothing else changes, so no corner moves, and no length or margin changes.
+  claim identical(self, Pattern { ..old self, sewing: @sewing })
+  claim sewing.differs_only_in_placed(old @sewing, @sewing)
+
   @sewing.place_notches(@edge_at(spot), percents)
 }
 

@@ -216,12 +216,35 @@ pub fn Sewing.why_not_notch(self, edge: EdgeId) -> Refusal? {
 
 // These replace the ones that were placed there before. They may repeat, and come in any order.
 pub fn Sewing.place_notches(edit self, edge: EdgeId, percents: [NotchPercent]) {
+  claim if succeeds { has_placed(self, edge, percents) }
+  claim if is_free(old self, edge) and percents.size <= 10 { succeeds }
+  claim keeps_placed_but(old self, self, [edge])
+  claim differs_only_in_placed(old self, self)
+
   if @why_not_notch(edge) is some(reason) { fail reason }
   if percents.is_empty() { return @take_off_notches(edge) }
   var rising = percents.sorted()
   rising.dedup()
   if rising.size > most_placed { fail Refusal.too_many_placed }
   @placed_notches[edge] = rising
+}
+
+// The edge has a placed notch at each of these percents, and at no other.
+pub spec fn has_placed(sewn: Sewing, edge: EdgeId, percents: [NotchPercent]) -> Bool {
+  placed = sewn.placed_notches.get(edge) else return percents.size == 0
+  (every percent in percents { placed.has(percent) })
+    and every percent in placed { percents.has(percent) }
+}
+
+pub spec fn differs_only_in_placed(was: Sewing, now: Sewing) -> Bool {
+  identical(now, Sewing { ..was, placed_notches: now.placed_notches })
+}
+
+// Every edge but these has the placed notches that it had.
+pub spec fn keeps_placed_but(was: Sewing, now: Sewing, edges: [EdgeId]) -> Bool {
+  every edge: EdgeId {
+    edges.has(edge) or now.placed_notches.get(edge) == was.placed_notches.get(edge)
+  }
 }
 
 pub fn Sewing.take_off_notches(edit self, edge: EdgeId) { _ = @placed_notches.swap_remove(edge) }
