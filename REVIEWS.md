@@ -59,3 +59,57 @@ These are named in README.md or NOTES.md, or follow from a rule there. I saw eac
 - **The base size is never found to be inside out.** Draw 0 0, 100 0, 100 10 and 0 10, and grade corners 3
   and 4 by `0 6`. 500 g is rightly refused. Press B on it: now it prints, and the three sound sizes are
   refused.
+
+## 2027-01-09, a second review, at d34396e
+The code is the same as above, so those three bugs still stand. I looked where that review didn't: the
+lettering on the pages, bands, folds, grading, redo, odd numbers, keys sent all at once, a copy in
+`earlier` opened as a garment, and an `earlier` or a PDF that can't be written. I had no PDF viewer
+either, so I drew the pages with a throwaway renderer, giving each letter its width in Helvetica.
+
+I also printed 23,796 random pieces, with folds, seams and bands among them, and none gave a panic. By a
+separate measure, every seam's notch and join mark was in its place, and no cutting line passed a fold
+by more than NOTES.md allows. Away from folds, the margins were whole to 0.5 mm at the places measured,
+except on 32 pieces with a tiny, tight curve. Its corners were 21 mm apart in one, and under 10 in the rest.
+
+### Bugs, worst first
+**4. On a narrow band that's sewn to one edge, the name and size are printed over the other labels.**
+- Input: press e, and draw Cuff, with the corners 0 0, 140 0, 140 14 and 0 14. Put its edge 3-4 on a fold,
+  sew its edge 1-2 to Sleeve 1-2, set the percent to 160, and press P.
+- Right answer: each label can be read. README.md says "No label covers another on straight bands that
+  are 140 mm long and 12 to 30 mm wide", and a band's run may be one edge. There's room on either side.
+- What it did: in all four sizes, "Cuff" is on top of "PLACE ON FOLD", and the size is on top of the seam's
+  label. In 1500 g that's "F · 6 mm · 160% · 5.6 mm too long!", and the size runs into the 5.6. The
+  piece's name and size are hard to make out, and once it's cut out nothing else gives them.
+- With no fold, the name covers that edge's margin. With the name Band, labels overlapped at widths of 12,
+  14, 15, 16 and 18 mm, and not from 19 up. With two edges in the run, the same cuff has no overlap. An
+  unsewn tie of 200 by 10 overlaps too.
+
+**5. A sound size is refused as "inside out" if grading swings a short edge past a right angle.**
+- Input: draw Body, with the corners 0 0, 100 0, 100 50, 110 54, 110 100 and 0 100. Grade corners 4 and 5
+  by `8 0`, and press P.
+- Right answer: all four sizes print. In 500 g those corners are at 94 54 and 94 100, so the side steps in
+  where it stepped out. The outline doesn't touch itself, isn't mirrored, and no edge has shrunk to
+  nothing on the way. None of NOTES.md's reasons not to print is true of it.
+- What it did: "500 g wasn't printed. Body: grading has turned it inside out." The very same outline prints
+  if it's drawn as a new piece, or if 1000 g is made the base, which moves no corner.
+
+### For the owner to decide
+I saw each of these, and each could hurt. None is in the list above.
+- **A narrow slit that's one curved edge is printed with no cutting line in it.** Draw 0 0, 40 0, 50 0,
+  90 0, 90 100 and 0 100, curve 2-3 with `0 20 0 20`, and sew it to a strip that's 33 long. Every size
+  prints, labeled "A · 6 mm", though the slit is 10 mm wide. README.md names this gap.
+- **Discarding a sketch throws away what redo held.** Draw Hat, and press u. Start another piece, place
+  three corners, and press Esc. Now r brings back only the sketch, and Hat is gone for good. With two
+  corners placed, r brings back Hat.
+- **Removing a corner can end a fold, or move it, with no message.** After e, x on Front's corner 6 leaves
+  it with no fold, and it prints as half a front. On corner 1, x makes the slant from the neck to the side
+  seam the fold. Taking notches off is announced, and this isn't.
+- **Pairing drops an edge's own margin, with no message.** After e, sew Sleeve 1-2 to Back 1-2, and unpair
+  them. The sleeve's 10 mm hem is now 6 mm.
+- **Splitting a curve reshapes it in the other sizes.** Draw 0 0, 100 0, 100 100, 70 100, 30 100 and 0 100.
+  Grade corner 2 by `10 0`, 3 by `10 10` and 4 by `8 10`, curve 4-5 with `20 -60 -20 -60`, and press i on
+  it. In 500 g the line moves by up to 3.9 mm. On the gown it's about 0.1 mm. No rule mentions this.
+- **A sketch is lost without a word at Ctrl-C,** however many corners it has, though the help says "Your
+  work is saved as you go".
+- **`1,200` is accepted as 1.2 mm,** by someone who means 1200.
+- **The pages of an earlier copy don't name the garment.** Those from `gown/earlier/1` are headed "1".
