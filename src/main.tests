@@ -390,6 +390,64 @@ test "a file's arrival is still told after more keys, a printing or a quick exit
   })
 }
 
+fn start_with_saved_gown() -> HostProcess {
+  program = start()
+  program.type_text("e")
+  _ = tasks.sleep(1s)
+  program
+}
+
+fn other_garment() -> Text { folder.to_json(fixtures.sewn_panels()) }
+
+test "a file that arrives after the last change is kept, and the work is saved again"
+    with scenarios {
+  scenarios.run(main, autostart: false, () => {
+    program = start_with_saved_gown()
+    write_file("gown/pattern.json", other_garment())
+    if each(false, true) {
+      press_and_read(program, "P", "Wrote size-2000-g.pdf")
+      expect saved_gown() == example.gown() and screen(program).contains("{replaced} earlier/1.")
+    }
+
+    (way, code) = each(("q", 0), ("\x03", 130), ("signal", 143))
+    if way == "signal" { program.signal(:term) } else { program.type_text(way) }
+    expect program.wait_for_exit(6s) == code and saved_gown() == example.gown()
+    expect earlier_copy(1) == other_garment() and earlier_copy(2) is none
+    expect program.terminal_output().trim().ends_with("{replaced} earlier/1.")
+  })
+}
+
+test "a deleted pattern is saved again, but a run that changes nothing leaves the file alone"
+    with scenarios {
+  scenarios.run(main, autostart: false, () => {
+    first = start_with_saved_gown()
+    scenarios.remove_file("gown/pattern.json")
+    first.type_text("q")
+    expect first.wait_for_exit(1s) == 0 and saved_gown() == example.gown()
+
+    second = start()
+    press(second, "", "Sleeve")
+    write_file("gown/pattern.json", other_garment())
+    press_and_read(second, "P", "Wrote size-2000-g.pdf")
+    second.type_text("q")
+    expect second.wait_for_exit(1s) == 0 and read_file("gown/pattern.json") == other_garment()
+    main_host().edit_disk(disk => { expect not disk.is_folder("gown/earlier") })
+  })
+}
+
+test "a full disk at the end is reported just if the saved pattern has gone" with scenarios {
+  scenarios.run(main, autostart: false, () => {
+    (program, is_replaced) = (start_with_saved_gown(), each(false, true))
+    if is_replaced { write_file("gown/pattern.json", other_garment()) }
+    before = read_file("gown/pattern.json")
+    main_host().edit_disk(disk => disk.free_bytes = 0)
+    program.type_text("q")
+    expect program.wait_for_exit(1s) == if is_replaced { 1 } else { 0 }
+    expect program.terminal_output().contains(`"name": "Sleeve"`) == is_replaced
+    expect read_file("gown/pattern.json") == before
+  })
+}
+
 test "if the copy can't be made, the file is left alone and the save fails" with scenarios {
   scenarios.run(main, autostart: false, () => {
     visit("gown", "e")
