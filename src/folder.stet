@@ -20,6 +20,8 @@ pub type History {
   pub readonly arrivals: List<Text> = [],
 }
 
+pub fn History.has_saved(self) -> Bool { not @written.is_empty() }
+
 // A file that can't be read is a failure and never a missing one, which a save would write over.
 fn read(folder: Path) -> List<u8>? {
   claim if succeeds and result is none { io.read failed io.Error { reason: :missing, .. } }
@@ -57,6 +59,7 @@ pub fn save(folder: Path, garment: Pattern, edit history: History) {
     (old history.written).has(bytes) or save_over(bytes: bytes) called
   }
 
+  claim if succeeds { history.has_saved() }
   claim never uses files except [files.read, keep_copy, save_over]
 
   found = read(folder)

@@ -63,9 +63,13 @@ fn lock(home: Path) -> io.Lock {
 }
 
 fn save_changes(home: Path, edit state: State) {
+  // The pattern has just been saved, or seen in the file, unless this run has never changed it.
   claim if succeeds {
-    old state.saved == old state.editor.garment
-      or any folder.save(_, written, _) returned _ { identical(written, old state.editor.garment) }
+    any folder.save(_, written, _) returned _ { identical(written, old state.editor.garment) }
+      or any io.read(_, _) returned found {
+        found == folder.to_json(old state.editor.garment).bytes
+      }
+      or (old state.saved == old state.editor.garment and not (old state.history).has_saved())
   }
 
   claim if fails { state.saved is none }

@@ -490,6 +490,7 @@ test "whatever arrives and however saves fail, just the files that a run didn't 
   scenarios.run(main, autostart: false, () => {
     var rng = random.new(u64(each(0..20))), program = start()
     var copies = List<Text>(), is_own = false, has_arrived = false, last_arrival: Int? = none
+    var has_saved = false
     for step in 0..30 {
       _ = tasks.sleep(100ms)
       before = read_file("gown/pattern.json")
@@ -502,11 +503,12 @@ test "whatever arrives and however saves fail, just the files that a run didn't 
           (is_own, has_arrived) = (false, true)
         }
         2 => if before is not none { scenarios.remove_file("gown/pattern.json") }
-        3 | 4 => if before is none or saved_gown() is not none {
+        3 | 4 => if has_saved or before is none or saved_gown() is not none {
           program.type_text("q")
           expect program.wait_for_exit(1s) == 0
+          if before is some(lost) and has_saved and not is_own { copies.push(lost) }
           program = start()
-          (is_own, has_arrived, last_arrival) = (false, false, none)
+          (is_own, has_arrived, last_arrival, has_saved) = (false, false, none, false)
         }
         else => {
           change_margin(program, 10 + step, edit rng)
@@ -515,7 +517,7 @@ test "whatever arrives and however saves fail, just the files that a run didn't 
             if has_arrived { last_arrival = copies.size }
           }
 
-          is_own = true
+          (is_own, has_saved) = (true, true)
           told = if last_arrival is some(number) {
             "{replaced} earlier/{number}."
           } else {
@@ -528,5 +530,50 @@ test "whatever arrives and however saves fail, just the files that a run didn't 
 
       for i in 0..=copies.size { expect earlier_copy(i + 1) == copies.get(i) }
     }
+  })
+}
+
+test "whatever happens to the file, a changed pattern is in it after printing and at every exit"
+    with scenarios {
+  set_time_limit(120s)
+  scenarios.run(main, autostart: false, () => {
+    var rng = random.new(u64(each(0..30))), hat = Pattern.new()
+    hat.add_piece("Hat", fixtures.points("0 0; 60 0; 30 70"))
+    var wanted: Text? = folder.to_json(hat), is_changed = false
+    write_file("gown/pattern.json", folder.to_json(hat))
+    program = start()
+    press(program, "", "Hat")
+    for step in 0..1 + rng.below(8) {
+      match rng.below(4) {
+        0 => {
+          write_file("gown/pattern.json", "notes {step}")
+          if not is_changed { wanted = "notes {step}" }
+        }
+        1 => if read_file("gown/pattern.json") is not none {
+          scenarios.remove_file("gown/pattern.json")
+          if not is_changed { wanted = none }
+        }
+        2 => {
+          press(program, "M{10 + step}\r", "Margin {10 + step} mm")
+          hat.set_usual_margin(Mm(10 + step))
+          (wanted, is_changed) = (folder.to_json(hat), true)
+          if rng.chance(0.7) { _ = tasks.sleep(1s) }
+        }
+        else => {
+          program.type_text("p")
+          _ = tasks.sleep(100ms)
+          expect read_file("gown/pattern.json") == wanted
+        }
+      }
+    }
+
+    match rng.below(3) {
+      0 => program.type_text("q")
+      1 => program.type_text("\x03")
+      else => program.signal(:term)
+    }
+
+    expect program.wait_for_exit(6s) is 0 | 130 | 143
+    expect read_file("gown/pattern.json") == wanted
   })
 }
