@@ -19,7 +19,8 @@ ask which corners meet.
    find.
 5. Each corner moves from one size to the next by just what I set.
 6. The pages, taped together, give every piece whole and at its true size.
-7. I don't lose my pattern: not to a wrong key, a crash, or a file that can't be read.
+7. I don't lose my pattern: not to a wrong key, a crash, or a file that can't be read. If I've changed
+   it, quitting leaves it saved, or tells me that it isn't.
 8. A size with a crowded seam is flagged and never printed, and the other sizes aren't held back.
 9. A pattern that was in the folder is never saved over without a copy, unless this run wrote it.
 10. Once made, a run's edges and their order never change.
@@ -97,7 +98,8 @@ ask which corners meet.
 - Only Latin-1 prints. Any other character is a "?" on the pages, with no warning.
 - Undo ends at quitting, and a sketch that isn't finished is never saved.
 - Changes are saved within a quarter of a second, before printing, and at any exit. If that last save
-  fails, the pattern is printed on the terminal.
+  fails, or the file can't be read to see whether it's still mine, the pattern is printed on the
+  terminal. A change that's undone before the run's first save counts as no change.
 - A file counts as this run's own if it has the very bytes that the run last saved, or tried to. One
   that can't be read for its copy isn't saved over. A save that's tried again makes no second copy.
 - If the file that was opened is replaced or deleted from outside before the first change, it isn't

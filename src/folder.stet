@@ -43,6 +43,11 @@ pub fn load(folder: Path) -> (Pattern?, History) {
 
 pub fn to_json(garment: Pattern) -> Text { json.pretty(json.encode(garment)) + "\n" }
 
+// Whether the file is just what saving this pattern would write.
+pub fn holds(folder: Path, garment: Pattern) -> Bool {
+  read(folder) == to_json(garment).into_bytes()
+}
+
 pub fn save(folder: Path, garment: Pattern, edit history: History) {
   // The file is saved over only if it was found to be missing or this run's own, or has been
   // copied.

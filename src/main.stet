@@ -26,8 +26,8 @@ const save_interval = 250ms
 
 type Failure { message: LogLine }
 
-// `saved` is the pattern that the folder holds. It's none after a save has failed, since that may
-// have left either the old pattern or the new one.
+// `saved` is the pattern that the folder held when it was last looked at. It's none after a save
+// has failed, since that may have left either the old pattern or the new one.
 type State { editor: App, saved: Pattern?, history: folder.History }
 
 // A pattern that couldn't be read, or that another window has open, is never written over.
@@ -62,6 +62,7 @@ fn lock(home: Path) -> io.Lock {
   }
 }
 
+// What this run saved may have been replaced or deleted from outside, and then it's saved again.
 fn save_changes(home: Path, edit state: State) {
   // The pattern has just been saved, or seen in the file, unless this run has never changed it.
   claim if succeeds {
@@ -74,9 +75,11 @@ fn save_changes(home: Path, edit state: State) {
 
   claim if fails { state.saved is none }
 
-  if state.editor.garment == state.saved { return }
-  state.saved = none
-  folder.save(home, state.editor.garment, edit state.history)
+  is_behind = replace(edit state.saved, none) != state.editor.garment
+  if is_behind or (state.history.has_saved() and not folder.holds(home, state.editor.garment)) {
+    folder.save(home, state.editor.garment, edit state.history)
+  }
+
   state.saved = state.editor.garment
 }
 
@@ -88,9 +91,10 @@ fn arrival_message(place: Str) -> Text {
 fn autosave(home: Path, edit state: State) {
   is_behind = state.editor.garment != state.saved
 
-  // Printing a large pattern takes seconds, and a change can't wait that long.
+  // Printing a large pattern takes seconds, and a change can't wait that long. Nor should the PDFs
+  // be of a pattern that's no longer in the folder.
   is_about_to_print = not state.editor.sizes_to_print.is_empty()
-  if is_behind and (is_about_to_print or ui.every("save", save_interval)) {
+  if is_about_to_print or (is_behind and ui.every("save", save_interval)) {
     state.editor.save_failure = none
     save_changes(home, edit state) catch e { state.editor.save_failure = "{e}" }
     state.editor.arrival = state.history.arrivals.last().map(place => arrival_message(place))
