@@ -1,4 +1,5 @@
 // test/pages.py reads the built program's pages back, tapes them together and measures them.
+import /src/curve { Bezier }
 import /src/example
 import /src/fixtures { gown_with_neckband, points, sewn_panels, spot }
 import /src/path { vec }
@@ -64,6 +65,73 @@ test "a seam that a fold leaves no margin for isn't printed" {
 test "a free edge that a fold leaves no margin for isn't labeled as having one" {
   pages = printed(half_open_back(), 0)
   expect pages.pdf.count("(6 mm)") == 3 and pages.pdf.contains("(margin stops at the fold)")
+}
+
+// Why each size is refused, or "" for one that prints.
+fn refusals(garment: Pattern) -> List<Text> {
+  List.filled_by(garment.sizes.size, size => {
+    _ = printed(garment, size) catch e { return e.reason }
+    ""
+  })
+}
+
+fn sew_to_strip(edit garment: Pattern, corner: Size, length: Int) {
+  garment.add_piece("Strip", points("0 0; {length} 0; {length} 20; 0 20"))
+  garment.pair(spot(1, 0), [spot(0, corner)])
+}
+
+// Its edge 3-4 is beside the fold's line, and doesn't meet the fold.
+fn leg() -> Pattern {
+  var garment = Pattern.new()
+  garment.add_piece("Leg", points("0 150; 0 100; 20 90; 20 0; 80 0; 80 150"))
+  garment.place_on_fold(spot(0, 0))
+  garment
+}
+
+fn bowed_leg(bow: F64) -> Pattern {
+  var garment = leg()
+  straight = garment.pieces[0].edge(2, garment.base)
+  bowed = Bezier { ..straight, start_reach: vec(-bow, -10.0), end_reach: vec(10.0, 30.0) }
+  garment.set_curve(spot(0, 2), bowed.to_curve())
+  garment
+}
+
+const near_fold = "Leg: a seam is too near its fold to have its margin"
+
+test "a seam that bows toward a fold's line isn't printed, and as a free edge it's labeled" {
+  var garment = bowed_leg(48.0)
+  sew_to_strip(edit garment, 2, 106)
+  expect refusals(garment) == List<Text>.filled(4, near_fold)
+
+  garment.release(spot(0, 2))
+  [sheet] =
+    taping.tape_together(taping.read_pages(printed(garment, each(0..4)).pdf)) else panic("one page")
+  expect sheet.marks.words.map(words => words.text)[..3]
+    == ["PLACE ON FOLD", "6 mm", "margin stops at the fold"]
+}
+
+test "a seam that passes 8.6 mm from a fold's line may have a margin of just that much" {
+  (margin, reason): (Length, Str) = each((8, ""), (8.6, ""), (8.7, near_fold), (9, near_fold))
+  var garment = bowed_leg(30.0)
+  sew_to_strip(edit garment, 2, 97)
+  garment.set_margin(spot(0, 2), margin)
+  expect refusals(garment) == List<Text>.filled(4, reason)
+}
+
+test "a seam whose end is graded up to a fold's line isn't printed in that size" {
+  var garment = leg()
+  sew_to_strip(edit garment, 2, 90)
+  garment.grade(spot(0, 3), none, Shift { x: 9, y: 0 })
+  expect refusals(garment) == [near_fold, "", "", ""]
+}
+
+test "a V neck may be short of margin where it meets its fold, even if that's been split" {
+  var garment = Pattern.new()
+  garment.add_piece("Vest", points("0 100; 0 0; 80 0; 80 150; 30 150"))
+  garment.place_on_fold(spot(0, 0))
+  sew_to_strip(edit garment, 4, 58)
+  for _ in 0..each(0..3) { garment.split_edge(spot(0, 0)) }
+  expect printed(garment, each(0..4)).pdf.count(`(A \267 6 mm)`) == 2
 }
 
 // Trouser legs, whose inside edges are at x = 50 and at `inside`.
