@@ -186,6 +186,34 @@ pub fn beside_a_fold(seed: Int) -> Pattern {
   garment
 }
 
+// One piece at any slant and drawn either way round, with two edges near the line of its fold. One
+// meets the fold and one doesn't. Each may be curved or sewn, and the hem may be a fold too.
+pub fn near_a_fold(seed: Int) -> Pattern {
+  var rng = random.new(seed), garment = Pattern.new()
+  angle = if rng.chance(0.3) { 0.0 } else { rng.float() * math.tau }
+  across = vec(angle.cos(), angle.sin())
+  up = across.perpendicular() * if rng.chance(0.5) { 1.0 } else { -1.0 }
+  (depth, foot) = (between(edit rng, 4.0, 40.0), between(edit rng, 1.0, 30.0))
+  knee = vec(between(edit rng, 6.0, 40.0), depth * between(edit rng, 0.5, 1.3))
+  drawn = [vec(0.0, 90.0), vec(0.0, depth), knee, vec(foot, 0.0), vec(80.0, 0.0), vec(80.0, 90.0)]
+  corners = drawn[..].map(at => across * at.x + up * at.y)
+  garment.add_piece("Leg", corners.map(at => Point { x: tenths(at.x), y: tenths(at.y) }))
+  garment.place_on_fold(spot(0, 0))
+  if rng.chance(0.3) { garment.place_on_fold(spot(0, 3)) }
+  for corner in [1, 2] {
+    if rng.chance(0.6) {
+      heading = (corners[corner + 1] - corners[corner]).normalize_or_zero()
+      shape = Curve { start: handle(heading, edit rng), end: handle(-heading, edit rng) }
+      garment.set_curve(spot(0, corner), shape)
+    }
+
+    if rng.chance(0.4) { garment.pair(spot(0, corner), [spot(0, corner + 3)]) }
+    garment.set_margin(spot(0, corner), tenths(between(edit rng, 0.1, 12.0)))
+  }
+
+  garment
+}
+
 // One piece like trouser legs, at any slant and drawn either way round. The gap grows from size to
 // size, and may taper, be bowed or have a tongue in it. Its sides have their own margins, and are
 // free, sewn to each other or sewn elsewhere.

@@ -181,3 +181,33 @@ pub fn spare_room(edges: [Measured], edge: Measured) -> F64 {
 
 // Less than half a tenth rounds to nothing.
 pub fn is_crowded(edges: [Measured], edge: Measured) -> Bool { spare_room(edges, edge) < 0.05 }
+
+// How far it is straight outward to the first fold's line, and which fold that is.
+fn first_fold(edges: [Measured], place: Place) -> (F64, EdgeId?) {
+  var first: (F64, EdgeId?) = (F64.infinity(), none)
+  for fold in edges {
+    if not fold.is_fold { continue }
+    outward = fold.place(0.5).outward
+    if place.outward.dot(outward) <= 0.0 { continue }
+    distance = max((fold.line[0] - place.at).dot(outward), 0.0) / place.outward.dot(outward)
+    if distance < first.0 { first = (distance, fold.id) }
+  }
+
+  first
+}
+
+// The most that any fold takes off an edge's margin, except between their shared corner and the
+// edge's middle. It's below 0 if there's room to spare.
+pub fn lost_to_folds(edges: [Measured], edge: Measured) -> F64 {
+  index = edges.find_where(each => each.id == edge.id) else panic("it's one of them")
+  (before, after) = (edges[(index + edges.size - 1) % edges.size], edges[(index + 1) % edges.size])
+  var most = -F64.infinity()
+  if not edges.any(each => each.is_fold) { return most }
+  for step in 0..=100 {
+    (distance, fold) = first_fold(edges, edge.place(F64(step) / 100.000001))
+    if (step < 50 and fold == before.id) or (step > 50 and fold == after.id) { continue }
+    most = max(most, edge.margin - distance)
+  }
+
+  most
+}

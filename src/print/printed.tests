@@ -1,6 +1,7 @@
 // Prints generated garments, tapes their pages together, and holds a tape measure against them.
 import random
 import /src/curve { Curve, Handle }
+import /src/draft { Draft }
 import /src/example
 import /src/findings
 import /src/fixtures { gown_with_neckband, points, spot }
@@ -467,11 +468,7 @@ test "in a gap, a notch has its triangle just where that stays outside the stitc
 fn Found.wanted_label(self, garment: Pattern, edge: Measured, seams: [Comparison]) -> Text {
   if edge.is_fold { return "PLACE ON FOLD" }
   if tape.is_crowded(@edges, edge) { return "no room for margin" }
-  middle = edge.place(0.5)
-  if @beyond_folds(middle.at + middle.outward * edge.margin) > 0.05 {
-    return "margin stops at the fold"
-  }
-
+  if tape.lost_to_folds(@edges, edge) > 0.05 { return "margin stops at the fold" }
   margin = if edge.margin == 0.0 { "no margin" } else { "{edge.margin} mm" }
   index = edge.seam else return margin
   (seam, compared) = (garment.sewing.seams[index], seams[index])
@@ -622,6 +619,61 @@ test "a printed edge has the margin that its label states, and a sewn one states
   }
 
   expect checked > 400 and refused < 80
+}
+
+test "a size is refused just where a fold shortens a seam's margin, and a free edge is labeled so" {
+  set_time_limit(120s)
+  var seen = Map<Text, Int>()
+  for seed in 0..400 {
+    garment = garments.near_a_fold(seed)
+    fault = Draft.new(garment, 0, 0).fault
+    if fault is some(:crosses_itself | :crosses_fold) { continue }
+
+    // The tape isn't fine enough to say which way these round.
+    edges = tape.measure(garment, 0, 0)
+    losses = edges.map(edge => tape.lost_to_folds(edges, edge))
+    if losses.any(loss => 0.0 < loss < 0.1) { continue }
+
+    is_short = [1, 2, 4, 5].any(i => edges[i].seam is not none and losses[i] > 0.0)
+    expect (fault == :seam_near_fold) == is_short
+    if is_short { seen.increment("refused") }
+    if fault is not none { continue }
+
+    found = find_pieces(garment, 0)[0]
+    for i, edge in edges {
+      if edge.is_fold or tape.is_crowded(edges, edge) { continue }
+      is_labeled = found.marks.words[i].text == "margin stops at the fold"
+      expect is_labeled == (losses[i] > 0.0)
+      if is_labeled { seen.increment("labeled") }
+    }
+  }
+
+  expect seen.size == 2 and seen.all((_, count) => count >= 30)
+}
+
+// This doesn't use the rule for what's short. It asks whether there's fabric to sew.
+test "a printed seam has fabric all along its margin, except in a half that meets a fold" {
+  set_time_limit(120s)
+  var checked = 0
+  for seed in 400..700 {
+    garment = garments.near_a_fold(seed)
+    _ = pages.print(garment, "Gown", 0) catch _ { continue }
+    found = find_pieces(garment, 0)[0]
+    cut = lines_of(found.marks, :cut)
+    for i, edge in found.edges {
+      if edge.seam is none { continue }
+      first = if found.edges[i - 1].is_fold { 10 } else { 0 }
+      last = if found.edges[(i + 1) % found.edges.size].is_fold { 10 } else { 20 }
+      for step in first..=last {
+        place = edge.place((F64(step) / 20.0).clamp(0.01, 0.99))
+        expect is_on_fabric(cut, place.at + place.outward * (edge.margin - 0.05))
+      }
+
+      checked += 1
+    }
+  }
+
+  expect checked > 100
 }
 
 test "a size is refused just where a seam is crowded, and a crowded free edge is labeled so" {
