@@ -15,8 +15,8 @@ ask which corners meet.
    an edge, in every size.
 3. An edge on a fold never gets a margin.
 4. Every edge that I sew has its whole margin, and all of a seam's edges have the same one. The
-   exceptions are a dart, the end of an edge beside a fold, and a gap that README.md's rule doesn't
-   find.
+   exceptions are a dart, a gap that README.md's rule doesn't find, and a fold that the edge meets,
+   between their shared corner and the edge's middle.
 5. Each corner moves from one size to the next by just what I set.
 6. The pages, taped together, give every piece whole and at its true size.
 7. I don't lose my pattern: not to a wrong key, a crash, or a file that can't be read. If I've changed
@@ -77,8 +77,11 @@ ask which corners meet.
   line is at least 2 mm long, and reaches inside the stitching line if need be.
 - Seams are lettered in the order they were made, so unpairing one reletters those after it.
 - A fold is straight. The margins beside it stop at its line, and a notch there is printed on that
-  line. A free edge that's left short of margin at its middle is labeled so on the page. A piece may
-  have several folds.
+  line. A piece may have several folds.
+- Where an edge meets one fold, a second fold that's not in line with it may not be what stops the
+  margin, even in that half of the edge.
+- A margin that runs along a fold's line isn't cut short by it, if it leans toward the line by less than
+  0.05 mm over its whole width.
 - An edge whose middle faces a corner exactly is crowded if either of that corner's edges crowds it.
 - A crowded free edge is labeled "no room for margin" even if its margin is 0, or is stopped by a
   fold.
@@ -89,8 +92,8 @@ ask which corners meet.
   any of a seam's edges, or removing any of their pieces, ends the whole seam.
 - Removing a corner leaves a straight edge, which is treated as the edge before it was.
 - A size isn't printed if a piece in it touches or crosses itself, passes its own fold, has been
-  graded inside out, has a seam that a fold leaves short of margin at its middle, or has a crowded
-  seam. The screen gives the first of those that applies.
+  graded inside out, has a seam that a fold leaves short of margin, or has a crowded seam. The
+  screen gives the first of those that applies.
 - Printing writes a PDF for each size, and no PDF is ever removed. If a size isn't printed and its PDF
   is already there, the message says so. A renamed or removed size's PDF stays with no message.
 - A piece that fits a page is never split, and no piece is turned.

@@ -1,5 +1,5 @@
 // Curved edges, which are cubic Bézier curves.
-import ./path { Vec, vec }
+import ./path { Station, Vec, vec }
 import ./refusal { Refusal }
 
 pub type Ratio = Decimal(4)
@@ -70,4 +70,31 @@ pub fn Bezier.flatten(self) -> List<Vec> {
   var line: List<Vec> = [@start]
   for step in 1..=steps { line.push(@at(F64(step) / F64(steps + 1))) }
   line + [@end]
+}
+
+// An edge is halved at least this often, and then until each bit turns by less than about a degree.
+// A cusp never gets there.
+const fewest_halvings = 6
+const most_halvings = 20
+const straight_enough = 0.9998
+
+// Places close together from its start to its end, with its true heading at each. A flattened curve
+// won't do for that, since its segments lean, and may jump right around a tight bend.
+pub fn Bezier.stations(self) -> List<Station> {
+  var found = List<Station>()
+  @add_stations(0, edit found)
+  found.push(Station { at: @end, heading: -@end_reach.normalize_or_zero() })
+  found
+}
+
+fn Bezier.add_stations(self, halvings: Int, edit found: List<Station>) {
+  heading = @start_reach.normalize_or_zero()
+  is_straight = heading.dot(-@end_reach.normalize_or_zero()) > straight_enough
+  if halvings == most_halvings or (halvings >= fewest_halvings and is_straight) {
+    return found.push(Station { at: @start, heading })
+  }
+
+  (first, second) = @halves()
+  first.add_stations(halvings + 1, edit found)
+  second.add_stations(halvings + 1, edit found)
 }

@@ -1,5 +1,6 @@
 // One piece worked out in one size: its stitching line, its marks and its cutting line. The
 // screen and the pages both draw from this.
+import ./curve { Bezier }
 import ./cut_line { Stretch }
 import ./path { Station, Vec }
 import ./pattern { Pattern }
@@ -26,6 +27,7 @@ const whole_edge = Part { from: 0.0, to: 1.0 }
 
 pub data Edge {
   id: EdgeId,
+  shape: Bezier,
   line: List<Vec>,
   margin: Length,
   is_fold: Bool,
@@ -83,7 +85,8 @@ fn draft_edge(garment: Pattern, index: Size, corner: Size, size: Size) -> Edge {
   drawn = garment.pieces[index]
   sewn = garment.sewing
   id = drawn.corners[corner].edge
-  line = drawn.edge(corner, size).flatten()
+  shape = drawn.edge(corner, size)
+  line = shape.flatten()
   seam = sewn.seam_of(id)
   var is_band = false, parts: List<Part> = [whole_edge]
   if seam is some(i) and sewn.seams[i].band == id {
@@ -99,6 +102,7 @@ fn draft_edge(garment: Pattern, index: Size, corner: Size, size: Size) -> Edge {
   joins = parts[1..].map(part => path.station(line, part.from))
   Edge {
     id,
+    shape,
     line,
     margin: sewn.margin(id),
     is_fold: sewn.folds.has(id),
@@ -158,6 +162,10 @@ pub fn Draft.new(garment: Pattern, index: Size, size: Size) -> Draft {
   claim every edge in result.edges { is_as_placed(edge, garment.sewing) }
   claim if result.fault is none {
     every edge in result.edges { edge.seam is none or not result.is_crowded(edge) }
+  }
+
+  claim if result.fault is none {
+    every edge in result.edges { edge.seam is none or not result.is_short_of_margin(edge) }
   }
 
   edges = draft_edges(garment, index, size)
@@ -228,24 +236,62 @@ pub fn Draft.outward(self, place: Station) -> Vec {
   if @is_clockwise { -path.right_of(place.heading) } else { path.right_of(place.heading) }
 }
 
-// How far the margin reaches from a place on an edge. Near a fold, it stops at the fold's line.
-pub fn Draft.margin_at(self, edge: Edge, place: Station) -> F64 {
-  var reach = F64(edge.margin)
+// In millimeters. Less than this rounds to nothing.
+const half_tenth = 0.05
+
+// How far the margin reaches from a place on an edge, and the fold whose line stops it, if any
+// does.
+fn Draft.margin_stop(self, edge: Edge, place: Station) -> (F64, read Edge?) {
+  var reach = F64(edge.margin), stop: read Edge? = none
   for fold in @edges {
     if not fold.is_fold { continue }
     middle = path.station(fold.line, 0.5)
     approach = @outward(place).dot(@outward(middle))
-    room = (middle.at - place.at).dot(@outward(middle))
-    if approach > 0.0 { reach = min(reach, max(room, 0.0) / approach) }
+    room = max((middle.at - place.at).dot(@outward(middle)), 0.0)
+
+    // A margin may run right along the line, where rounded corners can tilt it over by a hair.
+    if approach * F64(edge.margin) >= half_tenth and room / approach < reach {
+      (reach, stop) = (room / approach, fold)
+    }
   }
 
-  reach
+  (reach, stop)
 }
 
-// Any edge that meets a fold at a blunt corner loses a little margin at that end. One that's still
-// short at its middle, by enough to show in tenths, doesn't have the margin that it was given.
+pub fn Draft.margin_at(self, edge: Edge, place: Station) -> F64 { @margin_stop(edge, place).0 }
+
+// The fold that cuts the margin short at a place, by enough to show in tenths.
+fn Draft.fold_in_the_way(self, edge: Edge, place: Station) -> read Edge? {
+  (reach, stop) = @margin_stop(edge, place)
+  if stop is not none and path.nearest_tenth(reach) < edge.margin { stop } else { none }
+}
+
+// Any edge that meets a fold at a blunt corner loses some margin to it at that end. One that's
+// short at its middle or beyond, or because of another fold, doesn't have the margin that it was
+// given.
 pub fn Draft.is_short_of_margin(self, edge: Edge) -> Bool {
-  path.nearest_tenth(@margin_at(edge, path.station(edge.line, 0.5))) < edge.margin
+  if not @edges.any(each => each.is_fold) { return false }
+  if @fold_in_the_way(edge, path.station(edge.line, 0.5)) is not none { return true }
+
+  index = @edges.find_where(each => each.id == edge.id) else panic("it's an edge of this piece")
+  places = edge.shape.stations()
+  half = path.length(places.map(place => place.at)) / 2.0
+  var walked = 0.0
+  for i, place in places {
+    if i > 0 { walked += (place.at - places[i - 1].at).length() }
+    fold = @fold_in_the_way(edge, place) else continue
+    neighbor = @edges[(index + if walked < half { -1 } else { 1 }).floor_mod(@edges.size)]
+    if not (neighbor.is_fold and neighbor.is_in_line_with(fold)) { return true }
+  }
+
+  false
+}
+
+// The parts of a fold that has been split are still one fold.
+fn Edge.is_in_line_with(self, other: Edge) -> Bool {
+  ends =
+    [@shape.start, @shape.end, other.shape.start, other.shape.end].sorted_by(at => at.dot(@chord()))
+  ends.all(at => path.distance_to([ends[0], ends[3]], at) <= corner_slack)
 }
 
 // Whether the gap outside an edge's middle is no wider than the margins on its two sides. The sides

@@ -452,6 +452,63 @@ test "a corner may be half a millimeter past a fold, and a curve no further than
   expect Draft.new(garment, 0, 0).fault == :crosses_fold
 }
 
+// Which edges a fold leaves short of margin, each by the number of the corner that it leaves.
+fn short_of_margin(garment: Pattern) -> List<Int> {
+  drafted = Draft.new(garment, 0, 0)
+  List
+    .filled_by(drafted.edges.size, i => i + 1)
+    .filter(n => drafted.is_short_of_margin(drafted.edges[n - 1]))
+}
+
+// The corners, turned about the origin by so many tenths of a radian.
+fn turned_piece(corners: Str, turn: Int) -> Pattern {
+  across = vec((F64(turn) / 10.0).cos(), (F64(turn) / 10.0).sin())
+  var garment = Pattern.new()
+  garment.add_piece("Piece", points(corners).map(point => {
+    at = across * F64(point.x) + across.perpendicular() * F64(point.y)
+    Point { x: path.nearest_tenth(at.x), y: path.nearest_tenth(at.y) }
+  }))
+
+  garment
+}
+
+test "at any slant, splitting a fold and opening part of it leaves no other edge short" {
+  var vest = turned_piece("0 100; 0 0; 80 0; 80 150; 30 150", each(0..63))
+  vest.place_on_fold(spot(0, 0))
+  for corner in [0, 1] { vest.split_edge(spot(0, corner)) }
+  opened = each(1, 2)
+  vest.release(spot(0, opened))
+  expect short_of_margin(vest) == [opened + 1]
+}
+
+test "an edge may be short beside its own fold, but not because of another" {
+  (height, wanted): (Int, List<Int>) = each((3, [5]), (9, []))
+  var quarter = one_piece("0 100; 100 100; 100 0; 60 0; 60 40; 0 {height}")
+  for corner in [2, 5] { quarter.place_on_fold(spot(0, corner)) }
+  expect short_of_margin(quarter) == wanted
+}
+
+test "a curve that meets a fold's line squarely has its margin, and a slanted edge doesn't" {
+  var back = one_piece("0 0; 80 0; 80 130; 30 130; 0 100; 0 50")
+  back.place_on_fold(spot(0, 5))
+  expect short_of_margin(back) == [4, 5]
+
+  back.set_curve(spot(0, 3), Curve {
+    start: Handle { x: 0, y: -0.4 },
+    end: Handle { x: 0.4, y: 0 },
+  })
+
+  expect short_of_margin(back) == [5]
+}
+
+test "a sharp tip that's off an edge's middle, and points at a fold's line, is short of margin" {
+  var leg = one_piece("0 150; 0 100; 40 80; 70 40; 70 0; 90 0; 90 150")
+  leg.place_on_fold(spot(0, 0))
+  tip = Curve { start: Handle { x: -1.04, y: -0.7 }, end: Handle { x: -1.64, y: 0.7 } }
+  leg.set_curve(spot(0, 2), tip)
+  expect Draft.new(leg, 0, 0).fault is none and short_of_margin(leg) == [3]
+}
+
 test "a long, lopsided opening has a cutting line" {
   garment = one_piece(
     "-100 -100; 100 -100; 100 100; 2 100; 2 40; 33.4 38.9; -74.9 -19.4; -2 40; -2 100; -100 100"

@@ -624,7 +624,7 @@ test "a printed edge has the margin that its label states, and a sewn one states
 test "a size is refused just where a fold shortens a seam's margin, and a free edge is labeled so" {
   set_time_limit(120s)
   var seen = Map<Text, Int>()
-  for seed in 0..400 {
+  for seed in 0..600 {
     garment = garments.near_a_fold(seed)
     fault = Draft.new(garment, 0, 0).fault
     if fault is some(:crosses_itself | :crosses_fold) { continue }
@@ -655,7 +655,7 @@ test "a size is refused just where a fold shortens a seam's margin, and a free e
 test "a printed seam has fabric all along its margin, except in a half that meets a fold" {
   set_time_limit(120s)
   var checked = 0
-  for seed in 400..700 {
+  for seed in 600..900 {
     garment = garments.near_a_fold(seed)
     _ = pages.print(garment, "Gown", 0) catch _ { continue }
     found = find_pieces(garment, 0)[0]
@@ -664,8 +664,12 @@ test "a printed seam has fabric all along its margin, except in a half that meet
       if edge.seam is none { continue }
       first = if found.edges[i - 1].is_fold { 10 } else { 0 }
       last = if found.edges[(i + 1) % found.edges.size].is_fold { 10 } else { 20 }
+
+      // As in `expect_whole_margins`, the ends are measured from the printed line.
+      as_printed = Measured { ..edge, line: found.dashed_line(edge) }
       for step in first..=last {
-        place = edge.place((F64(step) / 20.0).clamp(0.01, 0.99))
+        share = (F64(step) / 20.0).clamp(0.01, 0.99)
+        place = if step is 0 | 20 { as_printed.place(share) } else { edge.place(share) }
         expect is_on_fabric(cut, place.at + place.outward * (edge.margin - 0.05))
       }
 
