@@ -108,6 +108,27 @@ test "no key gives a fold a margin, a curve or a seam" {
   expect user.screen("\ts\x1b[Z\r").contains("isn't sewn")
 }
 
+test "a corner at the end of a fold isn't removed until the edge is taken off the fold" {
+  var user = Desk(example.gown())
+  user.select(spot(0, each(5, 0)))
+  expect user.screen("x")
+    .contains("An edge at that corner is on a fold. Take it off the fold first.")
+  expect user.state.garment == example.gown() and user.screen("u").contains("nothing to undo")
+
+  user.select(spot(0, 5))
+  user.press("fx")
+  expect user.state.garment.pieces[0].corners.size == 5
+}
+
+test "a corner between two folds is removed, and leaves one fold" {
+  var user = Desk(example.gown())
+  user.select(spot(0, 5))
+  user.press("i")
+  expect user.state.garment.sewing.folds.size == 2
+  user.press("x")
+  expect user.state.garment == example.gown()
+}
+
 test "a mismatch is flagged as soon as it's made, and cleared when it's undone" {
   var user = Desk(sewn_panels())
   expect user.screen("\t\tg0 1.5\r").contains("Seams don't match (v lists them): A in 500 g\n")
