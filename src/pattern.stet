@@ -304,6 +304,13 @@ pub fn Pattern.remove_corner(edit self, spot: Spot) {
 
   claim sewing.keeps_placed_but(old @sewing, @sewing, met)
 
+  // No fold ends or grows: the edge that's left is on a fold just if each of the two was.
+  claim if fails { identical(self, old self) }
+  claim if succeeds {
+    spec left = @pieces[spot.piece].corners[@pieces[spot.piece].before(spot.corner)].edge
+    every edge in met { (old @sewing).folds.has(edge) == @sewing.folds.has(left) }
+  }
+
   leaving = @edge_at(spot)
   arriving = @edge_at(Spot { ..spot, corner: @pieces[spot.piece].before(spot.corner) })
   if (@sewing.seam_of(leaving) else @sewing.seam_of(arriving)) is not none {
