@@ -26,6 +26,7 @@ ask which corners meet.
 10. Once made, a run's edges and their order never change.
 11. A notch that I placed is at the percent that I typed, in every size.
 12. Placing notches moves no corner, and changes no length or margin.
+13. A fold ends only when I take it off, remove its piece or undo it.
 
 ## Other rules
 - Lengths are typed, and seams are compared, in tenths of a millimeter. A comma is a decimal point,
@@ -90,7 +91,8 @@ ask which corners meet.
 - A sharp corner's margin is squared off, two margins beyond the corner.
 - An edge in a seam has to be unpaired before it's split, loses a corner or goes on a fold. Unpairing
   any of a seam's edges, or removing any of their pieces, ends the whole seam.
-- Removing a corner leaves a straight edge, which is treated as the edge before it was.
+- Removing a corner leaves a straight edge, which is treated as the edge before it was. If it's refused
+  for several reasons, a seam is given first, then having only three corners, and then a fold.
 - A size isn't printed if a piece in it touches or crosses itself, passes its own fold, has been
   graded inside out, has a seam that a fold leaves short of margin, or has a crowded seam. The
   screen gives the first of those that applies.

@@ -51,7 +51,7 @@ pub type Pattern {
   claim every method except [pair, release, remove_piece, set_allowed_mismatch, set_percent] {
     sewing.keeps_checks(old @sewing.seams, @sewing.seams)
   }
-  // Nor does an edge come off its fold, except by these.
+  // Nor does an edge come off its fold, except by these. The last only joins two folds into one.
   claim every method except [release, remove_piece, remove_corner] {
     every fold in old @sewing.folds { @sewing.folds.has(fold) }
   }
@@ -304,9 +304,11 @@ pub fn Pattern.remove_corner(edit self, spot: Spot) {
 
   claim sewing.keeps_placed_but(old @sewing, @sewing, met)
 
-  // No fold ends or grows: the edge that's left is on a fold just if each of the two was.
+  // No fold ends or grows: the edge that's left is on a fold just if each of the two was. They
+  // never have the same number, but that's checked by the `where`, which the prover can't use for
+  // it.
   claim if fails { identical(self, old self) }
-  claim if succeeds {
+  claim if succeeds and met[0] != met[1] {
     spec left = @pieces[spot.piece].corners[@pieces[spot.piece].before(spot.corner)].edge
     every edge in met { (old @sewing).folds.has(edge) == @sewing.folds.has(left) }
   }
@@ -319,6 +321,7 @@ pub fn Pattern.remove_corner(edit self, spot: Spot) {
 
   var changed = copy @pieces[spot.piece]
   changed.remove_corner(spot.corner)
+  if @sewing.folds.has(leaving) != @sewing.folds.has(arriving) { fail Refusal.corner_ends_fold }
   @sewing.release(leaving)
   @sewing.take_off_notches(arriving)
   @pieces[spot.piece] = changed

@@ -24,6 +24,7 @@ pub table Refusal     | message: Str {
   not_a_percent       | "Type a whole number from 50 to 300."
   fold_is_straight    | "A fold has to be straight."
   corner_is_in_seam   | "An edge at that corner is in a seam. Unpair it first."
+  corner_ends_fold    | "An edge at that corner is on a fold. Take it off the fold first."
   nothing_to_undo     | "There's nothing to undo."
   nothing_to_redo     | "There's nothing to redo."
   not_four_lengths    | "Type four lengths, two for each handle."
