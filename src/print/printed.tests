@@ -1,5 +1,7 @@
 // Prints generated garments, tapes their pages together, and holds a tape measure against them.
+import codec
 import random
+import sha256
 import /src/curve { Curve, Handle }
 import /src/draft { Draft }
 import /src/example
@@ -8,6 +10,8 @@ import /src/fixtures { gown_with_neckband, points, spot }
 import /src/garments
 import /src/path { Bounds, Vec, vec }
 import /src/pattern { Pattern }
+import /src/piece { Name }
+import /src/sewing { Percent }
 import /src/tape { Measured }
 import /src/seam_check { Comparison }
 import /src/units { Shift }
@@ -864,4 +868,57 @@ test "each part of any band names its own edge's piece, and a band of one part n
   }
 
   expect whole > 100
+}
+
+// Those from this position on that are printed over an earlier label, by their letters' own widths.
+fn Found.overprinted(self, first: Size = 0) -> List<Text> {
+  var covered = List<Text>()
+  for i in first..@marks.words.size {
+    words = @marks.words[i]
+    for other in @marks.words[..i] {
+      if words.is_printed_over(other) { covered.push("{words.text} on {other.text}") }
+    }
+  }
+
+  covered
+}
+
+fn Found.has_title_inside(self) -> Bool {
+  outline = @edges.flat_map(edge => edge.line)
+  @marks.words.last_items(2).all(words => words.ink().all(at => is_enclosed([outline], at)))
+}
+
+fn gown_with_strip(name: Name, length: Int, width: Int) -> Pattern {
+  var gown = example.gown()
+  gown.add_piece(name, points("0 0; {length} 0; {length} {width}; 0 {width}"))
+  gown
+}
+
+test "a cuff's name and size are inside it, and clear of its other labels" {
+  set_time_limit(120s)
+  (length, width, percent): (Int, Int, Percent) =
+    each((140, 14, 160), (140, 12, 160), (140, 16, 160), (140, 18, 160), (72, 16, 85))
+  var gown = gown_with_strip("Cuff", length, width)
+  if each(true, false) { gown.place_on_fold(spot(3, 2)) }
+  gown.pair(spot(3, 0), [spot(2, 0)])
+  gown.set_percent(spot(3, 0), percent)
+  found = find_pieces(gown, each(0..4))[3]
+  expect found.overprinted() == [] and found.has_title_inside()
+}
+
+test "so are those of a tie that isn't sewn" {
+  found = find_pieces(gown_with_strip("Tie", 200, 10), each(0..4))[3]
+  expect found.overprinted() == [] and found.has_title_inside()
+}
+
+test "the gown's labels are clear, so its pages are byte for byte as they've always been" {
+  gown = each(example.gown(), gown_with_neckband())
+  pdfs = [0, 1, 2, 3].map(size => pages.print(gown, "Gown", size).pdf)
+  digest = codec.hex(sha256.sha256(pdfs.join("").bytes))
+  expect digest
+    == if gown.pieces.size == 3 {
+      "862490226baaccc0dd683a1f1b3801a8cd0c019417ab2e0472ff8fc9bbd00bbf"
+    } else {
+      "573e7173990594b7462c1e095ca8f6edb0961cb6d3a3014d3b368f4b238932a4"
+    }
 }

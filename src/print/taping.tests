@@ -30,6 +30,54 @@ pub fn Words.covers(self, other: Words) -> Bool {
   false
 }
 
+// Helvetica's letters, by their widths in thousandths of its height, regular and then bold.
+const letter_widths: List<(Text, Int, Int)> = [
+  ("ijl", 222, 278),
+  (" ,./I·", 278, 278),
+  ("!ft", 278, 333),
+  ("-", 333, 333),
+  ("r", 333, 389),
+  ("z", 500, 500),
+  ("Jcksvxy", 500, 556),
+  ("0123456789ae", 556, 556),
+  ("Lbdghnopqu", 556, 611),
+  ("FTZ", 611, 611),
+  ("EPSVXY", 667, 667),
+  ("ABK", 667, 722),
+  ("CDHNRU", 722, 722),
+  ("w", 722, 778),
+  ("GOQ", 778, 778),
+  ("M", 833, 833),
+  ("m", 833, 889),
+  ("%", 889, 889),
+  ("W", 944, 944),
+]
+
+// The corners of what a printer would ink, from its tails to the tops of its capitals.
+pub fn Words.ink(self) -> List<Vec> {
+  var thousandths = 0
+  for char in @text.chars {
+    row = letter_widths.first_where(each => each.0.contains("{char}")) else panic("{char} is new")
+    thousandths += if @is_bold { row.2 } else { row.1 }
+  }
+
+  (along, up) = (@heading * (@height * F64(thousandths) / 1000.0), @heading.perpendicular() * @height)
+  [@start - up * 0.2, @start + along - up * 0.2, @start + along + up * 0.7, @start + up * 0.7]
+}
+
+// Both run counterclockwise. A PDF's numbers are rounded, so touching doesn't count.
+fn is_beyond_a_side(box: [Vec], other: [Vec]) -> Bool {
+  [0, 1, 2, 3].any(i => {
+    side = (box[(i + 1) % 4] - box[i]).normalize_or_zero()
+    other.all(at => side.cross(at - box[i]) < 0.02)
+  })
+}
+
+pub fn Words.is_printed_over(self, other: Words) -> Bool {
+  (one, another) = (@ink(), other.ink())
+  not is_beyond_a_side(one, another) and not is_beyond_a_side(another, one)
+}
+
 // A page has marks of its own, and shows the part of a figure that's inside its window.
 pub data Page { paper: Vec, marks: Marks, window: Bounds, figure: Text, figure_frame: Frame }
 
