@@ -261,3 +261,59 @@ pub fn with_a_gap(seed: Int) -> Pattern {
 
   garment
 }
+
+const names: List<Text> = ["Tie", "Cuff", "Band", "HEM MOW", "Neck binding, cut 2 on the bias"]
+
+// A straight band that's 140 mm long and 12 to 30 wide, at any slant, and then the pieces that it's
+// sewn to. Each of its edges may be free, a fold or sewn, and a long one may have any run.
+pub fn straight_band(seed: Int) -> Pattern {
+  var rng = random.new(seed), garment = Pattern.new()
+  angle = [0.0, 0.0, math.pi / 2.0, rng.float() * math.tau][rng.below(4)]
+  along = vec(angle.cos(), angle.sin())
+  width = F64(if rng.chance(0.3) { 12 } else { 12 + rng.below(19) })
+  across = along.perpendicular() * if rng.chance(0.5) { width } else { -width }
+  corners = [vec(0.0, 0.0), along * 140.0, along * 140.0 + across, across]
+  name = names[rng.below(names.size)]
+  garment.add_piece(name, corners.map(at => Point { x: tenths(at.x), y: tenths(at.y) }))
+  for corner in 0..4 {
+    kind = rng.below(5)
+    if kind == 0 { garment.place_on_fold(spot(0, corner)) }
+    if kind <= 1 { continue }
+
+    garment.add_piece("{["Gore", "FRONT"][rng.below(2)]} {corner}", points("0 0; 60 0; 30 70"))
+    (edge, partner) = (spot(0, corner), spot(garment.pieces.size - 1, 0))
+    count = if corner % 2 == 0 and rng.chance(0.5) { 2 + rng.below(19) } else { 1 }
+    if kind == 2 { garment.pair(partner, [edge]) } else { garment.pair(edge, List.filled(count, partner)) }
+    garment.set_percent(edge, [85, 100, 160][rng.below(3)])
+    if rng.chance(0.3) { garment.set_allowed_mismatch(edge, 4000) }
+  }
+
+  garment
+}
+
+// One piece with little room for its labels, which is a rectangle or a curved star.
+pub fn small_piece(seed: Int) -> Pattern {
+  var rng = random.new(seed), garment = Pattern.new()
+  (width, height) = (between(edit rng, 10.0, 60.0), between(edit rng, 10.0, 60.0))
+  (count, is_star) = (3 + rng.below(4), seed % 2 == 1)
+  corners: List<Vec> = if is_star {
+    List.filled_by(count, i => {
+      angle = math.tau * F64(i) / F64(count)
+      vec(angle.cos() * width, angle.sin() * height) * between(edit rng, 0.4, 0.7)
+    })
+  } else {
+    [vec(0.0, 0.0), vec(width, 0.0), vec(width, height), vec(0.0, height)]
+  }
+
+  name = names[rng.below(names.size - 1)]
+  garment.add_piece(name, corners.map(at => Point { x: tenths(at.x), y: tenths(at.y) }))
+  if rng.chance(0.5) { garment.place_on_fold(spot(0, 0)) }
+  if rng.chance(0.5) { garment.pair(spot(0, 1), [spot(0, 2)]) }
+  if is_star {
+    heading = (corners[2] - corners[1]).normalize_or_zero()
+    shape = Curve { start: handle(heading, edit rng), end: handle(-heading, edit rng) }
+    garment.set_curve(spot(0, 1), shape)
+  }
+
+  garment
+}

@@ -911,6 +911,60 @@ test "so are those of a tie that isn't sewn" {
   expect found.overprinted() == [] and found.has_title_inside()
 }
 
+test "no label covers another on a straight band, with any run or none, and any folds" {
+  set_time_limit(120s)
+  for seed in 0..300 {
+    found = find_pieces(garments.straight_band(seed), seed % 4)[0]
+    expect (seed, found.overprinted()) == (seed, [])
+    outline = found.edges.flat_map(edge => edge.line)
+    expect found.marks.words.last_items(2).all(words => is_enclosed([outline], words.center()))
+  }
+}
+
+test "on any piece, the name and size are clear of the other labels, and inside the cutting line" {
+  set_time_limit(120s)
+  var checked = 0
+  for seed in 0..200 {
+    garment = garments.small_piece(seed)
+    _ = pages.print(garment, "Gown", seed % 4) catch _ { continue }
+    found = find_pieces(garment, seed % 4)[0]
+    expect (seed, found.overprinted(first: found.edges.size)) == (seed, [])
+    cut = lines_of(found.marks, :cut)
+    expect found.marks.words.last_items(2).all(words => words.ink().all(at => is_enclosed(cut, at)))
+    checked += 1
+  }
+
+  expect checked > 150
+}
+
+// Where a rectangle's name or size goes if nothing is in the way. `rise` is in heights of the type.
+fn Found.in_the_middle(self, words: Words, tallest: F64, rise: F64) -> Words {
+  box = Bounds.around(@edges.flat_map(edge => edge.line))
+  length = F64(words.text.char_count()) * 0.56
+  height = (min(box.size().x, box.size().y) * 0.75 / length).clamp(1.8, tallest)
+  Words { ..words, height, start: box.center() + vec(-length / 2.0, rise - 0.35) * height }
+}
+
+test "a name and size that are clear in the middle of a piece stay there" {
+  set_time_limit(120s)
+  var stayed = 0
+  for seed in 0..200 by 2 {
+    garment = garments.small_piece(seed)
+    found = find_pieces(garment, 0)[0]
+    (others, title) = (found.marks.words[..4], found.marks.words[4..])
+    usual = [found.in_the_middle(title[0], 5.0, 0.6), found.in_the_middle(title[1], 4.0, -0.7)]
+    if usual.any(words => others.any(other => words.is_printed_over(other))) { continue }
+    for i, words in title {
+      expect (words.start - usual[i].start).length() < hair
+      expect (words.height - usual[i].height).abs() < hair
+    }
+
+    stayed += 1
+  }
+
+  expect stayed > 30
+}
+
 test "the gown's labels are clear, so its pages are byte for byte as they've always been" {
   gown = each(example.gown(), gown_with_neckband())
   pdfs = [0, 1, 2, 3].map(size => pages.print(gown, "Gown", size).pdf)
