@@ -48,8 +48,9 @@ ask which corners meet.
   If there are several, each names the piece that it's sewn to, shortened if need be. A shortened
   name ends in a period, unless there's room for only its first letter.
 - A join mark is ╋ on the screen, and a ring on the stitching line on the pages.
-- The parts' names go next to the stitching line, so the band's label and the piece's name and size
-  move or shrink to keep clear. If there's no clear place, they're printed anyway.
+- The parts' names go next to the stitching line, so the band's label moves or shrinks to keep clear.
+  If there's no clear place for a label, it's printed anyway.
+- If just one of a piece's name and size covers another label, only that one moves.
 - If a whole run has no length in some size, the screen shows its band with equal parts.
 - A band's percent may be typed with a % after it.
 - For narrow gaps, a band and an edge of its run are sewn to each other. Two edges of a run aren't.

@@ -273,6 +273,7 @@ pub fn straight_band(seed: Int) -> Pattern {
   width = F64(if rng.chance(0.3) { 12 } else { 12 + rng.below(19) })
   across = along.perpendicular() * if rng.chance(0.5) { width } else { -width }
   corners = [vec(0.0, 0.0), along * 140.0, along * 140.0 + across, across]
+  garment.set_usual_margin(margins[1 + rng.below(3)])
   name = names[rng.below(names.size)]
   garment.add_piece(name, corners.map(at => Point { x: tenths(at.x), y: tenths(at.y) }))
   for corner in 0..4 {
@@ -283,7 +284,12 @@ pub fn straight_band(seed: Int) -> Pattern {
     garment.add_piece("{["Gore", "FRONT"][rng.below(2)]} {corner}", points("0 0; 60 0; 30 70"))
     (edge, partner) = (spot(0, corner), spot(garment.pieces.size - 1, 0))
     count = if corner % 2 == 0 and rng.chance(0.5) { 2 + rng.below(19) } else { 1 }
-    if kind == 2 { garment.pair(partner, [edge]) } else { garment.pair(edge, List.filled(count, partner)) }
+    if kind == 2 {
+      garment.pair(partner, [edge])
+    } else {
+      garment.pair(edge, List.filled(count, partner))
+    }
+
     garment.set_percent(edge, [85, 100, 160][rng.below(3)])
     if rng.chance(0.3) { garment.set_allowed_mismatch(edge, 4000) }
   }

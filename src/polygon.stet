@@ -107,6 +107,12 @@ pub fn overlaps(ring: [Side], triangle: [Dot]) -> Bool {
   ring.any(side => side.enters(walls)) or covers(ring, middle)
 }
 
+// Whether all of the convex hull of these dots is inside a ring with these sides.
+pub fn encloses(ring: [Side], dots: [Dot]) -> Bool {
+  walls = sides(hull(dots))
+  dots.all(dot => covers(ring, dot)) and not ring.any(side => side.enters(walls))
+}
+
 // The walls are those of a convex ring that runs counterclockwise. A side stays out of it just if
 // its own line, or one of theirs, keeps the two apart.
 fn Side.enters(self, walls: [Side]) -> Bool {

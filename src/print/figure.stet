@@ -42,27 +42,20 @@ pub fn Figure.draw(self, garment: Pattern, shift: Vec, sheet: Vec, edit drawing:
   }
 
   stitching = @drafted.stitching_sides()
-  written = labels.of_piece(garment, @drafted, @index, @size)
+  written =
+    labels.of_piece(garment, @drafted, @index, @size, Bounds { low: -shift, high: sheet - shift })
   for i, edge in @drafted.edges {
     if not edge.is_fold { drawing.stroke(edge.line.map(at => at + shift), :dashed) }
     for notch in edge.notches { @draw_notch(edge, notch, stitching, shift, edit drawing) }
     for join in edge.joins { drawing.stroke(ring_around(join.at + shift), :light) }
-    write_on_sheet(edit drawing, sheet, shift, written[i])
+    write(edit drawing, shift, written[i])
   }
 
-  for label in written[@drafted.edges.size..] { write_on_sheet(edit drawing, sheet, shift, label) }
+  for label in written[@drafted.edges.size..] { write(edit drawing, shift, label) }
 }
 
-// Lettering may be longer than its edge or its piece, so it's moved in from the sides of the sheet.
-fn write_on_sheet(edit drawing: Drawing, sheet: Vec, shift: Vec, label: Label) {
-  lettering = label.lettering
-  reach = lettering.heading.abs() * (pdf.text_width(label.text, lettering.height) / 2.0)
-    + vec(lettering.height, lettering.height)
-  drawing.write_centered(
-    (label.center + shift).max(reach).min(sheet - reach),
-    label.text,
-    lettering,
-  )
+fn write(edit drawing: Drawing, shift: Vec, label: Label) {
+  drawing.write_centered(label.center + shift, label.text, label.lettering)
 }
 
 // In a narrow dart, the triangle would land on the piece and cover a label, so it's left out.

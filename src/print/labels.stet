@@ -15,20 +15,46 @@ const smallest_type = 1.8
 pub data Label { text: Text, center: Vec, lettering: Lettering }
 
 // One for each edge, in order, and then the names of any band's parts, the piece's name and its
-// size.
-pub fn of_piece(garment: Pattern, drafted: Draft, index: Size, size: Size) -> List<Label> {
+// size. `sheet` is where the piece's sheet is, as seen from the piece.
+pub fn of_piece(
+  garment: Pattern,
+  drafted: Draft,
+  index: Size,
+  size: Size,
+  sheet: Bounds,
+) -> List<Label> {
+  (placed, title) = lay_out(garment, drafted, index, size, sheet)
+  others = placed.map(label => label.kept_on(sheet))
+  others + title.clear_of(others, drafted, sheet)
+}
+
+// Lettering may be longer than its edge or its piece, so it's moved in from the sides of the sheet.
+fn Label.kept_on(self, sheet: Bounds) -> Label {
+  reach = @lettering.heading.abs() * (pdf.text_width(@text, @lettering.height) / 2.0)
+    + vec(@lettering.height, @lettering.height)
+  Label { ..self, center: @center.max(sheet.low + reach).min(sheet.high - reach) }
+}
+
+fn lay_out(
+  garment: Pattern,
+  drafted: Draft,
+  index: Size,
+  size: Size,
+  sheet: Bounds,
+) -> (List<Label>, Title) {
   var on_edges =
     drafted.edges.map(edge => edge_label(drafted, edge, edge_wording(garment, drafted, edge, size)))
   (center, room) = roomiest_place(drafted.edges.flat_map(edge => edge.line))
   (name, size_name) = (garment.pieces[index].name, garment.sizes[size])
   bands = drafted.edges.filter(edge => edge.parts.size > 1)
-  if bands.is_empty() { return on_edges + title(name, size_name, center, room * 1.5) }
+  usual = Title { name, size: size_name, center, width: room * 1.5 }
+  if bands.is_empty() { return (on_edges, usual) }
 
   // The other edges' labels stay where they are. The parts' names go next to the stitching line,
   // and the band's own label and the title make way for them.
   var space = Space { outline: drafted.stitching_sides() }, part_names = List<Label>()
   for i, edge in drafted.edges {
-    if edge.parts.size == 1 { space.taken.push(on_edges[i]) }
+    if edge.parts.size == 1 { space.taken.push(on_edges[i].kept_on(sheet)) }
   }
 
   for band in bands {
@@ -46,9 +72,13 @@ pub fn of_piece(garment: Pattern, drafted: Draft, index: Size, size: Size) -> Li
   depth = room + names_depth / 2.0
   centers =
     [center] + slides().map(share => inside(drafted, path.station(bands[0].line, share), depth))
-  titles =
-    [room * 1.5, room, 0.0].flat_map(width => centers.map(at => title(name, size_name, at, width)))
-  on_edges + part_names + space.place(titles)
+  titles = [usual.width, room, 0.0].flat_map(width => centers.map(at => Title {
+    ..usual,
+    center: at,
+    width,
+  }))
+
+  (on_edges + part_names, titles[space.choose(titles.map(title => title.labels())) else 0])
 }
 
 fn partner_names(garment: Pattern, band: Edge) -> List<Text> {
@@ -146,18 +176,25 @@ fn slides() -> List<F64> {
 // A piece's stitching line, and the labels that have been placed on it.
 type Space { outline: List<polygon.Side>, taken: List<Label> = [] }
 
-// Takes the first choice that covers no other label, and prefers one that's wholly on the piece. If
-// the piece is too small for any, it takes the first regardless.
+// The first choice that crowds no other label, preferring one that's wholly on the piece.
+fn Space.choose(self, choices: [List<Label>]) -> Size? {
+  choices.find_where(choice => @is_clear(choice) and @holds(choice))
+    else choices.find_where(choice => @is_clear(choice))
+}
+
+// If every choice crowds another label, it takes the first that doesn't cover one. If the piece is
+// too small even for that, it takes the first regardless.
 fn Space.place(edit self, choices: [List<Label>]) -> List<Label> {
-  chosen = copy choices.first_where(choice => @is_clear(choice) and @holds(choice))
-    else choices.first_where(choice => @is_clear(choice))
-    else choices[0]
+  best = @choose(choices)
+    else choices.find_where(choice => not choice.any(label => label.covers_any(@taken)))
+  chosen = choices[best else 0]
   @taken += chosen
   chosen
 }
 
 fn Space.is_clear(self, choice: [Label]) -> Bool {
-  not choice.any(label => @taken.any(other => label.covers(other)))
+  not choice.any(label => @taken.any(other => label.room().overlaps(other.room())))
+    and not choice.any(label => label.covers_any(@taken))
 }
 
 fn Space.holds(self, choice: [Label]) -> Bool {
@@ -177,63 +214,192 @@ fn Label.half_size(self) -> Vec {
   vec(pdf.text_width(@text, height) / 2.0 + height * end_room, height * half_height)
 }
 
+// A rectangle at any slant.
+data Patch { center: Vec, heading: Vec, half_size: Vec }
+
+// The room that a label is given when it's placed.
+fn Label.room(self) -> Patch {
+  Patch { center: @center, heading: @lettering.heading, half_size: @half_size() }
+}
+
+// What its letters really cover. That's lower than its room, but capitals may run past the end.
+fn Label.ink(self) -> Patch {
+  (box, heading) = (pdf.ink(@text, @lettering), @lettering.heading)
+  center = @center + heading * box.center().x - path.right_of(heading) * box.center().y
+  Patch { center, heading, half_size: box.size() * 0.5 }
+}
+
+// Only touching one doesn't count.
+fn Label.covers_any(self, others: [Label]) -> Bool {
+  ink = @ink().grown(-path.rounding_error)
+  others.any(other => ink.overlaps(other.ink()))
+}
+
 // How far it reaches from its center, along a unit vector.
-fn Label.reach(self, axis: Vec) -> F64 {
-  @half_size().dot(vec(@lettering.heading.dot(axis), @lettering.heading.cross(axis)).abs())
+fn Patch.reach(self, axis: Vec) -> F64 {
+  @half_size.dot(vec(@heading.dot(axis), @heading.cross(axis)).abs())
 }
 
 // Two rectangles are apart just if there's a gap between them along a side of one.
-fn Label.covers(self, other: Label) -> Bool {
-  (one, another) = (@lettering.heading, other.lettering.heading)
-  [one, path.right_of(one), another, path.right_of(another)].all(axis => {
+fn Patch.overlaps(self, other: Patch) -> Bool {
+  [@heading, path.right_of(@heading), other.heading, path.right_of(other.heading)].all(axis => {
     (other.center - @center).dot(axis).abs() < @reach(axis) + other.reach(axis)
   })
+}
+
+fn Patch.grown(self, border: F64) -> Patch {
+  Patch { ..self, half_size: @half_size + vec(border, border) }
+}
+
+fn Patch.corners(self) -> List<Dot> {
+  (along, across) = (@heading * @half_size.x, path.right_of(@heading) * @half_size.y)
+  [along + across, along - across, -along - across, across - along].map(
+    at => Dot.near(@center + at)
+  )
 }
 
 fn inside(drafted: Draft, place: path.Station, depth: F64) -> Vec {
   place.at - drafted.outward(place) * depth
 }
 
-// It runs along an edge, with its middle this far inside, and is never upside down.
+// Lettering is never upside down.
+fn readable(heading: Vec) -> Vec {
+  if heading.x < 0.0 { -heading } else { heading }
+}
+
+// It runs along an edge, with its middle this far inside.
 fn along(drafted: Draft, place: path.Station, depth: F64, wording: Wording, height: F64) -> Label {
-  heading = if place.heading.x < 0.0 { -place.heading } else { place.heading }
   Label {
     text: wording.text,
     center: inside(drafted, place, depth),
-    lettering: Lettering { height, font: wording.font, heading },
+    lettering: Lettering { height, font: wording.font, heading: readable(place.heading) },
   }
 }
 
-// The piece's name, over its size.
-fn title(name: Str, size: Str, center: Vec, width: F64) -> List<Label> {
-  larger = Lettering { height: fitted(name, width, 5.0), font: :bold }
-  smaller = Lettering { height: fitted(size, width, 4.0) }
+// The piece's name, over its size. Each is as large as `width` allows.
+data Title { name: Text, size: Text, center: Vec, width: F64, heading: Vec = vec(1.0, 0.0) }
+
+fn Title.labels(self) -> List<Label> {
+  larger = Lettering { height: fitted(@name, @width, 5.0), font: :bold, heading: @heading }
+  smaller = Lettering { height: fitted(@size, @width, 4.0), heading: @heading }
+  down = path.right_of(@heading)
   [
-    Label { text: name, center: center + vec(0.0, larger.height * 0.6), lettering: larger },
-    Label { text: size, center: center - vec(0.0, smaller.height * 0.7), lettering: smaller },
+    Label { text: @name, center: @center - down * (larger.height * 0.6), lettering: larger },
+    Label { text: @size, center: @center + down * (smaller.height * 0.7), lettering: smaller },
   ]
+}
+
+// The name or the size stays where it is unless it's really printed over another label.
+fn Title.clear_of(self, others: [Label], drafted: Draft, sheet: Bounds) -> List<Label> {
+  var lines = @labels().map(line => line.kept_on(sheet)), taken = copy others, moving = List<Size>()
+  for i, line in lines {
+    if line.covers_any(others) { moving.push(i) } else { taken.push(line) }
+  }
+
+  if not moving.is_empty() and @find_room(moving, taken, drafted, sheet) is some(moved) {
+    for i in moving { lines[i] = moved.labels()[i] }
+  }
+
+  lines
+}
+
+// In millimeters. A name or size that moves is kept this far from other labels, so that it isn't
+// read as part of one, and on a cramped piece at least that far.
+const title_gap = 1.0
+const least_title_gap = 0.25
+
+// It's level and as large as will fit inside the stitching line, or else lies along the longest
+// edge. Failing that it's squeezed in, in the smallest type: inside the stitching line, then inside
+// the cutting line, and then anywhere.
+fn Title.find_room(self, moving: [Size], taken: [Label], drafted: Draft, sheet: Bounds) -> Title? {
+  longest = drafted.edges.max_by(edge => path.length(edge.line)) else panic("a piece has edges")
+  headings = [@heading, readable(path.station(longest.line, 0.5).heading)]
+  var places = places_near(@center, drafted.edges.flat_map(edge => edge.line))
+  stitching = drafted.stitching_sides()
+  roomy = taken.flat_map(label => [label.room(), label.ink().grown(title_gap - least_title_gap)])
+  for heading in headings {
+    for share in [1.0, 0.8, 0.6, 0.0] {
+      tried = Title { ..self, width: @width * share, heading }
+      if tried.first_clear(places, moving, roomy, stitching, sheet) is some(moved) { return moved }
+    }
+  }
+
+  (cut, inks) = (drafted.cutting_lines(), taken.map(label => label.ink()))
+  fabric = cut.flat_map(line => polygon.sides(line.map(at => Dot.near(at))))
+  places += places_near(@center, cut[0])
+  for outline in [stitching[..], fabric[..], []] {
+    for heading in headings {
+      tried = Title { ..self, width: 0.0, heading }
+      if tried.first_clear(places, moving, inks, outline, sheet) is some(moved) { return moved }
+    }
+  }
+
+  none
+}
+
+// With no outline, it needn't be inside anything.
+fn Title.first_clear(
+  self,
+  places: [Vec],
+  moving: [Size],
+  taken: [Patch],
+  outline: [polygon.Side],
+  sheet: Bounds,
+) -> Title? {
+  needed = moving.map(i => @labels()[i].ink().grown(least_title_gap))
+  for center in places {
+    is_clear = needed.all(patch => {
+      moved = Patch { ..patch, center: patch.center + center - @center }
+      not taken.any(other => other.overlaps(moved))
+        and (outline.is_empty() or polygon.encloses(outline, moved.corners()))
+    })
+
+    if not is_clear { continue }
+    title = Title { ..self, center }
+    lines = title.labels()
+    if moving.all(i => lines[i].kept_on(sheet).center == lines[i].center) { return title }
+  }
+
+  none
 }
 
 const label_rows = 41
 
+// The ends of each stretch of fabric along some level lines.
+fn level_spans(outline: [Vec]) -> List<(Vec, Vec)> {
+  box = Bounds.around(outline)
+  var spans = List<(Vec, Vec)>()
+  for row in 1..=label_rows {
+    y = box.low.y + box.size().y * F64(row) / F64(label_rows + 1)
+    for pair in crossings(outline, y).chunks(2) { spans.push((vec(pair[0], y), vec(pair[1], y))) }
+  }
+
+  spans
+}
+
 // A place inside an outline that's far from its edges, and how far. It tries the middle of each
-// stretch of fabric along some level lines, so the name is still on the piece once it's cut out.
+// span, so the name is still on the piece once it's cut out.
 fn roomiest_place(outline: [Vec]) -> (Vec, F64) {
   box = Bounds.around(outline)
   var best = (box.center(), 0.0), best_score = -F64.infinity()
-  for row in 1..=label_rows {
-    y = box.low.y + box.size().y * F64(row) / F64(label_rows + 1)
-    for pair in crossings(outline, y).chunks(2) {
-      at = vec((pair[0] + pair[1]) / 2.0, y)
-      room = path.distance_to(outline, at)
+  for (left, right) in level_spans(outline) {
+    at = (left + right) * 0.5
+    room = path.distance_to(outline, at)
 
-      // Among places that are about as roomy, the one nearest the middle wins.
-      score = room - 0.3 * (at - box.center()).length()
-      if score > best_score { (best, best_score) = ((at, room), score) }
-    }
+    // Among places that are about as roomy, the one nearest the middle wins.
+    score = room - 0.3 * (at - box.center()).length()
+    if score > best_score { (best, best_score) = ((at, room), score) }
   }
 
   best
+}
+
+// Places all over the inside of an outline, nearest first.
+fn places_near(center: Vec, outline: [Vec]) -> List<Vec> {
+  shares = List.filled_by(label_rows, i => F64(i + 1) / F64(label_rows + 1))
+  places =
+    level_spans(outline).flat_map(((left, right)) => shares.map(share => left.mix(right, share)))
+  places.sorted_by(at => (at - center).length())
 }
 
 // Where a level line crosses an outline, from left to right. There's always an even number.

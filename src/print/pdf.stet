@@ -1,5 +1,6 @@
 // Just enough of PDF for lines and labels. Everything is in millimeters, with y upward.
 import /src/path { Bounds, Vec }
+import ./helvetica
 
 const points_per_mm = 72.0 / 25.4
 
@@ -52,10 +53,21 @@ pub fn Drawing.write(edit self, at: Vec, text: Str, lettering: Lettering) {
   @content.add("BT {font} Tf {matrix} Tm ({escaped(text)}) Tj ET\n")
 }
 
+// In heights of the type.
+const baseline_drop = 0.35
+
 pub fn Drawing.write_centered(edit self, center: Vec, text: Str, lettering: Lettering) {
   back = lettering.heading * (text_width(text, lettering.height) / 2.0)
-  down = path.right_of(lettering.heading) * (lettering.height * 0.35)
+  down = path.right_of(lettering.heading) * (lettering.height * baseline_drop)
   @write(center - back + down, text, lettering)
+}
+
+// What `write_centered` really covers, from its center, with x along the baseline.
+pub fn ink(text: Str, lettering: Lettering) -> Bounds {
+  start = path.vec(-text_width(text, 1.0) / 2.0, -baseline_drop)
+  low = start - path.vec(0.0, helvetica.descent)
+  high = start + path.vec(helvetica.width(text, lettering.font), helvetica.ascent(text))
+  Bounds { low: low * lettering.height, high: high * lettering.height }
 }
 
 // PDF's built-in fonts have only the letters of western Europe, so any other becomes "?".

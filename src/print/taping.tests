@@ -61,7 +61,8 @@ pub fn Words.ink(self) -> List<Vec> {
     thousandths += if @is_bold { row.2 } else { row.1 }
   }
 
-  (along, up) = (@heading * (@height * F64(thousandths) / 1000.0), @heading.perpendicular() * @height)
+  (along, up) =
+    (@heading * (@height * F64(thousandths) / 1000.0), @heading.perpendicular() * @height)
   [@start - up * 0.2, @start + along - up * 0.2, @start + along + up * 0.7, @start + up * 0.7]
 }
 
