@@ -3,6 +3,7 @@ import /src/curve { Bezier }
 import /src/example
 import /src/fixtures { gown_with_neckband, points, sewn_panels, spot }
 import /src/path { vec }
+import /src/piece { Name }
 import /src/units { Length, Point, Shift, typed }
 import ./taping
 
@@ -133,6 +134,42 @@ test "a V neck may be short of margin where it meets its fold, even if that's be
   for _ in 0..each(0..3) { garment.split_edge(spot(0, 0)) }
   expect printed(garment, each(0..4)).pdf.count(`(A \267 6 mm)`) == 2
 }
+
+// Each corner is graded as the same one of `steps` says.
+fn graded(name: Name, corners: Str, steps: Str) -> Pattern {
+  var garment = Pattern.new()
+  garment.add_piece(name, points(corners))
+  for corner, step in points(steps) {
+    garment.grade(spot(0, corner), none, Shift { x: step.x, y: step.y })
+  }
+
+  garment
+}
+
+fn body(height: Str, step: Int) -> Pattern {
+  corners = "0 0; 100 0; 100 50; 110 {height}; 110 100; 0 100"
+  graded("Body", corners, "0 0; 0 0; 0 0; {step} 0; {step} 0")
+}
+
+test "a side that steps in where it stepped out isn't inside out" {
+  expect refusals(body("54", each(8, 12))) == ["", "", "", ""]
+}
+
+test "an edge whose corners pass within 1 mm of each other has shrunk past nothing" {
+  (height, reason): (Str, Text) =
+    each(("50", "Body: {inside_out}"), ("51", "Body: {inside_out}"), ("51.1", ""))
+  expect refusals(body(height, 8)) == [reason, "", "", ""]
+}
+
+test "a tab that's mirrored, or turned right around, is inside out" {
+  tab = each(
+    graded("Tab", "0 0; 100 0; 100 10; 0 10", "0 0; 0 0; 0 6; 0 6"),
+    graded("Tab", "0 0; 20 0; 20 10; 0 10", "0 0; 12 0; 12 6; 0 6"),
+  )
+  expect refusals(tab) == ["Tab: {inside_out}", "", "", ""]
+}
+
+const inside_out = "grading has turned it inside out"
 
 // Trouser legs, whose inside edges are at x = 50 and at `inside`.
 fn legs(inside: Str) -> List<Point> {
