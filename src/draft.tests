@@ -293,6 +293,50 @@ test "a piece that's graded past nothing has a fault in just those sizes" {
     == [:inside_out, none, none, none]
 }
 
+// For each straight edge that points backward in the smallest size, how near its corners come on
+// the way there. This walks them along in small steps.
+fn backward_edges(garment: Pattern) -> List<F64> {
+  var closest = List<F64>()
+  for at in tape.spots(garment) {
+    (base, smallest) = (tape.stitching(garment, at, garment.base), tape.stitching(garment, at, 0))
+    (was, now) = (base[1] - base[0], smallest[1] - smallest[0])
+    if was.dot(now) > -1e-6 { continue }
+    gaps = List.filled_by(1001, step => was.mix(now, F64(step) / 1000.0).length())
+    closest.push(gaps.min() else panic("there are steps"))
+  }
+
+  closest
+}
+
+test "a size is inside out just if it's mirrored, mostly backward or has an edge shrunk past nothing" {
+  set_time_limit(120s)
+  var seen = Map<Text, Int>()
+  for seed in 0..1500 {
+    garment = garments.wildly_graded(seed)
+    faults = [0, garment.base].map(size => Draft.new(garment, 0, size).fault)
+    if faults.has(:crosses_itself) { continue }
+
+    (was, now) = (tape.measure(garment, 0, garment.base), tape.measure(garment, 0, 0))
+    backward = backward_edges(garment)
+    kind = if was[0].is_clockwise != now[0].is_clockwise {
+      "mirrored"
+    } else if backward.size > now.size - backward.size {
+      "mostly backward"
+    } else if backward.any(gap => gap < 1.0002) {
+      "shrunk"
+    } else if backward.is_empty() {
+      "sound"
+    } else {
+      "sound, though an edge is backward"
+    }
+
+    expect (seed, faults[0]) == (seed, if kind.starts_with("sound") { none } else { :inside_out })
+    seen.increment(kind)
+  }
+
+  expect seen.size == 5 and seen.all((_, count) => count >= 10)
+}
+
 fn distance_to(lines: [List<Vec>], at: Vec) -> F64 {
   var nearest = F64.infinity()
   for line in lines {

@@ -262,6 +262,31 @@ pub fn with_a_gap(seed: Int) -> Pattern {
   garment
 }
 
+// One small piece, whose smallest size may be turned, mirrored or pulled out of shape. Its corners
+// are on whole millimeters, so that edges often swing by just a right angle.
+pub fn wildly_graded(seed: Int) -> Pattern {
+  var rng = random.new(seed), garment = Pattern.new()
+  (count, turn) = (3 + rng.below(4), F64(rng.below(8)) * math.tau / 8.0)
+  (mirror, pull) = (if rng.chance(0.15) { -1.0 } else { 1.0 }, between(edit rng, 0.0, 6.0))
+  var base = List<Point>(), smallest = List<Point>()
+  for i in 0..count {
+    (angle, reach) = (math.tau * (F64(i) + rng.float()) / F64(count), between(edit rng, 2.0, 8.0))
+    base.push(on_millimeters(vec(angle.cos(), angle.sin()) * reach))
+    moved = vec((angle + turn).cos(), (angle + turn).sin() * mirror) * reach
+    smallest.push(on_millimeters(moved + vec(rng.float() - 0.5, rng.float() - 0.5) * pull))
+  }
+
+  garment.add_piece("Scrap", base)
+  for i, place in base { garment.grade(spot(0, i), 0, smallest[i].shift_to(place)) }
+
+  // The answer shouldn't depend on where it is on the board.
+  shift = Shift { x: tenths(between(edit rng, -900.0, 900.0)), y: tenths(rng.float()) }
+  for i in 0..count { garment.move_corner(spot(0, i), shift) }
+  garment
+}
+
+fn on_millimeters(at: Vec) -> Point { Point { x: tenths(at.x.round()), y: tenths(at.y.round()) } }
+
 const names: List<Text> = ["Tie", "Cuff", "Band", "HEM MOW", "Neck binding, cut 2 on the bias"]
 
 // A straight band that's 140 mm long and 12 to 30 wide, at any slant, and then the pieces that it's
