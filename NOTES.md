@@ -1,11 +1,10 @@
 # Notes
 
 ## Open questions about the spec
-Should a sewn edge take notches that I place, as for wires that leave by a side seam? The ticket only
-rules out a fold. But a notch on one edge of a seam would have no partner, against SPEC.md and rule 2,
-and a seam doesn't know which way round its edges are laid, so it can't place the partner. For now, k
-is refused on a sewn edge, and pairing takes placed notches off. To allow them, a seam would have to
-ask which corners meet.
+May a second fold cut a seam's margin short in the half of the seam that meets another fold? The
+ticket's exception says that an edge which shares a corner with a fold may be short there. But it also
+says that no fold shortens a seam's margin except from *their* shared corner. For now the size is
+refused, as the safer of the two, unless the two folds are in line.
 
 ## Rules that must always hold
 1. A band is flagged in just the sizes where it's further from its wanted length than I allowed,
@@ -80,8 +79,6 @@ ask which corners meet.
 - Seams are lettered in the order they were made, so unpairing one reletters those after it.
 - A fold is straight. The margins beside it stop at its line, and a notch there is printed on that
   line. A piece may have several folds.
-- Where an edge meets one fold, a second fold that's not in line with it may not be what stops the
-  margin, even in that half of the edge.
 - A margin that runs along a fold's line isn't cut short by it, if it leans toward the line by less than
   0.05 mm over its whole width.
 - An edge whose middle faces a corner exactly is crowded if either of that corner's edges crowds it.
@@ -97,6 +94,7 @@ ask which corners meet.
 - A size isn't printed if a piece in it touches or crosses itself, passes its own fold, has been
   graded inside out, has a seam that a fold leaves short of margin, or has a crowded seam. The
   screen gives the first of those that applies.
+- Corners that pass exactly 1 mm apart are within 1 mm, for what's inside out.
 - Printing writes a PDF for each size, and no PDF is ever removed. If a size isn't printed and its PDF
   is already there, the message says so. A renamed or removed size's PDF stays with no message.
 - A piece that fits a page is never split, and no piece is turned.

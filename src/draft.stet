@@ -201,12 +201,7 @@ fn Draft.find_fault(self, base: [Edge]) -> Fault? {
     return :crosses_itself
   }
 
-  // Shrinking a piece past nothing can leave a tidy outline, which is the mirror of the one drawn.
-  if @is_clockwise != runs_clockwise(base) { return :inside_out }
-  for i, edge in @edges {
-    if edge.chord().dot(base[i].chord()) < 0.0 { return :inside_out }
-  }
-
+  if @is_inside_out(base) { return :inside_out }
   for fold in stretches(@edges).filter(stretch => stretch.is_fold) {
     if @passes_fold(dots, fold.side) { return :crosses_fold }
   }
@@ -217,6 +212,25 @@ fn Draft.find_fault(self, base: [Edge]) -> Fault? {
 
   if @edges.any(edge => edge.seam is not none and @is_crowded(edge)) { return :crowded_seam }
   none
+}
+
+// In millimeters. Corners that pass this near each other have passed through each other.
+const near_miss = 1.0
+
+// Shrinking a piece past nothing can leave a tidy outline: the mirror of the one drawn, or that one
+// turned right around. But a short edge may swing backward in a sound piece.
+fn Draft.is_inside_out(self, base: [Edge]) -> Bool {
+  // As the corners move evenly, each edge's chord goes along a straight line. If it ends up
+  // backward, the nearest that line comes to nothing is on the way.
+  swings = List.filled_by(base.size, i => Side {
+    from: Dot.near(base[i].chord()),
+    to: Dot.near(@edges[i].chord()),
+  })
+
+  backward = swings.filter(swing => swing.from.dot(swing.to) < 0)
+  @is_clockwise != runs_clockwise(base)
+    or backward.size * 2 > swings.size
+    or backward.any(swing => swing.distance_left(Dot { x: 0, y: 0 }).abs() <= near_miss)
 }
 
 // Corners are rounded to a tenth, so the ones that were put on a slanted line are a little off it.
