@@ -8,19 +8,22 @@ import time
 from terminal import Program
 
 
-def write_flowers(folder, pieces, corners, sizes, radius, reach, margin, run=None, placed=None):
+def write_flowers(folder, pieces, corners, sizes, radius, reach, margin, run=None, placed=None, folded=False):
     """Each piece is a ring of curved petals, and each edge is sewn to one on the next piece.
 
     With a run, it's a band along that edge so many times. Otherwise it's saved as it was before runs.
-    With placed notches, each edge is free and has those.
+    With placed notches, each edge is free and has those. If it's folded, it's half a ring, and its last
+    edge is the fold.
     """
     def corner(piece, i):
-        angle = 2 * math.pi * i / corners
-        middle = angle + math.pi / corners
+        step = math.pi / (corners - 1) if folded else 2 * math.pi / corners
+        angle = step * i
+        middle = angle + step / 2
         handle = {"x": round(reach * math.cos(middle), 4), "y": round(reach * math.sin(middle), 4)}
         radii = [radius - sizes + 1 + size for size in range(sizes)]
         places = [{"x": round(r * math.cos(angle), 1), "y": round(r * math.sin(angle), 1)} for r in radii]
-        return {"places": places, "edge": piece * corners + i, "curve": {"start": handle, "end": handle}}
+        curve = None if folded and i == corners - 1 else {"start": handle, "end": handle}
+        return {"places": places, "edge": piece * corners + i, "curve": curve}
 
     def edges(band, other):
         if run is None:
@@ -30,13 +33,14 @@ def write_flowers(folder, pieces, corners, sizes, radius, reach, margin, run=Non
     seams = [
         {**edges(piece * corners + i, (piece + 1) * corners + i), "notches": 99 if i == 0 else 2}
         for piece in range(0, pieces, 2)
-        for i in range(corners)
+        for i in range(corners - folded)
     ]
+    folds = [(piece + 1) * corners - 1 for piece in range(pieces) if folded]
     pattern = {
         "sizes": [f"s{size}" for size in range(sizes)],
         "base": 0,
         "pieces": [{"name": f"P{p}", "corners": [corner(p, i) for i in range(corners)]} for p in range(pieces)],
-        "sewing": {"usual_margin": margin, "seams": seams},
+        "sewing": {"usual_margin": margin, "seams": seams, "folds": folds},
     }
     if placed:
         notches = [[edge, placed] for edge in range(pieces * corners)]
@@ -83,3 +87,11 @@ exercise("wide-bands", 1)
 ten = [1, 10, 20, 30, 40, 50, 60, 70, 80, 99]
 write_flowers("many-notches", pieces=20, corners=24, sizes=10, radius=100, reach=0.4, margin=6, placed=ten)
 exercise("many-notches", 9, places_notches=True)
+
+# The first again on folds, so that every seam's margin is measured all along it.
+write_flowers("many-folds", pieces=20, corners=24, sizes=10, radius=100, reach=0.4, margin=1, folded=True)
+exercise("many-folds", 9)
+
+# Pieces so small that their labels leave no room for their names.
+write_flowers("cramped", pieces=20, corners=24, sizes=4, radius=7, reach=0.1, margin=1)
+exercise("cramped", 3)
