@@ -79,8 +79,6 @@ refused, as the safer of the two, unless the two folds are in line.
 - Seams are lettered in the order they were made, so unpairing one reletters those after it.
 - A fold is straight. The margins beside it stop at its line, and a notch there is printed on that
   line. A piece may have several folds.
-- A margin that runs along a fold's line isn't cut short by it, if it leans toward the line by less than
-  0.05 mm over its whole width.
 - An edge whose middle faces a corner exactly is crowded if either of that corner's edges crowds it.
 - A crowded free edge is labeled "no room for margin" even if its margin is 0, or is stopped by a
   fold.

@@ -304,9 +304,8 @@ pub fn Pattern.remove_corner(edit self, spot: Spot) {
 
   claim sewing.keeps_placed_but(old @sewing, @sewing, met)
 
-  // No fold ends or grows: the edge that's left is on a fold just if each of the two was. They
-  // never have the same number, but that's checked by the `where`, which the prover can't use for
-  // it.
+  // No fold ends or grows: the edge that's left is on a fold just if each of the two was. Their
+  // numbers always differ, but the prover can't get that from `has_unique_edges`.
   claim if fails { identical(self, old self) }
   claim if succeeds and met[0] != met[1] {
     spec left = @pieces[spot.piece].corners[@pieces[spot.piece].before(spot.corner)].edge
