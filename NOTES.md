@@ -1,11 +1,5 @@
 # Notes
 
-## Open questions about the spec
-May a second fold cut a seam's margin short in the half of the seam that meets another fold? The
-ticket's exception says that an edge which shares a corner with a fold may be short there. But it also
-says that no fold shortens a seam's margin except from *their* shared corner. For now the size is
-refused, as the safer of the two, unless the two folds are in line.
-
 ## Rules that must always hold
 1. A band is flagged in just the sizes where it's further from its wanted length than I allowed,
    along the stitching line.
@@ -14,8 +8,9 @@ refused, as the safer of the two, unless the two folds are in line.
    an edge, in every size.
 3. An edge on a fold never gets a margin.
 4. Every edge that I sew has its whole margin, and all of a seam's edges have the same one. The
-   exceptions are a dart, a gap that README.md's rule doesn't find, and a fold that the edge meets,
-   between their shared corner and the edge's middle.
+   exceptions are a dart, a gap that README.md's rule doesn't find, and a fold that the edge meets, or one
+   in line with that, between their shared corner and the edge's middle. If another fold cuts a seam
+   short, the size is refused.
 5. Each corner moves from one size to the next by just what I set.
 6. The pages, taped together, give every piece whole and at its true size.
 7. I don't lose my pattern: not to a wrong key, a crash, or a file that can't be read. If I've changed
