@@ -11,6 +11,9 @@ pub fn points(text: Str) -> List<Point> {
 
 pub fn spot(piece: Size, corner: Size) -> Spot { Spot { piece, corner } }
 
+// The letter of the seam at this position. The tests don't ask the program for it.
+pub fn letter(seam: Size) -> Text { "ABCDEFGHIJKLMNOPQRSTUVWXYZ"[seam..seam + 1] }
+
 // Bows an upright edge out to the right.
 pub const bulge = Curve { start: Handle { x: 0.2, y: 0.3 }, end: Handle { x: 0.2, y: -0.3 } }
 

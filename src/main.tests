@@ -7,7 +7,7 @@ import server/scenarios {
 }
 import ./example
 import ./fixtures { gown_with_neckband }
-import ./ui/desk { Desk }
+import ./ui/desk { Desk, prose }
 import ./units { Mm }
 
 fn screen(program: HostProcess) -> Text {
@@ -206,12 +206,9 @@ test "wherever a save fails, the disk ends up with the pattern on the screen" wi
   })
 }
 
-// The screen as one line, so that a message can be found wherever it wraps.
-fn prose(program: HostProcess) -> Text { screen(program).words().list().join(" ") }
-
 fn press_and_read(program: HostProcess, keys: Str, expected: Str) {
   program.type_text(keys)
-  expect becomes_true(2s, () => prose(program).contains(expected))
+  expect becomes_true(2s, () => prose(screen(program)).contains(expected))
 }
 
 // The keys that draw two pairs of legs, from x = 50 to `inside` apart, and sew an inside leg of
@@ -235,7 +232,7 @@ test "a size that's refused is said to have its old PDF, and the others are writ
     press(program, "]\t\t\tg1.5 0\r\tg1.5 0\r".repeat(2) + "w", "US Letter")
     expect screen(program).lines()[1].trim() == "Size   500 g ✗  1000 g  1500 g (base)  2000 g"
     press_and_read(program, "P", "500 g {too_narrow} {still_there} Wrote size-1000-g.pdf")
-    expect prose(program).count("Wrote") == 3
+    expect prose(screen(program)).count("Wrote") == 3
     for size, file in files { expect (read_file(file) == before[size]) == (size == 0) }
   })
 }
@@ -262,7 +259,7 @@ test "whatever stops a size from printing, its old PDF is mentioned if it has on
     _ = tasks.sleep(1s)
     if is_disk_full { main_host().edit_disk(disk => disk.free_bytes = 0) }
     press_and_read(program, "P", "2000 g wasn't printed")
-    outcomes = prose(program).split_text(" g wasn't printed").list()[1..]
+    outcomes = prose(screen(program)).split_text(" g wasn't printed").list()[1..]
     expect outcomes.map(outcome => outcome.contains(still_there)) == had_pdf
     for size, grams in sizes {
       expect read_file("gown/size-{grams}-g.pdf") == if had_pdf[size] { "old" } else { none }

@@ -6,7 +6,7 @@ import /src/curve { Curve, Handle }
 import /src/draft { Draft }
 import /src/example
 import /src/findings
-import /src/fixtures { gown_with_neckband, points, spot }
+import /src/fixtures { gown_with_neckband, letter, points, spot }
 import /src/garments
 import /src/path { Bounds, Vec, vec }
 import /src/pattern { Pattern }
@@ -476,7 +476,7 @@ fn Found.wanted_label(self, garment: Pattern, edge: Measured, seams: [Comparison
   margin = if edge.margin == 0.0 { "no margin" } else { "{edge.margin} mm" }
   index = edge.seam else return margin
   (seam, compared) = (garment.sewing.seams[index], seams[index])
-  var label = "{letters[index..index + 1]} · {margin}"
+  var label = "{letter(index)} · {margin}"
   if seam.band == edge.id and seam.percent != 100 { label.add(" · {seam.percent}%") }
   if not compared.is_flagged { return label }
   if seam.band != edge.id and (seam.run.size > 1 or seam.percent != 100) {
@@ -496,8 +496,6 @@ fn Found.wanted_label(self, garment: Pattern, edge: Measured, seams: [Comparison
   }
 }
 
-const letters = "ABCDEFGHIJKLMNOPQRSTUVWXYZ"
-
 fn warnings(page: Page) -> List<Text> {
   page.marks.words.map(words => words.text).filter(text => text.starts_with("CHECK"))
 }
@@ -512,7 +510,7 @@ test "each edge's label and each page's heading tell of just the mismatches in t
       var flagged = List<Text>()
       for index, seam in garment.sewing.seams {
         tape.expect_true_comparison(seams[index], garment, seam, size)
-        if seams[index].is_flagged { flagged.push(letters[index..index + 1]) }
+        if seams[index].is_flagged { flagged.push(letter(index)) }
       }
 
       flagged_count += flagged.size

@@ -2,7 +2,7 @@
 import /src/example
 import /src/fixtures { gown_with_neckband, points, spot }
 import /src/pattern { Pattern, Spot }
-import ./desk { Desk, backspace, escape }
+import ./desk { Desk, backspace, escape, prose, squeezed }
 
 const front_neck = spot(0, 4)
 const back_neck = spot(1, 4)
@@ -24,21 +24,11 @@ fn press_on(edit user: Desk, edge: Spot, keys: Str) -> Text {
   user.screen(keys)
 }
 
-// The text under the picture, as one line.
-fn left_side(screen: Str) -> Text {
-  screen.lines()
-    .map(line => line.cut_text("│").0.cut_text("╰").0)
-    .join(" ")
-    .words()
-    .list()
-    .join(" ")
-}
-
 // Each size's row in the panel, from the band's length on.
 fn rows(screen: Str) -> List<Text> {
   found =
     screen.lines().filter(line => line.contains("│") and (line.contains("✗") or line.contains("✓")))
-  found.map(line => (line.cut_text(" g ").1 else "").cut_text("│").0.words().list().join(" "))
+  found.map(line => squeezed((line.cut_text(" g ").1 else "").cut_text("│").0))
 }
 
 fn last_run(user: Desk) -> Text {
@@ -51,7 +41,7 @@ test "a neckband is sewn along four edges, stretched, and graded until it fits" 
   user.press("s")
   for neck in [back_neck, front_neck, front_neck, back_neck] { _ = press_on(edit user, neck, " ") }
   run = "Back 5-6, Front 5-6, Front 5-6, Back 5-6"
-  expect left_side(user.screen(""))
+  expect prose(user.screen(""), :left_of_panel)
     .contains("Run so far: {run} Enter sews Band 1-2 to this run of 4")
 
   screen = user.screen("\r")
@@ -75,14 +65,14 @@ test "a refused edge keeps the run, Backspace shortens it, and the seam is one u
     (spot(0, 1), "is in a seam"),
     (band, "itself"),
   ] {
-    screen = left_side(press_on(edit user, edge, " "))
+    screen = prose(press_on(edit user, edge, " "), :left_of_panel)
     expect screen.contains(reason) and screen.contains("Run so far: Back 5-6 ")
   }
 
   longest = "Run so far: Back 5-6" + ", Front 5-6".repeat(19)
   screen = press_on(edit user, front_neck, " ".repeat(19))
-  expect left_side(screen).contains("{longest} Enter sews")
-  expect left_side(user.screen(" ")).contains("{longest} A run has from 1 to 20 edges.")
+  expect prose(screen, :left_of_panel).contains("{longest} Enter sews")
+  expect prose(user.screen(" "), :left_of_panel).contains("{longest} A run has from 1 to 20 edges.")
 
   user.press(backspace.repeat(18))
   _ = press_on(edit user, spot(2, 0), "\r")
@@ -113,7 +103,8 @@ test "a run with long names shows its end, and leaves the panel its numbers" {
   _ = press_on(edit user, band, "s]" + " ".repeat(19))
   _ = press_on(edit user, back_neck, " ")
   screen = press_on(edit user, spot(0, 1), "")
-  expect left_side(screen).contains("1-2, Back 5-6 Enter sews") and rows(screen).size == 4
+  expect prose(screen, :left_of_panel).contains("1-2, Back 5-6 Enter sews")
+    and rows(screen).size == 4
 }
 
 fn expect_free(edit user: Desk, edges: [Spot]) {

@@ -30,3 +30,21 @@ pub fn Desk.select(edit self, spot: Spot) {
   while @state.spot.piece != spot.piece { @press("]") }
   while @state.spot != spot { @press("\t") }
 }
+
+// With single spaces between its words, whatever the padding was.
+pub fn squeezed(text: Str) -> Text { text.words().list().join(" ") }
+
+pub fn squeezed_lines(screen: Str) -> List<Text> { screen.lines().map(line => squeezed(line)) }
+
+pub type Region = whole | panel | left_of_panel
+
+// The words in a region of the screen as one line, so that a phrase can be found wherever it wraps.
+pub fn prose(screen: Str, region: Region = :whole) -> Text {
+  lines = screen.lines().map(line => match region {
+    :whole => line
+    :panel => line.cut_text("│").1 else ""
+    :left_of_panel => line.cut_text("│").0.cut_text("╰").0
+  })
+
+  squeezed(lines.join(" ").replace("│", " "))
+}

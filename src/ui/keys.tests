@@ -5,7 +5,7 @@ import /src/findings
 import /src/fixtures { points, sewn_panels, spot, two_panels }
 import /src/pattern { Pattern }
 import /src/units { Point }
-import ./desk { Desk, down, escape, left, right, up }
+import ./desk { Desk, down, escape, left, right, squeezed_lines, up }
 
 fn outline(user: Desk, size: Size) -> List<Point> {
   user.state.garment.pieces[user.state.spot.piece].corners.map(corner => corner.places[size])
@@ -132,7 +132,7 @@ test "a corner between two folds is removed, and leaves one fold" {
 test "a mismatch is flagged as soon as it's made, and cleared when it's undone" {
   var user = Desk(sewn_panels())
   expect user.screen("\t\tg0 1.5\r").contains("Seams don't match (v lists them): A in 500 g\n")
-  rows = user.screen("v").lines().map(line => line.words().list().join(" "))
+  rows = squeezed_lines(user.screen("v"))
   expect rows.has("│ 500 g 147.0 150.0 3.0 ✗ │") and rows.has("│ 2000 g 151.5 150.0 1.5 ✓ │")
   expect not user.screen("qu").contains("✗")
 }

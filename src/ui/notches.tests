@@ -5,7 +5,7 @@ import /src/fixtures { points, spot }
 import /src/path
 import /src/pattern { Pattern }
 import /src/units { Point }
-import ./desk { Desk, escape }
+import ./desk { Desk, escape, prose }
 
 const draw_bib = "nBib\r t80 0\rt80 50\rt0 50\r\r"
 
@@ -21,22 +21,11 @@ fn notches(user: Desk) -> List<Point> {
   all.map(notch => Point { x: path.nearest_tenth(notch.at.x), y: path.nearest_tenth(notch.at.y) })
 }
 
-// The words in the panel, as one line.
-fn panel(screen: Str) -> Text {
-  screen.lines()
-    .filter_map(line => line.cut_text("│").1)
-    .join(" ")
-    .replace("│", "")
-    .words()
-    .list()
-    .join(" ")
-}
-
 test "an answer replaces the edge's notches, 0 takes them off, and each is one undo" {
   var user = with_bib()
   screen = user.screen("\t\tk75 25 25\r")
   expect notches(user) == points("60 50; 20 50") and screen.count("◆") == 2
-  expect panel(screen).contains("Notches at 25 75 %")
+  expect prose(screen, :panel).contains("Notches at 25 75 %")
   expect not user.screen("\t").contains("Notches")
 
   user.select(spot(0, 2))
@@ -61,7 +50,7 @@ test "any other answer is refused with a reason, and the question stays open" {
 test "the panel lists ten notches, the question shows them, and a blank answer keeps them" {
   var user = with_bib()
   ten = "1 10 20 30 40 50 60 70 80 99"
-  expect panel(user.screen("k{ten}\r")).contains("Notches at {ten} %")
+  expect prose(user.screen("k{ten}\r"), :panel).contains("Notches at {ten} %")
   placed = notches(user)
   expect [placed[0], placed[9]] == points("0.8 0; 79.2 0")
 
@@ -111,7 +100,7 @@ test "a fold takes the notches off and says so, and only undo brings them back" 
   screen = user.screen("k20 60\rf")
   expect screen.contains(taken_off) and screen.contains("On the fold")
   expect user.state.garment.sewing.placed_notches.is_empty()
-  expect panel(user.screen("u")).contains("Margin 20 mm Notches at 20 60 %")
+  expect prose(user.screen("u"), :panel).contains("Margin 20 mm Notches at 20 60 %")
   unfolded = user.screen("ff")
   expect not unfolded.contains("Notches") and not unfolded.contains("taken off")
 }

@@ -1,15 +1,11 @@
 // Reads the lengths and the flags off the screen, and holds them against a tape measure.
 import extra/tui
-import /src/fixtures { gown_with_neckband, points, sewn_panels, spot }
+import /src/fixtures { gown_with_neckband, letter, points, sewn_panels, spot }
 import /src/garments
 import /src/pattern { Pattern }
 import /src/tape
 import /src/units { Mm, Shift }
-import ./desk { Desk }
-
-const letters = "ABCDEFGHIJKLMNOPQRSTUVWXYZ"
-
-fn letter(seam: Size) -> Text { letters[seam..seam + 1] }
+import ./desk { Desk, prose, squeezed_lines }
 
 fn read_mm(word: Str) -> Mm { Mm.read(word) else panic("{word} isn't a length") }
 
@@ -87,7 +83,7 @@ test "the size tabs and the status line flag what the report does" {
   garment = generated(each(0..30), each(false, true))
   var user = large_desk(garment)
   report = read_report(edit user)
-  lines = user.screen("").lines().map(line => line.words().list().join(" "))
+  lines = squeezed_lines(user.screen(""))
 
   tabs = List.filled_by(garment.sizes.size, size => {
     base = if size == garment.base { " (base)" } else { "" }
@@ -163,7 +159,7 @@ test "the report tells apart sizes whose names begin alike" {
   garment.rename_size(1, "Micro preemie 750 g")
   garment.grade(spot(0, 2), 0, Shift { x: 0, y: 3 })
   var user = Desk(garment)
-  rows = user.screen("v").lines().map(line => line.words().list().join(" "))
+  rows = squeezed_lines(user.screen("v"))
   expect rows.has("│ Micro preemie 500 g 147.0 150.0 3.0 ✗ │")
   expect rows.has("│ Micro preemie 750 g 150.0 150.0 0.0 ✓ │")
 }
@@ -212,7 +208,6 @@ test "no run pushes the panel's numbers out of view, and the list names all of i
   }
 
   if name.size < 30 {
-    prose = user.screen("v").replace("│", " ").words().list().join(" ")
-    expect prose.contains(edge_names(garment, seam))
+    expect prose(user.screen("v")).contains(edge_names(garment, seam))
   }
 }
