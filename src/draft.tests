@@ -3,7 +3,7 @@ import random
 import ./curve { Curve, Handle }
 import ./example
 import ./findings
-import ./fixtures { bulge, gown_with_neckband, points, sewn_panels, spot, two_panels }
+import ./fixtures { bulge, gown_with_neckband, points, sewn_panels, spot, tapered_legs, two_panels }
 import ./garments
 import ./path { vec }
 import ./tape
@@ -570,7 +570,7 @@ fn crowded(garment: Pattern) -> List<Int> {
 
 test "a gap is measured to the nearest tenth, wherever it is on the board" {
   (top, foot, wanted) = each(("62", "62", true), ("62", "62.1", false), ("61.9", "62.1", true))
-  var garment = one_piece("0 0; 50 0; 50 70; {top} 70; {foot} 0; 120 0; 120 150; 0 150")
+  var garment = one_piece(tapered_legs(top, foot))
   x = path.nearest_tenth(F64(each(0..20)) * 77.7)
   for corner in 0..8 { garment.move_corner(spot(0, corner), Shift { x, y: -x }) }
   expect crowded(garment).has(2) == wanted

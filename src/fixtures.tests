@@ -17,6 +17,14 @@ pub fn letter(seam: Size) -> Text { "ABCDEFGHIJKLMNOPQRSTUVWXYZ"[seam..seam + 1]
 // Bows an upright edge out to the right.
 pub const bulge = Curve { start: Handle { x: 0.2, y: 0.3 }, end: Handle { x: 0.2, y: -0.3 } }
 
+// The corners of trouser legs. The inside of one leg is at x = 50, and the inside of the other runs
+// from `top` down to `foot`.
+pub fn tapered_legs(top: Str, foot: Str) -> Text {
+  "0 0; 50 0; 50 70; {top} 70; {foot} 0; 120 0; 120 150; 0 150"
+}
+
+pub fn legs(inside: Str) -> Text { tapered_legs(inside, inside) }
+
 // A Front and a Back, each 100 mm wide and 150 mm tall. Their edges are the bottom, the right, the
 // top and the left.
 pub fn two_panels() -> Pattern {

@@ -6,8 +6,8 @@ import server/scenarios {
   HostProcess, becomes_true, main_host, read_file, start_command, write_file,
 }
 import ./example
-import ./fixtures { gown_with_neckband }
-import ./ui/desk { Desk, prose }
+import ./fixtures { gown_with_neckband, legs }
+import ./ui/desk { Desk, drawing, prose }
 import ./units { Mm }
 
 fn screen(program: HostProcess) -> Text {
@@ -24,7 +24,24 @@ fn press(program: HostProcess, keys: Str, expected: Str) {
 
 fn start() -> HostProcess { start_command("gown", has_terminal: true) }
 
+fn start_with_saved_gown() -> HostProcess {
+  program = start()
+  program.type_text("e")
+  _ = tasks.sleep(1s)
+  program
+}
+
 fn saved_gown() -> Pattern? { json.try_decode<Pattern>(try read_file("gown/pattern.json")) }
+
+// Where a new pattern's sizes are printed, smallest first.
+const pdf_files: List<Text> =
+  ["500", "1000", "1500", "2000"][..].map(grams => "gown/size-{grams}-g.pdf")
+
+fn printed_sizes() -> List<Text?> { pdf_files.map(file => read_file(file)) }
+
+fn remove_pdfs() {
+  for file in pdf_files { scenarios.remove_file(file) }
+}
 
 test "the last change is saved, however the program is stopped" with scenarios {
   scenarios.run(main, autostart: false, () => {
@@ -157,9 +174,7 @@ test "a change is saved within a quarter of a second, while the keys keep coming
 test "a change that's undone after its save failed halfway doesn't stay on the disk"
     with scenarios {
   scenarios.run(main, autostart: false, () => {
-    program = start()
-    program.type_text("e")
-    _ = tasks.sleep(1s)
+    program = start_with_saved_gown()
 
     // The new file is synced and takes the old one's place, and then the folder can't be synced.
     main_host().edit_disk(disk => disk.syncs_before_failure = 1)
@@ -211,12 +226,8 @@ fn press_and_read(program: HostProcess, keys: Str, expected: Str) {
   expect becomes_true(2s, () => prose(screen(program)).contains(expected))
 }
 
-// The keys that draw two pairs of legs, from x = 50 to `inside` apart, and sew an inside leg of
-// each.
-fn trousers(inside: Str) -> Text {
-  "nLegs\r t50 0\rt50 70\rt{inside} 70\rt{inside} 0\rt120 0\rt120 150\rt0 150\r\r".repeat(2)
-    + "\ts[\t\r"
-}
+// The keys that draw two pairs of legs, and sew an inside leg of each.
+fn trousers(inside: Str) -> Text { drawing("Legs", legs(inside)).repeat(2) + "\ts[\t\r" }
 
 const too_narrow = "wasn't printed. Legs: a seam is in a gap too narrow for its margin."
 const still_there = "Its old PDF is still there."
@@ -226,14 +237,13 @@ test "a size that's refused is said to have its old PDF, and the others are writ
   scenarios.run(main, autostart: false, () => {
     program = start()
     press_and_read(program, trousers("64") + "P", "Wrote size-2000-g.pdf")
-    files = ["500", "1000", "1500", "2000"].map(grams => "gown/size-{grams}-g.pdf")
-    before = files.map(file => read_file(file) else panic("it was written"))
+    before = pdf_files.map(file => read_file(file) else panic("it was written"))
 
     press(program, "]\t\t\tg1.5 0\r\tg1.5 0\r".repeat(2) + "w", "US Letter")
     expect screen(program).lines()[1].trim() == "Size   500 g ✗  1000 g  1500 g (base)  2000 g"
     press_and_read(program, "P", "500 g {too_narrow} {still_there} Wrote size-1000-g.pdf")
     expect prose(screen(program)).count("Wrote") == 3
-    for size, file in files { expect (read_file(file) == before[size]) == (size == 0) }
+    for size, file in pdf_files { expect (read_file(file) == before[size]) == (size == 0) }
   })
 }
 
@@ -247,11 +257,10 @@ test "whatever stops a size from printing, its old PDF is mentioned if it has on
       ("nBow\r t50 50\rt50 0\rt0 50\r\r", false),
       (trousers("62.1"), true),
     )
-    sizes = ["500", "1000", "1500", "2000"]
     had_pdf =
       each([false, false, false, false], [false, true, false, true], [true, true, true, true])
-    for size, grams in sizes {
-      if had_pdf[size] { write_file("gown/size-{grams}-g.pdf", "old") }
+    for size, file in pdf_files {
+      if had_pdf[size] { write_file(file, "old") }
     }
 
     program = start()
@@ -261,8 +270,8 @@ test "whatever stops a size from printing, its old PDF is mentioned if it has on
     press_and_read(program, "P", "2000 g wasn't printed")
     outcomes = prose(screen(program)).split_text(" g wasn't printed").list()[1..]
     expect outcomes.map(outcome => outcome.contains(still_there)) == had_pdf
-    for size, grams in sizes {
-      expect read_file("gown/size-{grams}-g.pdf") == if had_pdf[size] { "old" } else { none }
+    for size, file in pdf_files {
+      expect read_file(file) == if had_pdf[size] { "old" } else { none }
     }
   })
 }
@@ -274,10 +283,6 @@ fn visit(home: Str, keys: Str) {
   expect program.wait_for_exit(2s) == 0
 }
 
-fn printed_sizes() -> List<Text?> {
-  ["500", "1000", "1500", "2000"][..].map(grams => read_file("gown/size-{grams}-g.pdf"))
-}
-
 test "README.md's neckband is the same when it's opened again, and prints the same" with scenarios {
   scenarios.run(main, autostart: false, () => {
     band = "enBand\r t128 0\rt128 20\rt0 20\r\r"
@@ -286,10 +291,7 @@ test "README.md's neckband is the same when it's opened again, and prints the sa
     first = printed_sizes()
     expect saved_gown() == gown_with_neckband() and not first.has(none)
 
-    for grams in ["500", "1000", "1500", "2000"] {
-      scenarios.remove_file("gown/size-{grams}-g.pdf")
-    }
-
+    remove_pdfs()
     visit("gown", "P")
     expect saved_gown() == gown_with_neckband() and printed_sizes() == first
   })
@@ -303,10 +305,7 @@ test "README.md's ties are there when the gown is opened again, and print the sa
     first = printed_sizes()
     expect not first.has(none) and first.all(pdf => not plain.has(pdf))
 
-    for grams in ["500", "1000", "1500", "2000"] {
-      scenarios.remove_file("gown/size-{grams}-g.pdf")
-    }
-
+    remove_pdfs()
     program = start()
     press(program, to_opening, "Notches at 20 60 %")
     press_and_read(program, "P", "Wrote size-2000-g.pdf")
@@ -317,9 +316,8 @@ test "README.md's ties are there when the gown is opened again, and print the sa
 test "a run along both sides of a narrow gap is printed only once its margins fit" with scenarios {
   scenarios.run(main, autostart: false, () => {
     program = start()
-    legs = "nLegs\r t50 0\rt50 70\rt58 70\rt58 0\rt120 0\rt120 150\rt0 150\r\r"
-    strip = "nStrip\r t140 0\rt140 20\rt0 20\r\r"
-    press(program, "{legs}{strip}s[\t \t\t \r", "140.0 140.0   0.0 ✓")
+    pieces = drawing("Legs", legs("58")) + drawing("Strip", "0 0; 140 0; 140 20; 0 20")
+    press(program, "{pieces}s[\t \t\t \r", "140.0 140.0   0.0 ✓")
     press_and_read(program, "P", "2000 g {too_narrow}")
     expect printed_sizes().all(pdf => pdf is none)
     press_and_read(program, "M3.9\rP", "Wrote size-2000-g.pdf")
@@ -357,9 +355,7 @@ const replaced = "pattern.json was replaced while it was open. That file is kept
 test "a file that arrives while the pattern is open is kept, and the screen says where"
     with scenarios {
   scenarios.run(main, autostart: false, () => {
-    program = start()
-    program.type_text("e")
-    _ = tasks.sleep(1s)
+    program = start_with_saved_gown()
     write_file("gown/pattern.json", "not a pattern")
     press(program, "M7\r", "{replaced} earlier/1.")
     expect earlier_copy(1) == "not a pattern"
@@ -372,9 +368,7 @@ test "a file that arrives while the pattern is open is kept, and the screen says
 
 test "a file's arrival is still told after more keys, a printing or a quick exit" with scenarios {
   scenarios.run(main, autostart: false, () => {
-    program = start()
-    program.type_text("e")
-    _ = tasks.sleep(1s)
+    program = start_with_saved_gown()
     write_file("gown/pattern.json", "first")
     press(program, "wp", "Wrote")
     press(program, "\t", "Corner 2")
@@ -385,13 +379,6 @@ test "a file's arrival is still told after more keys, a printing or a quick exit
     expect program.wait_for_exit(1s) == 0 and earlier_copy(2) == "second"
     expect program.terminal_output().trim().ends_with("{replaced} earlier/2.")
   })
-}
-
-fn start_with_saved_gown() -> HostProcess {
-  program = start()
-  program.type_text("e")
-  _ = tasks.sleep(1s)
-  program
 }
 
 fn other_garment() -> Text { folder.to_json(fixtures.sewn_panels()) }

@@ -1,10 +1,10 @@
 // test/pages.py reads the built program's pages back, tapes them together and measures them.
 import /src/curve { Bezier }
 import /src/example
-import /src/fixtures { gown_with_neckband, points, sewn_panels, spot }
+import /src/fixtures { gown_with_neckband, legs, points, sewn_panels, spot }
 import /src/path { vec }
 import /src/piece { Name }
-import /src/units { Length, Point, Shift, typed }
+import /src/units { Length, Shift, typed }
 import ./taping
 
 fn printed(garment: Pattern, size: Size) -> Printout { print(garment, "Gown", size) }
@@ -171,14 +171,9 @@ test "a tab that's mirrored, or turned right around, is inside out" {
 
 const inside_out = "grading has turned it inside out"
 
-// Trouser legs, whose inside edges are at x = 50 and at `inside`.
-fn legs(inside: Str) -> List<Point> {
-  points("0 0; 50 0; 50 70; {inside} 70; {inside} 0; 120 0; 120 150; 0 150")
-}
-
 fn trousers(inside: Str) -> Pattern {
   var garment = Pattern.new()
-  for _ in 0..2 { garment.add_piece("Legs", legs(inside)) }
+  for _ in 0..2 { garment.add_piece("Legs", points(legs(inside))) }
   garment.pair(spot(0, 1), [spot(1, 1)])
   garment
 }
@@ -191,7 +186,7 @@ test "a seam between legs that leave no room for both margins isn't printed" {
 
 test "a free edge between such legs isn't labeled as having a margin" {
   var garment = Pattern.new()
-  garment.add_piece("Legs", legs("58"))
+  garment.add_piece("Legs", points(legs("58")))
   pages = printed(garment, 0)
   expect pages.pdf.count("(no room for margin)") == 2 and pages.pdf.count("(6 mm)") == 6
 }
@@ -241,7 +236,7 @@ test "each side of a narrow dart has its notch's line, and no triangle on the ot
 
 test "two edges of a run may not share a gap, but a band and an edge of its run may" {
   var garment = Pattern.new()
-  garment.add_piece("Legs", legs("58"))
+  garment.add_piece("Legs", points(legs("58")))
   garment.add_piece("Strip", points("0 0; 140 0; 140 20; 0 20"))
   var darted_run = copy garment
   garment.pair(spot(1, 0), [spot(0, 1), spot(0, 3)])

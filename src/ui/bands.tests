@@ -2,14 +2,14 @@
 import /src/example
 import /src/fixtures { gown_with_neckband, points, spot }
 import /src/pattern { Pattern, Spot }
-import ./desk { Desk, backspace, escape, prose, squeezed }
+import ./desk { Desk, backspace, drawing, escape, prose, squeezed }
 
 const front_neck = spot(0, 4)
 const back_neck = spot(1, 4)
 const band = spot(3, 0)
 
 fn rectangle(name: Str, width: Str, height: Str) -> Text {
-  "n{name}\r t{width} 0\rt{width} {height}\rt0 {height}\r\r"
+  drawing(name, "0 0; {width} 0; {width} {height}; 0 {height}")
 }
 
 fn gown_and_band() -> Desk {

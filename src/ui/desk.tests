@@ -11,6 +11,11 @@ pub const left = "\x1b[D"
 pub const backspace = "\x7f"
 pub const escape = "\x1b"
 
+// The keys that draw a piece, given corners such as "0 0; 10 0; 0 10".
+pub fn drawing(name: Str, corners: Str) -> Text {
+  "n{name}\r{corners.split(';').map(corner => "t{corner.trim()}\r").join("")}\r"
+}
+
 pub data Desk { state: App, session: ui.Session }
 
 pub fn Desk.new(garment: Pattern) -> Desk {

@@ -1,8 +1,8 @@
 import /src/example
-import /src/fixtures { gown_with_neckband, spot }
+import /src/fixtures { gown_with_neckband, legs, spot }
 import /src/pattern { Pattern }
 import /src/units { Shift }
-import ./desk { Desk }
+import ./desk { Desk, drawing }
 
 test "the picture numbers the corners, letters the seams and marks the fold" {
   var user = Desk(example.gown())
@@ -35,7 +35,7 @@ test "a screen of any size can be drawn" (columns: u8, rows: u8) {
 
 test "a crowded seam is flagged in the tabs, the panel and the report" {
   var user = Desk(Pattern.new())
-  user.press("nLegs\r t50 0\rt50 70\rt64 70\rt64 0\rt120 0\rt120 150\rt0 150\r\r")
+  user.press(drawing("Legs", legs("64")))
   screen = user.screen("\t\t\tg1.5 0\r\tg1.5 0\r\t\t\t\t\ts\t\t\t\t\t\t\ra80\r<<")
   expect screen.lines()[0].contains("Legs ✗") and screen.contains("seam is in a gap too narrow")
   expect screen.lines()[1].trim() == "Size   500 g ✗  1000 g  1500 g (base)  2000 g"
