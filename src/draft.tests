@@ -6,7 +6,7 @@ import ./findings
 import ./fixtures { bulge, gown_with_neckband, points, sewn_panels, spot, tapered_legs, two_panels }
 import ./garments
 import ./path { vec }
-import ./tape
+import ./tape { distance_to_any, is_on_fabric }
 import ./units { Coordinate, Point, Shift }
 
 fn one_piece(corners: Str) -> Pattern {
@@ -337,31 +337,11 @@ test "a size is inside out just if it's mirrored, mostly backward or has an edge
   expect seen.size == 5 and seen.all((_, count) => count >= 10)
 }
 
-fn distance_to(lines: [List<Vec>], at: Vec) -> F64 {
-  var nearest = F64.infinity()
-  for line in lines {
-    for i, from in line {
-      step = line[(i + 1) % line.size] - from
-      along = if step.length() == 0.0 { 0.0 } else { (at - from).dot(step) / step.dot(step) }
-      nearest = min(nearest, (from + step * along.clamp(0.0, 1.0) - at).length())
-    }
-  }
+// Its cutting lines as the tape measure takes them, each ending where it starts.
+fn Draft.closed_cut(self) -> List<List<Vec>> { @cutting_lines().map(line => path.closed(line)) }
 
-  nearest
-}
-
-fn is_on_fabric(lines: [List<Vec>], at: Vec) -> Bool {
-  var crossings = 0
-  for line in lines {
-    for i, from in line {
-      to = line[(i + 1) % line.size]
-      if (from.y > at.y) == (to.y > at.y) { continue }
-      if from.x + (to.x - from.x) * (at.y - from.y) / (to.y - from.y) > at.x { crossings += 1 }
-    }
-  }
-
-  crossings % 2 == 1 or distance_to(lines, at) < 0.01
-}
+// In millimeters. The cutting line is worked out on a grid of micrometers.
+const grid_slack = 0.01
 
 // Half of a ragged star, on a fold along x = 0. Its corners are on a 5 mm grid, so that lines often
 // coincide, and its edges have all sorts of margins and curves.
@@ -395,23 +375,23 @@ fn handle(edit rng: random.Rng) -> Handle {
 }
 
 fn expect_whole_margins_and_none_at_the_fold(drafted: Draft) {
-  lines = drafted.cutting_lines()
+  lines = drafted.closed_cut()
   expect lines.all(line => line.all(at => at.x > -1e-9))
   for edge in drafted.edges {
     for step in 1..10 {
       place = path.station(edge.line, F64(step) / 10.0)
-      if edge.is_fold { expect distance_to(lines, place.at) < 1e-9 }
+      if edge.is_fold { expect distance_to_any(lines, place.at) < 1e-9 }
       for share in [0.0, 0.5, 1.0] {
         wanted = place.at + drafted.outward(place) * (F64(edge.margin) * share)
-        expect wanted.x < 0.0 or is_on_fabric(lines, wanted)
+        expect wanted.x < 0.0 or is_on_fabric(lines, wanted, grid_slack)
       }
     }
   }
 
   // Nor is there much more fabric than was asked for: a squared-off point is the furthest out.
   widest = drafted.edges.map(edge => edge.margin).max() else 0
-  stitching: List<List<Vec>> = [drafted.edges.flat_map(edge => edge.line)]
-  expect lines[0].all(at => distance_to(stitching, at) < F64(widest) * 2.24 + 0.01)
+  stitching = drafted.edges.flat_map(edge => edge.line)
+  expect lines[0].all(at => tape.distance(stitching, at) < F64(widest) * 2.24 + 0.01)
 }
 
 test "on ragged pieces, every edge has its whole margin and nothing passes the fold" {
@@ -473,10 +453,10 @@ test "a fold that's split in two or in four, and partly left open, is cut out as
       expect drafted.fault is none
 
       // None of the piece is trimmed off, and its margins end where they did.
-      (before, after) = (Draft.new(whole, 0, size).cutting_lines(), drafted.cutting_lines())
-      expect drafted.edges.all(edge => is_on_fabric(after, edge.line[0]))
-      expect after[0].all(at => distance_to(before, at) < 1.0)
-      expect before[0].all(at => distance_to(after, at) < 1.0)
+      (before, after) = (Draft.new(whole, 0, size).closed_cut(), drafted.closed_cut())
+      expect drafted.edges.all(edge => is_on_fabric(after, edge.line[0], grid_slack))
+      expect after[0].all(at => distance_to_any(before, at) < 1.0)
+      expect before[0].all(at => distance_to_any(after, at) < 1.0)
     }
   }
 }
@@ -557,7 +537,8 @@ test "a long, lopsided opening has a cutting line" {
   garment = one_piece(
     "-100 -100; 100 -100; 100 100; 2 100; 2 40; 33.4 38.9; -74.9 -19.4; -2 40; -2 100; -100 100"
   )
-  expect cut(garment).size == 2 and not is_on_fabric(cut(garment), vec(-2.0, 30.0))
+  lines = Draft.new(garment, 0, garment.base).closed_cut()
+  expect lines.size == 2 and not is_on_fabric(lines, vec(-2.0, 30.0), grid_slack)
 }
 
 // Which edges are crowded, each by the number of the corner that it leaves.

@@ -90,6 +90,29 @@ pub fn nearest(line: [Vec], at: Vec) -> (F64, F64) {
 
 pub fn distance(line: [Vec], at: Vec) -> F64 { nearest(line, at).1 }
 
+pub fn distance_to_any(lines: [List<Vec>], at: Vec) -> F64 {
+  lines.map(line => distance(line, at)).min() else F64.infinity()
+}
+
+// Each ring ends where it starts, and one that's inside another is a hole.
+pub fn is_enclosed(rings: [List<Vec>], at: Vec) -> Bool {
+  var crossings = 0
+  for line in rings {
+    for i in 1..line.size {
+      (from, to) = (line[i - 1], line[i])
+      if (from.y > at.y) == (to.y > at.y) { continue }
+      if from.mix(to, (at.y - from.y) / (to.y - from.y)).x > at.x { crossings += 1 }
+    }
+  }
+
+  crossings % 2 == 1
+}
+
+// Whether a place is inside these cutting lines, or less than `slack` from one.
+pub fn is_on_fabric(cut: [List<Vec>], at: Vec, slack: F64) -> Bool {
+  is_enclosed(cut, at) or distance_to_any(cut, at) < slack
+}
+
 // A place on an edge, and the unit vector that points out of its piece there.
 pub data Place { at: Vec, outward: Vec }
 

@@ -12,7 +12,7 @@ import /src/path { Bounds, Vec, vec }
 import /src/pattern { Pattern }
 import /src/piece { Name }
 import /src/sewing { Percent }
-import /src/tape { Measured }
+import /src/tape { Measured, is_enclosed, is_on_fabric }
 import /src/seam_check { Comparison }
 import /src/units { Shift }
 import ./pages
@@ -144,23 +144,6 @@ fn Found.beyond_folds(self, at: Vec) -> F64 {
   furthest
 }
 
-fn is_enclosed(rings: [List<Vec>], at: Vec) -> Bool {
-  var crossings = 0
-  for line in rings {
-    for i in 1..line.size {
-      (from, to) = (line[i - 1], line[i])
-      if (from.y > at.y) == (to.y > at.y) { continue }
-      if from.mix(to, (at.y - from.y) / (to.y - from.y)).x > at.x { crossings += 1 }
-    }
-  }
-
-  crossings % 2 == 1
-}
-
-fn is_on_fabric(cut: [List<Vec>], at: Vec) -> Bool {
-  is_enclosed(cut, at) or cut.any(line => tape.distance(line, at) < hair)
-}
-
 fn Found.expect_whole_margins(self) {
   cut = lines_of(@marks, :cut)
   expect cut.all(line => line.first() == line.last() and line.all(at => @beyond_folds(at) < hair))
@@ -170,10 +153,10 @@ fn Found.expect_whole_margins(self) {
     as_printed = if edge.is_fold { edge } else { Measured { ..edge, line: @dashed_line(edge) } }
     ends = [0.01, 0.99].map(share => as_printed.place(share))
     for place in ends + [0.15, 0.3, 0.5, 0.7, 0.85].map(share => edge.place(share)) {
-      if edge.is_fold { expect cut.any(line => tape.distance(line, place.at) < hair) }
+      if edge.is_fold { expect tape.distance_to_any(cut, place.at) < hair }
       for depth in [0.0, 0.5, 1.0] {
         wanted = place.at + place.outward * (edge.margin * depth)
-        expect @beyond_folds(wanted) > 0.0 or is_on_fabric(cut, wanted)
+        expect @beyond_folds(wanted) > 0.0 or is_on_fabric(cut, wanted, hair)
       }
     }
   }
@@ -615,6 +598,7 @@ test "a printed edge has the margin that its label states, and a sewn one states
       expect is_on_fabric(
         lines_of(found.marks, :cut),
         middle.at + middle.outward * (stated else continue),
+        hair,
       )
       checked += 1
     }
@@ -672,7 +656,7 @@ test "a printed seam has fabric all along its margin, except in a half that meet
       for step in first..=last {
         share = (F64(step) / 20.0).clamp(0.01, 0.99)
         place = if step is 0 | 20 { as_printed.place(share) } else { edge.place(share) }
-        expect is_on_fabric(cut, place.at + place.outward * (edge.margin - 0.05))
+        expect is_on_fabric(cut, place.at + place.outward * (edge.margin - 0.05), hair)
       }
 
       checked += 1
@@ -739,7 +723,7 @@ test "outside a dart, there's a cutting line as far from an edge's middle as its
 
       if faces_its_partner { continue }
       cut_at = middle.at + middle.outward * (found.stated_margin(edge) else continue)
-      expect lines_of(found.marks, :cut).any(line => tape.distance(line, cut_at) < hair)
+      expect tape.distance_to_any(lines_of(found.marks, :cut), cut_at) < hair
       checked += 1
     }
   }
