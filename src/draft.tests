@@ -1,5 +1,3 @@
-import math
-import random
 import ./curve { Curve, Handle }
 import ./example
 import ./findings
@@ -7,7 +5,7 @@ import ./fixtures { bulge, gown_with_neckband, points, sewn_panels, spot, tapere
 import ./garments
 import ./path { vec }
 import ./tape { distance_to_any, is_on_fabric }
-import ./units { Coordinate, Point, Shift }
+import ./units { Point, Shift }
 
 fn one_piece(corners: Str) -> Pattern {
   var garment = Pattern.new()
@@ -343,37 +341,6 @@ fn Draft.closed_cut(self) -> List<List<Vec>> { @cutting_lines().map(line => path
 // In millimeters. The cutting line is worked out on a grid of micrometers.
 const grid_slack = 0.01
 
-// Half of a ragged star, on a fold along x = 0. Its corners are on a 5 mm grid, so that lines often
-// coincide, and its edges have all sorts of margins and curves.
-fn half_star(seed: u64) -> Pattern {
-  var rng = random.new(seed), garment = Pattern.new()
-  count = 3 + rng.below(6)
-  var corners = List<Point>()
-  for i in 0..count {
-    angle = F64(i) / F64(count - 1) * math.pi
-    reach = F64(2 + rng.below(14))
-    corners.push(Point { x: on_grid(reach * angle.sin()), y: on_grid(reach * angle.cos()) })
-  }
-
-  garment.add_piece("Star", if rng.below(2) == 0 { corners } else { corners.reversed() })
-  garment.place_on_fold(spot(0, count - 1))
-  margins: List<Length> = [0, 0.1, 2.5, 5, 6, 10, 20]
-  for i in 0..count - 1 {
-    garment.set_margin(spot(0, i), margins[rng.below(margins.size)])
-    if rng.below(3) == 0 {
-      garment.set_curve(spot(0, i), Curve { start: handle(edit rng), end: handle(edit rng) })
-    }
-  }
-
-  garment
-}
-
-fn on_grid(steps: F64) -> Coordinate { path.nearest_tenth(steps.round() * 5.0) }
-
-fn handle(edit rng: random.Rng) -> Handle {
-  Handle.reaching(vec(F64(rng.below(9) - 4), F64(rng.below(9) - 4)), 10.0)
-}
-
 fn expect_whole_margins_and_none_at_the_fold(drafted: Draft) {
   lines = drafted.closed_cut()
   expect lines.all(line => line.all(at => at.x > -1e-9))
@@ -398,7 +365,7 @@ test "on ragged pieces, every edge has its whole margin and nothing passes the f
   set_time_limit(120s)
   var tried = 0
   for seed in 0..400 {
-    drafted = Draft.new(half_star(u64(seed)), 0, 0)
+    drafted = Draft.new(garments.half_star(seed), 0, 0)
     if drafted.fault is not none { continue }
     tried += 1
     expect_whole_margins_and_none_at_the_fold(drafted)
@@ -408,7 +375,7 @@ test "on ragged pieces, every edge has its whole margin and nothing passes the f
 }
 
 test "a wide margin is whole around a very tight curve" {
-  drafted = Draft.new(half_star(each(14339, 18640, 23241, 26683, 78954)), 0, 0)
+  drafted = Draft.new(garments.half_star(each(14339, 18640, 23241, 26683, 78954)), 0, 0)
   expect_whole_margins_and_none_at_the_fold(drafted)
 }
 
@@ -419,32 +386,11 @@ test "a slanted fold can still be cut out once a corner is put in it" {
   expect Draft.new(garment, 0, 0).fault is none
 }
 
-// A triangle on a fold at any slant, which differs from size to size.
-fn on_a_slanted_fold(seed: Int) -> Pattern {
-  var rng = random.new(seed), garment = Pattern.new()
-  angle = rng.float() * math.tau
-  along = vec(angle.cos(), angle.sin()) * (30.0 + rng.float() * 200.0)
-  across = along.perpendicular() * if rng.chance(0.5) { 0.6 } else { -0.6 }
-  garment.add_piece("Gore", [vec(0.0, 0.0), along, along * 0.5 + across].map(at => Point {
-    x: path.nearest_tenth(at.x),
-    y: path.nearest_tenth(at.y),
-  }))
-
-  growth = along * 0.1 + across * (0.05 * rng.float())
-  garment.grade(spot(0, 1), none, Shift {
-    x: path.nearest_tenth(growth.x),
-    y: path.nearest_tenth(growth.y),
-  })
-
-  garment.place_on_fold(spot(0, 0))
-  garment
-}
-
 test "a fold that's split in two or in four, and partly left open, is cut out as it was" {
   set_time_limit(120s)
   splits: List<List<Size>> = [[0], [0, 0], [0, 1], [0, 1, 0]]
   for seed in 0..300 {
-    whole = on_a_slanted_fold(seed)
+    whole = garments.on_a_slanted_fold(seed)
     var split = copy whole
     for corner in splits[seed % 4] { split.split_edge(spot(0, corner)) }
     if seed % 3 == 0 { split.release(spot(0, seed / 12 % 2)) }

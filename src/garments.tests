@@ -1,26 +1,27 @@
-// Made-up garments for the tests to share. Their pieces are large and small, curved and ragged,
-// drawn either way round and unevenly graded, and every one can be cut out in every size.
+// Made-up garments for the tests to share. Some tests name a seed that once failed, so a change
+// here should leave what each seed makes as it is.
 import math
 import random { Rng }
 import ./curve { Curve, Handle }
 import ./draft { Draft }
 import ./fixtures { points, spot }
 import ./path { Vec, vec }
-import ./pattern { Pattern }
-import ./sewing { NotchPercent }
+import ./pattern { Pattern, Spot }
+import ./sewing { NotchPercent, Percent }
 import ./tape
 import ./units { Length, Mm, Point, Shift }
 
 const margins: List<Length> = [0, 0.1, 3, 6, 10, 20]
 
-// Its seams each have two edges, at 100 percent.
+// Its pieces are large and small, curved and ragged, drawn either way round and unevenly graded,
+// and every one can be cut out in every size. Its seams each have two edges, at 100 percent.
 pub fn any_garment(seed: Int) -> Pattern {
   var rng = random.new(seed), garment = loose_pieces(edit rng)
   add_seams(edit garment, edit rng)
   garment
 }
 
-// Its seams have runs of any length, whose edges may repeat, and most have a percent.
+// The same, but its seams have runs of any length, whose edges may repeat, and most have a percent.
 pub fn with_bands(seed: Int) -> Pattern {
   var rng = random.new(seed), garment = loose_pieces(edit rng)
   add_bands(edit garment, edit rng)
@@ -66,6 +67,10 @@ fn is_sound(garment: Pattern, index: Size) -> Bool {
 
 fn tenths(mm: F64) -> Mm { Mm.from_float(mm, :half_up) else panic("it's finite") }
 
+fn point(at: Vec) -> Point { Point { x: tenths(at.x), y: tenths(at.y) } }
+
+fn shift(by: Vec) -> Shift { Shift { x: tenths(by.x), y: tenths(by.y) } }
+
 fn between(edit rng: Rng, low: F64, high: F64) -> F64 { low + (high - low) * rng.float() }
 
 // A star around some point of the board.
@@ -81,15 +86,12 @@ fn add_piece(edit garment: Pattern, edit rng: Rng) {
   }
 
   index = garment.pieces.size
-  garment.add_piece("Piece {index + 1}", corners.map(at => Point {
-    x: tenths(at.x),
-    y: tenths(at.y),
-  }))
+  garment.add_piece("Piece {index + 1}", corners.map(at => point(at)))
 
   for i, at in corners {
     for step in 0..garment.sizes.size - 1 {
       growth = (at - center) * between(edit rng, 0.0, 0.1)
-      garment.grade(spot(index, i), step, Shift { x: tenths(growth.x), y: tenths(growth.y) })
+      garment.grade(spot(index, i), step, shift(growth))
     }
 
     if rng.chance(0.2) {
@@ -102,65 +104,111 @@ fn add_piece(edit garment: Pattern, edit rng: Rng) {
     }
 
     if rng.chance(0.5) {
-      heading = (corners[(i + 1) % count] - at).normalize_or_zero()
-      shape = Curve { start: handle(heading, edit rng), end: handle(-heading, edit rng) }
-      garment.set_curve(spot(index, i), shape)
+      garment.set_curve(spot(index, i), gentle_curve(at, corners[(i + 1) % count], edit rng))
     }
   }
 }
 
-// The two handles' lengths differ, so that half way by distance isn't half way by the formula.
-fn handle(heading: Vec, edit rng: Rng) -> Handle {
+// A curve that leaves each corner roughly along its edge. The two handles' lengths differ, so that
+// half way by distance isn't half way by the formula.
+fn gentle_curve(from: Vec, to: Vec, edit rng: Rng) -> Curve {
+  heading = (to - from).normalize_or_zero()
+  Curve { start: gentle_handle(heading, edit rng), end: gentle_handle(-heading, edit rng) }
+}
+
+fn gentle_handle(heading: Vec, edit rng: Rng) -> Handle {
   along = heading * between(edit rng, 0.05, 0.6)
   Handle.reaching(along + heading.perpendicular() * between(edit rng, -0.3, 0.3), 1.0)
 }
 
-// Each seam allows about its mismatch in some size, so it's flagged in only some of the others.
 fn add_seams(edit garment: Pattern, edit rng: Rng) {
-  var free = tape.spots(garment).filter(at => not garment.sewing.folds.has(garment.edge_at(at)))
-  rng.shuffle(edit free)
+  free = shuffled_free_edges(garment, edit rng)
   for i in 0..free.size * 2 / 5 {
-    (first, second) = (free[2 * i], free[2 * i + 1])
-    garment.pair(first, [second])
-    garment.add_notches(first, i8(rng.below(6) - 1))
-    if rng.chance(0.5) {
-      garment.set_margin(second, margins[1 + rng.below(margins.size - 1)])
-    }
-
-    size = rng.below(garment.sizes.size)
-    lengths = [first, second].map(at => tape.length(tape.stitching(garment, at, size)))
-    allowed = tenths((lengths[0] - lengths[1]).abs() + between(edit rng, -0.2, 0.2))
-    garment.set_allowed_mismatch(first, allowed.abs())
-
-    // A fold or a narrow gap may leave no room for the seam's margin.
-    if not is_sound(garment, first.piece) or not is_sound(garment, second.piece) {
-      garment.release(first)
-    }
+    (band, partner) = (free[2 * i], free[2 * i + 1])
+    garment.pair(band, [partner])
+    garment.add_notches(band, i8(rng.below(6) - 1))
+    finish_seam(edit garment, band, [partner], 100, edit rng)
   }
 }
 
-// As there, each seam is flagged in only some sizes.
 fn add_bands(edit garment: Pattern, edit rng: Rng) {
-  var free = tape.spots(garment).filter(at => not garment.sewing.folds.has(garment.edge_at(at)))
-  rng.shuffle(edit free)
+  free = shuffled_free_edges(garment, edit rng)
   for edges in free.chunks(4).filter(chunk => chunk.size > 1) {
     count = [1, 2, 2, 3, 4, 6, 20][rng.below(7)]
     run = List.filled_by(count, _ => edges[1 + rng.below(edges.size - 1)])
     garment.pair(edges[0], run)
     garment.add_notches(run[0], i8(rng.below(4) - 1))
-    percent = [50, 85, 100, 100, 133, 300][rng.below(6)]
-    garment.set_percent(run[count - 1], percent)
-    if rng.chance(0.5) {
-      garment.set_margin(run[0], margins[1 + rng.below(margins.size - 1)])
-    }
-
-    size = rng.below(garment.sizes.size)
-    band = tape.length(tape.stitching(garment, edges[0], size))
-    wanted = run.sum(at => tape.length(tape.stitching(garment, at, size))) * F64(percent) / 100.0
-    allowed = tenths((band - wanted).abs() + between(edit rng, -0.2, 0.2))
-    if Length.of(allowed.abs()) is some(length) { garment.set_allowed_mismatch(edges[0], length) }
-    if not edges.all(at => is_sound(garment, at.piece)) { garment.release(edges[0]) }
+    finish_seam(edit garment, edges[0], run, [50, 85, 100, 100, 133, 300][rng.below(6)], edit rng)
   }
+}
+
+fn shuffled_free_edges(garment: Pattern, edit rng: Rng) -> List<Spot> {
+  var free = tape.spots(garment).filter(at => not garment.sewing.folds.has(garment.edge_at(at)))
+  rng.shuffle(edit free)
+  free
+}
+
+// Gives a new seam its percent, and perhaps its own margin. It allows about its mismatch in some
+// size, so it's flagged in only some of the others.
+fn finish_seam(edit garment: Pattern, band: Spot, run: [Spot], percent: Percent, edit rng: Rng) {
+  garment.set_percent(run[run.size - 1], percent)
+  if rng.chance(0.5) {
+    garment.set_margin(run[0], margins[1 + rng.below(margins.size - 1)])
+  }
+
+  size = rng.below(garment.sizes.size)
+  length = tape.length(tape.stitching(garment, band, size))
+  wanted = run.sum(at => tape.length(tape.stitching(garment, at, size))) * F64(percent) / 100.0
+  mismatch = tenths((length - wanted).abs() + between(edit rng, -0.2, 0.2)).abs()
+  if Length.of(mismatch) is some(allowed) { garment.set_allowed_mismatch(band, allowed) }
+
+  // A fold or a narrow gap may leave no room for the seam's margin.
+  if not ([band] + run).all(at => is_sound(garment, at.piece)) { garment.release(band) }
+}
+
+// These suit a 5 mm grid, on which the margins of different edges often end on one line.
+const grid_margins: List<Length> = [0, 0.1, 2.5, 5, 6, 10, 20]
+
+// Half of a ragged star, on a fold along x = 0. Its corners are on a 5 mm grid, so that lines often
+// coincide, and its edges have all sorts of margins and curves.
+pub fn half_star(seed: Int) -> Pattern {
+  var rng = random.new(seed), garment = Pattern.new()
+  count = 3 + rng.below(6)
+  var corners = List<Point>()
+  for i in 0..count {
+    angle = F64(i) / F64(count - 1) * math.pi
+    reach = F64(2 + rng.below(14))
+    corners.push(point(vec((reach * angle.sin()).round(), (reach * angle.cos()).round()) * 5.0))
+  }
+
+  garment.add_piece("Star", if rng.below(2) == 0 { corners } else { corners.reversed() })
+  garment.place_on_fold(spot(0, count - 1))
+  for i in 0..count - 1 {
+    garment.set_margin(spot(0, i), grid_margins[rng.below(grid_margins.size)])
+    if rng.below(3) == 0 {
+      shape = Curve { start: wild_handle(edit rng), end: wild_handle(edit rng) }
+      garment.set_curve(spot(0, i), shape)
+    }
+  }
+
+  garment
+}
+
+// It may point any way, even backward, so a curve can be very tight.
+fn wild_handle(edit rng: Rng) -> Handle {
+  Handle.reaching(vec(F64(rng.below(9) - 4), F64(rng.below(9) - 4)), 10.0)
+}
+
+// A triangle on a fold at any slant, which differs from size to size.
+pub fn on_a_slanted_fold(seed: Int) -> Pattern {
+  var rng = random.new(seed), garment = Pattern.new()
+  angle = rng.float() * math.tau
+  along = vec(angle.cos(), angle.sin()) * (30.0 + rng.float() * 200.0)
+  across = along.perpendicular() * if rng.chance(0.5) { 0.6 } else { -0.6 }
+  garment.add_piece("Gore", [vec(0.0, 0.0), along, along * 0.5 + across].map(at => point(at)))
+  garment.grade(spot(0, 1), none, shift(along * 0.1 + across * (0.05 * rng.float())))
+  garment.place_on_fold(spot(0, 0))
+  garment
 }
 
 // One piece, whose fold runs on into an edge that's in line with it or leaves it slowly. That edge
@@ -197,14 +245,15 @@ pub fn near_a_fold(seed: Int) -> Pattern {
   knee = vec(between(edit rng, 6.0, 40.0), depth * between(edit rng, 0.5, 1.3))
   drawn = [vec(0.0, 90.0), vec(0.0, depth), knee, vec(foot, 0.0), vec(80.0, 0.0), vec(80.0, 90.0)]
   corners = drawn[..].map(at => across * at.x + up * at.y)
-  garment.add_piece("Leg", corners.map(at => Point { x: tenths(at.x), y: tenths(at.y) }))
+  garment.add_piece("Leg", corners.map(at => point(at)))
   garment.place_on_fold(spot(0, 0))
   if rng.chance(0.3) { garment.place_on_fold(spot(0, 3)) }
   for corner in [1, 2] {
     if rng.chance(0.6) {
-      heading = (corners[corner + 1] - corners[corner]).normalize_or_zero()
-      shape = Curve { start: handle(heading, edit rng), end: handle(-heading, edit rng) }
-      garment.set_curve(spot(0, corner), shape)
+      garment.set_curve(
+        spot(0, corner),
+        gentle_curve(corners[corner], corners[corner + 1], edit rng),
+      )
     }
 
     if rng.chance(0.4) { garment.pair(spot(0, corner), [spot(0, corner + 3)]) }
@@ -232,13 +281,11 @@ pub fn with_a_gap(seed: Int) -> Pattern {
   near_leg: List<Vec> = [vec(0.0, 0.0), vec(50.0, 0.0), vec(50.0, 70.0)]
   far_leg: List<Vec> = [vec(top, 70.0), vec(top + taper, 0.0), vec(130.0, 0.0), vec(130.0, 150.0)]
   corners = (near_leg + tongue + far_leg + [vec(0.0, 150.0)]).map(at => across * at.x + up * at.y)
-  garment.add_piece("Legs", corners.map(at => Point { x: tenths(at.x), y: tenths(at.y) }))
+  garment.add_piece("Legs", corners.map(at => point(at)))
 
   (near, far) = (spot(0, 1), spot(0, near_leg.size + tongue.size))
   growth = across * ((top - 53.0) * between(edit rng, 0.0, 0.3))
-  for corner in [far.corner, far.corner + 1] {
-    garment.grade(spot(0, corner), none, Shift { x: tenths(growth.x), y: tenths(growth.y) })
-  }
+  for corner in [far.corner, far.corner + 1] { garment.grade(spot(0, corner), none, shift(growth)) }
 
   if rng.chance(0.3) {
     bow = across * between(edit rng, -0.1, 0.0)
@@ -280,12 +327,12 @@ pub fn wildly_graded(seed: Int) -> Pattern {
   for i, place in base { garment.grade(spot(0, i), 0, smallest[i].shift_to(place)) }
 
   // The answer shouldn't depend on where it is on the board.
-  shift = Shift { x: tenths(between(edit rng, -900.0, 900.0)), y: tenths(rng.float()) }
-  for i in 0..count { garment.move_corner(spot(0, i), shift) }
+  away = shift(vec(between(edit rng, -900.0, 900.0), rng.float()))
+  for i in 0..count { garment.move_corner(spot(0, i), away) }
   garment
 }
 
-fn on_millimeters(at: Vec) -> Point { Point { x: tenths(at.x.round()), y: tenths(at.y.round()) } }
+fn on_millimeters(at: Vec) -> Point { point(vec(at.x.round(), at.y.round())) }
 
 const names: List<Text> = ["Tie", "Cuff", "Band", "HEM MOW", "Neck binding, cut 2 on the bias"]
 
@@ -300,7 +347,7 @@ pub fn straight_band(seed: Int) -> Pattern {
   corners = [vec(0.0, 0.0), along * 140.0, along * 140.0 + across, across]
   garment.set_usual_margin(margins[1 + rng.below(3)])
   name = names[rng.below(names.size)]
-  garment.add_piece(name, corners.map(at => Point { x: tenths(at.x), y: tenths(at.y) }))
+  garment.add_piece(name, corners.map(at => point(at)))
   for corner in 0..4 {
     kind = rng.below(5)
     if kind == 0 { garment.place_on_fold(spot(0, corner)) }
@@ -337,13 +384,11 @@ pub fn small_piece(seed: Int) -> Pattern {
   }
 
   name = names[rng.below(names.size - 1)]
-  garment.add_piece(name, corners.map(at => Point { x: tenths(at.x), y: tenths(at.y) }))
+  garment.add_piece(name, corners.map(at => point(at)))
   if rng.chance(0.5) { garment.place_on_fold(spot(0, 0)) }
   if rng.chance(0.5) { garment.pair(spot(0, 1), [spot(0, 2)]) }
   if is_star {
-    heading = (corners[2] - corners[1]).normalize_or_zero()
-    shape = Curve { start: handle(heading, edit rng), end: handle(-heading, edit rng) }
-    garment.set_curve(spot(0, 1), shape)
+    garment.set_curve(spot(0, 1), gentle_curve(corners[1], corners[2], edit rng))
   }
 
   garment
