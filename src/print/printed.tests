@@ -13,17 +13,10 @@ import /src/pattern { Pattern }
 import /src/piece { Name }
 import /src/sewing { Percent }
 import /src/tape { Measured, is_enclosed, is_on_fabric }
-import /src/seam_check { Comparison }
 import /src/units { Shift }
+import ./found { Found, find_pieces, hair, lines_of, printed }
 import ./pages
-import ./taping { Kind, Marks, Page, Sheet, Words }
-
-fn printed(garment: Pattern, size: Size) -> List<Page> {
-  printout = pages.print(garment, "Gown", size) catch e { panic("{e.reason}") }
-  sheaf = taping.read_pages(printout.pdf)
-  expect sheaf.size == printout.page_count
-  sheaf
-}
+import ./taping { Kind, Page, Sheet, Words }
 
 // All but the 5 mm at each edge that a printer may not reach.
 fn expect_printable(page: Page) {
@@ -60,71 +53,6 @@ test "each page fits its paper, has a true ruler, and joins its neighbors as its
   expect taped > 10
 }
 
-// One piece as it's found on the pages, moved back to where it was drawn, and its true edges.
-data Found { marks: Marks, edges: List<Measured>, sheet: Size, box: Bounds }
-
-fn lines_of(marks: Marks, kind: Kind) -> List<List<Vec>> {
-  marks.lines.filter(line => line.kind == kind).map(line => line.points)
-}
-
-// Finds a piece by its name, which is printed once in bold, and takes all that's around it.
-fn find_piece(sheets: [Sheet], garment: Pattern, index: Size, size: Size) -> Found {
-  name = garment.pieces[index].name
-  expect sheets.sum(sheet => sheet.marks.words.count(words => words.is_bold and words.text == name))
-    == 1
-  sheet = sheets.find_where(
-    each => each.marks.words.any(words => words.is_bold and words.text == name)
-  ) else panic("it's there")
-  all = sheets[sheet].marks
-  named_at = all.words.filter(words => words.is_bold and words.text == name)[0].middle()
-
-  // Notches stand 3 mm outside the cutting line.
-  boxes = lines_of(all, :cut).map(line => Bounds.around(line).grown(4.0))
-  box = boxes.filter(each => taping.is_inside(each, named_at)).max_by(each => each.size().x)
-    else panic("{name} has no cutting line")
-  var marks = Marks {
-    lines: all.lines.filter(line => line.points.all(at => taping.is_inside(box, at))),
-    words: all.words.filter(words => taping.is_inside(box, words.middle())),
-  }
-
-  // Only a shift is undone, so a piece that was turned, mirrored or shrunk won't fit.
-  edges = tape.measure(garment, index, size)
-  stitched = edges.filter(edge => not edge.is_fold)
-  (guides, kind) = if stitched.is_empty() { (edges, Kind.cut) } else { (stitched, Kind.stitch) }
-  shift = Bounds.around(guides.flat_map(edge => edge.line)).center()
-    - Bounds.around(lines_of(marks, kind).join([])).center()
-  for edit line in marks.lines { line.points = line.points.map(at => at + shift) }
-  for edit words in marks.words { words.start = words.start + shift }
-  Found { marks, edges, sheet, box }
-}
-
-// Every line on the pages belongs to one piece, and the pieces are clear of each other.
-fn find_pieces(garment: Pattern, size: Size) -> List<Found> {
-  sheets = taping.tape_together(printed(garment, size))
-  pieces = List.filled_by(garment.pieces.size, index => find_piece(sheets, garment, index, size))
-  expect pieces.sum(found => found.marks.lines.size) == sheets.sum(sheet => sheet.marks.lines.size)
-  for i, found in pieces {
-    expect not pieces[..i].any(
-      other => other.sheet == found.sheet and taping.overlap(other.box, found.box)
-    )
-    fits_a_page = found.box.size().x < 188.0 and found.box.size().y < 238.0
-    expect sheets[found.sheet].page_count == 1 or not fits_a_page
-  }
-
-  pieces
-}
-
-// A printed curve strays by 0.01 mm, and the shift that's found for it by as much again.
-const hair = 0.03
-
-fn Found.dashed_line(self, edge: Measured) -> List<Vec> {
-  (start, end) = (edge.line[0], edge.line[edge.line.size - 1])
-  [line] = lines_of(@marks, :stitch).filter(
-    each => (each[0] - start).length() < hair and (each[each.size - 1] - end).length() < hair
-  ) else panic("one dashed line joins an edge's corners")
-  line
-}
-
 fn Found.expect_true_stitching(self) {
   expect lines_of(@marks, :stitch).size == @edges.count(edge => not edge.is_fold)
   for edge in @edges.filter(edge => not edge.is_fold) {
@@ -132,16 +60,6 @@ fn Found.expect_true_stitching(self) {
     expect line.all(at => tape.distance(edge.line, at) < hair)
     expect (tape.length(line) - tape.length(edge.line)).abs() < 0.05
   }
-}
-
-// How far a place is past the piece's folds. It's below 0 on the side where the fabric is.
-fn Found.beyond_folds(self, at: Vec) -> F64 {
-  var furthest = -F64.infinity()
-  for fold in @edges.filter(edge => edge.is_fold) {
-    furthest = max(furthest, (at - fold.line[0]).dot(fold.place(0.5).outward))
-  }
-
-  furthest
 }
 
 fn Found.expect_whole_margins(self) {
@@ -200,7 +118,7 @@ test "every piece is on the pages whole, at its true size, with just its margins
 // How far a triangle reaches inside the stitching line, going by places all around its sides. It's
 // 0 if it stays outside.
 fn Found.intrusion(self, triangle: [Vec]) -> F64 {
-  outline = @edges.flat_map(edge => edge.line)
+  outline = @outline()
   var deepest = 0.0
   for i, from in triangle {
     for step in 0..20 {
@@ -322,7 +240,7 @@ fn straddles(side: (Vec, Vec), other: (Vec, Vec)) -> Bool {
 
 // This finds a sliver of the piece that's too thin for `intrusion` to land on.
 fn Found.is_crossed_by(self, triangle: [Vec]) -> Bool {
-  outline = @edges.flat_map(edge => edge.line)
+  outline = @outline()
   for i in 1..outline.size {
     for j, from in triangle {
       side = (outline[i - 1], outline[i])
@@ -451,34 +369,6 @@ test "in a gap, a notch has its triangle just where that stays outside the stitc
   expect notches.count(has_triangle => not has_triangle) > 30
 }
 
-// `seams` has each seam's lengths, once they've been held against the tape measure.
-fn Found.wanted_label(self, garment: Pattern, edge: Measured, seams: [Comparison]) -> Text {
-  if edge.is_fold { return "PLACE ON FOLD" }
-  if tape.is_crowded(@edges, edge) { return "no room for margin" }
-  if tape.lost_to_folds(@edges, edge) > 0.05 { return "margin stops at the fold" }
-  margin = if edge.margin == 0.0 { "no margin" } else { "{edge.margin} mm" }
-  index = edge.seam else return margin
-  (seam, compared) = (garment.sewing.seams[index], seams[index])
-  var label = "{letter(index)} · {margin}"
-  if seam.band == edge.id and seam.percent != 100 { label.add(" · {seam.percent}%") }
-  if not compared.is_flagged { return label }
-  if seam.band != edge.id and (seam.run.size > 1 or seam.percent != 100) {
-    return "{label} · check the band!"
-  }
-
-  (own, partner) = if seam.band == edge.id {
-    (compared.band, compared.wanted)
-  } else {
-    (compared.wanted, compared.band)
-  }
-
-  if own > partner {
-    "{label} · {F64(own - partner)} mm too long!"
-  } else {
-    "{label} · {F64(partner - own)} mm too short!"
-  }
-}
-
 fn warnings(page: Page) -> List<Text> {
   page.marks.words.map(words => words.text).filter(text => text.starts_with("CHECK"))
 }
@@ -561,17 +451,6 @@ test "a mismatch on a short edge at the side of a page isn't cut off" {
   [sheet] = taping.tape_together(printed(garment, 0)) else panic("it has one page")
   expect sheet.marks.words.any(words => words.text == "A · 3 mm · 52 mm too short!")
   expect_all_lettering_on(sheet)
-}
-
-// The lettering that runs along an edge, just inside its middle.
-fn Found.label_at(self, edge: Measured) -> Text {
-  middle = edge.place(0.5)
-  labels = @marks.words.filter(words => words.heading.dot(middle.outward).abs() < 0.1)
-  label = labels.min_by(words => {
-    (words.middle() - middle.at + middle.outward * (words.height + 0.5)).length()
-  }) else panic("each edge has a label")
-
-  label.text
 }
 
 // The width in the label at the middle of an edge, such as the 6 of "A · 6 mm".
@@ -819,7 +698,7 @@ test "however a band lies, its labels are on it and apart, and a long name is sh
 
   found = find_pieces(garment, 0)[0]
   expect found.covered_labels() == []
-  outline = found.edges.flat_map(edge => edge.line)
+  outline = found.outline()
   expect found.marks.words.all(words => is_enclosed([outline], words.center()))
   for text in found.part_names(found.edges[0]) {
     // A letter takes a millimeter, and a name may have to keep clear of the label on the band's
@@ -866,7 +745,7 @@ fn Found.overprinted(self, first: Size = 0) -> List<Text> {
 }
 
 fn Found.has_title_inside(self) -> Bool {
-  outline = @edges.flat_map(edge => edge.line)
+  outline = @outline()
   @marks.words.last_items(2).all(words => words.ink().all(at => is_enclosed([outline], at)))
 }
 
@@ -898,7 +777,7 @@ test "no label covers another on a straight band, with any run or none, and any 
   for seed in 0..300 {
     found = find_pieces(garments.straight_band(seed), seed % 4)[0]
     expect (seed, found.overprinted()) == (seed, [])
-    outline = found.edges.flat_map(edge => edge.line)
+    outline = found.outline()
 
     // A name that's far wider than its band may have been moved in from the side of the sheet.
     title = found.marks.words.last_items(2).filter(words => words.text.size < 20)
@@ -924,7 +803,7 @@ test "on any piece, the name and size are clear of the other labels, and inside 
 
 // Where a rectangle's name or size goes if nothing is in the way. `rise` is in heights of the type.
 fn Found.in_the_middle(self, words: Words, tallest: F64, rise: F64) -> Words {
-  box = Bounds.around(@edges.flat_map(edge => edge.line))
+  box = Bounds.around(@outline())
   length = F64(words.text.char_count()) * 0.56
   height = (min(box.size().x, box.size().y) * 0.75 / length).clamp(1.8, tallest)
   Words { ..words, height, start: box.center() + vec(-length / 2.0, rise - 0.35) * height }
