@@ -5,7 +5,7 @@ import /src/fixtures { points, spot }
 import /src/garments
 import /src/path { Vec, vec }
 import /src/pattern { Pattern }
-import /src/tape { Measured, is_enclosed }
+import /src/tape { Measured, Place, is_enclosed }
 import /src/units { Shift }
 import ./found { Found, find_pieces, hair, lines_of, printed }
 import ./pages
@@ -26,34 +26,84 @@ fn Found.intrusion(self, triangle: [Vec]) -> F64 {
   deepest
 }
 
-fn Found.stems(self) -> List<List<Vec>> { lines_of(@marks, :light).filter(line => line.size == 2) }
+fn straddles(side: (Vec, Vec), other: (Vec, Vec)) -> Bool {
+  heading = other.1 - other.0
+  heading.cross(side.0 - other.0) * heading.cross(side.1 - other.0) < 0.0
+}
 
-// A notch is a line from the stitching out across the margin, with a triangle standing on its end
-// unless that would reach inside the stitching line. Returns whether it has the triangle.
-fn Found.expect_notch(self, edge: Measured, place: tape.Place) -> Bool {
-  [stem] = @stems().filter(line => (line[0] - place.at).length() < hair)
-    else panic("one notch starts there")
-  triangles =
-    lines_of(@marks, :filled).filter(ring => (ring[0].mix(ring[2], 0.5) - stem[1]).length() < 0.005)
-  match triangles {
-    [triangle] => {
-      expect (triangle[1] - stem[1]).dot(place.outward) > 2.9
-      expect @intrusion(triangle) < hair
+// This finds a sliver of the piece that's too thin for `intrusion` to land on.
+fn Found.is_crossed_by(self, triangle: [Vec]) -> Bool {
+  outline = @outline()
+  for i in 1..outline.size {
+    for j, from in triangle {
+      side = (outline[i - 1], outline[i])
+      wall = (from, triangle[(j + 1) % 3])
+      if straddles(side, wall) and straddles(wall, side) { return true }
     }
-    [] => {
-      // The printed curve may be a hair nearer than the true one.
-      (base, across) = (stem[1] - place.outward * hair, place.outward.perpendicular() * 1.8)
-      tip = stem[1] + place.outward * (3.0 + hair)
-      expect @intrusion([base - across, tip, base + across]) > 0.0
-    }
-    else => panic("two triangles stand on it")
   }
 
-  depth = tape.length(stem)
-  expect (stem[1] - stem[0]).dot(place.outward) > depth * 0.97 - hair
-  expect depth < edge.margin + hair and @beyond_folds(stem[1]) < hair
-  expect depth > edge.margin - hair or @beyond_folds(stem[1]) > -hair
-  triangles.size == 1
+  false
+}
+
+fn Found.stems(self) -> List<List<Vec>> { lines_of(@marks, :light).filter(line => line.size == 2) }
+
+// A notch's line goes straight out across the whole margin, or as far as a fold. It may go `lift`
+// further.
+fn Found.expect_across_margin(self, edge: Measured, from: Place, end: Vec, lift: F64) {
+  depth = (end - from.at).length()
+  expect (end - from.at).dot(from.outward) > depth * 0.97 - hair
+  expect depth < edge.margin + lift + hair and @beyond_folds(end) < lift + hair
+  expect depth > edge.margin - hair or @beyond_folds(end) > -hair
+}
+
+// Whether a triangle stands on the end of a notch's line. One that does has to point outward, and
+// stay outside the stitching line.
+fn Found.has_sound_triangle(self, end: Vec, outward: Vec) -> Bool {
+  triangles =
+    lines_of(@marks, :filled).filter(ring => (ring[0].mix(ring[2], 0.5) - end).length() < 0.005)
+  expect triangles.size <= 1
+  triangle = triangles.first() else return false
+  expect (triangle[1] - end).dot(outward) > 2.9 and @intrusion(triangle) < hair
+  true
+}
+
+// Where a triangle that was left out would have stood. It's a hair taller at each end, since the
+// printed curve may be that much nearer than the true one.
+fn missing_triangle(base: Vec, outward: Vec, half_width: F64) -> List<Vec> {
+  (foot, across) = (base - outward * hair, outward.perpendicular() * half_width)
+  [foot - across, base + outward * (3.0 + hair), foot + across]
+}
+
+// A seam's notch is a line that starts on the stitching, with a triangle on its end unless that
+// would reach inside the stitching line. Returns whether it has the triangle.
+fn Found.expect_notch(self, edge: Measured, place: Place) -> Bool {
+  [stem] = @stems().filter(line => (line[0] - place.at).length() < hair)
+    else panic("one notch starts there")
+  @expect_across_margin(edge, Place { ..place, at: stem[0] }, stem[1], 0.0)
+  if @has_sound_triangle(stem[1], place.outward) { return true }
+
+  expect @intrusion(missing_triangle(stem[1], place.outward, 1.8)) > 0.0
+  false
+}
+
+// How far a placed notch's triangle may stand off the cutting line.
+const furthest_lift = 0.5
+
+// A placed notch has a line through its place. That carries a triangle, or if there's no room for
+// one, is long enough to see by itself. Returns whether it has the triangle.
+fn Found.expect_placed_notch(self, edge: Measured, place: Place) -> Bool {
+  // With no margin, the line under a triangle may have no length.
+  through = @stems()
+    .filter(line => (line[0] - place.at).length() < hair or tape.distance(line, place.at) < hair)
+  stem = through.min_by(line => (line[1] - place.at - place.outward * edge.margin).length())
+    else panic("a notch is there")
+  @expect_across_margin(edge, place, stem[1], furthest_lift)
+  if @has_sound_triangle(stem[1], place.outward) { return true }
+
+  expect tape.length(stem) > 1.99
+  furthest = missing_triangle(stem[1] + place.outward * furthest_lift, place.outward, 1.85)
+  expect @intrusion(furthest) > 0.0 or @is_crossed_by(furthest)
+  false
 }
 
 // A join mark is a closed ring around its place, which no notch is. Returns how many there are.
@@ -140,52 +190,6 @@ test "the gown's ties are marked like any notch, with their triangles on the cut
   opening = back.edges[5]
   expect opening.margin == 20.0 and lines_of(back.marks, :filled).size == 4 + 2
   for share in [0.2, 0.6] { expect back.expect_notch(opening, opening.place(share)) }
-}
-
-fn straddles(side: (Vec, Vec), other: (Vec, Vec)) -> Bool {
-  heading = other.1 - other.0
-  heading.cross(side.0 - other.0) * heading.cross(side.1 - other.0) < 0.0
-}
-
-// This finds a sliver of the piece that's too thin for `intrusion` to land on.
-fn Found.is_crossed_by(self, triangle: [Vec]) -> Bool {
-  outline = @outline()
-  for i in 1..outline.size {
-    for j, from in triangle {
-      side = (outline[i - 1], outline[i])
-      wall = (from, triangle[(j + 1) % 3])
-      if straddles(side, wall) and straddles(wall, side) { return true }
-    }
-  }
-
-  false
-}
-
-// A placed notch has a line through its place. That carries a triangle, or if there's no room for
-// one, is long enough to see by itself. Returns whether it has the triangle.
-fn Found.expect_placed_notch(self, edge: Measured, place: tape.Place) -> Bool {
-  // With no margin, the line under a triangle may have no length.
-  through = @stems()
-    .filter(line => (line[0] - place.at).length() < hair or tape.distance(line, place.at) < hair)
-  stem = through.min_by(line => (line[1] - place.at - place.outward * edge.margin).length())
-    else panic("a notch is there")
-  depth = (stem[1] - place.at).length()
-  expect (stem[1] - place.at).dot(place.outward) > depth * 0.97 - hair
-  expect depth < edge.margin + 0.5 + hair and @beyond_folds(stem[1]) < 0.5 + hair
-  expect depth > edge.margin - hair or @beyond_folds(stem[1]) > -hair
-
-  triangles = lines_of(@marks, :filled)
-  if triangles.first_where(ring => (ring[0].mix(ring[2], 0.5) - stem[1]).length() < 0.005)
-      is some(triangle) {
-    expect (triangle[1] - stem[1]).dot(place.outward) > 2.9 and @intrusion(triangle) < hair
-    return true
-  }
-
-  expect tape.length(stem) > 1.99
-  (base, across) = (stem[1] + place.outward * (0.5 - hair), place.outward.perpendicular() * 1.85)
-  furthest = [base - across, base + place.outward * (3.0 + 2.0 * hair), base + across]
-  expect @intrusion(furthest) > 0.0 or @is_crossed_by(furthest)
-  false
 }
 
 test "every placed notch can be seen on the pages, whatever its edge's shape and margin" {
