@@ -131,3 +131,31 @@ pub fn Found.wanted_label(self, garment: Pattern, edge: Measured, seams: [Compar
     "{label} · {F64(partner - own)} mm too short!"
   }
 }
+
+// The pairs of labels that are printed over each other, going by their letters' own widths. The
+// labels before `first` aren't compared among themselves.
+pub fn Found.labels_sharing_ink(self, first: Size = 0) -> List<Text> {
+  @label_pairs((later, earlier) => {
+    later >= first and @marks.words[later].ink_overlaps(@marks.words[earlier])
+  })
+}
+
+// The pairs that don't each have their own room. The piece's name and its size come last, and may
+// share theirs, since they're set close together.
+pub fn Found.labels_sharing_room(self) -> List<Text> {
+  @label_pairs((later, earlier) => {
+    earlier < @marks.words.size - 2 and @marks.words[later].room_overlaps(@marks.words[earlier])
+  })
+}
+
+// Names the pairs that are picked by their positions.
+fn Found.label_pairs(self, is_picked: fn(Size, Size) -> Bool) -> List<Text> {
+  var pairs = List<Text>()
+  for later, words in @marks.words {
+    for earlier, other in @marks.words[..later] {
+      if is_picked(later, earlier) { pairs.push("{words.text} on {other.text}") }
+    }
+  }
+
+  pairs
+}

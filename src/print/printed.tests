@@ -182,25 +182,12 @@ fn Found.part_names(self, band: Measured) -> List<Text> {
 
 fn Words.center(self) -> Vec { @middle() + @heading.perpendicular() * (@height * 0.35) }
 
-// The piece's name and its size come last, and are set close together.
-fn Found.covered_labels(self) -> List<Text> {
-  all = @marks.words
-  var covered = List<Text>()
-  for i, words in all {
-    for other in all[..min(i, all.size - 2)] {
-      if words.covers(other) or other.covers(words) { covered.push("{words.text} on {other.text}") }
-    }
-  }
-
-  covered
-}
-
 test "a neckband's parts name their pieces, and none of its labels covers another" {
   var gown = gown_with_neckband()
   if each(false, true) { gown.grade(spot(3, 1), none, Shift { x: 0, y: 0 }) }
   found = find_pieces(gown, each(0..4))[3]
   expect found.part_names(found.edges[0]) == ["Back", "Front", "Front", "Back"]
-  expect found.marks.words.size == 10 and found.covered_labels() == []
+  expect found.marks.words.size == 10 and found.labels_sharing_room() == []
   expect found.marks.words.any(words => words.text.starts_with("F · 6 mm · 85%"))
 }
 
@@ -222,7 +209,7 @@ test "however a band lies, its labels are on it and apart, and a long name is sh
   garment.set_percent(spot(0, 0), 85)
 
   found = find_pieces(garment, 0)[0]
-  expect found.covered_labels() == []
+  expect found.labels_sharing_room() == []
   outline = found.outline()
   expect found.marks.words.all(words => is_enclosed([outline], words.center()))
   for text in found.part_names(found.edges[0]) {
@@ -256,19 +243,6 @@ test "each part of any band names its own edge's piece, and a band of one part n
   expect whole > 100
 }
 
-// Those from this position on that are printed over an earlier label, by their letters' own widths.
-fn Found.overprinted(self, first: Size = 0) -> List<Text> {
-  var covered = List<Text>()
-  for i in first..@marks.words.size {
-    words = @marks.words[i]
-    for other in @marks.words[..i] {
-      if words.is_printed_over(other) { covered.push("{words.text} on {other.text}") }
-    }
-  }
-
-  covered
-}
-
 fn Found.has_title_inside(self) -> Bool {
   outline = @outline()
   @marks.words.last_items(2).all(words => words.ink().all(at => is_enclosed([outline], at)))
@@ -289,19 +263,19 @@ test "a cuff's name and size are inside it, and clear of its other labels" {
   gown.pair(spot(3, 0), [spot(2, 0)])
   gown.set_percent(spot(3, 0), percent)
   found = find_pieces(gown, each(0..4))[3]
-  expect found.overprinted() == [] and found.has_title_inside()
+  expect found.labels_sharing_ink() == [] and found.has_title_inside()
 }
 
-test "so are those of a tie that isn't sewn" {
+test "an unsewn tie's name and size are inside it, and clear of its other labels" {
   found = find_pieces(gown_with_strip("Tie", 200, 10), each(0..4))[3]
-  expect found.overprinted() == [] and found.has_title_inside()
+  expect found.labels_sharing_ink() == [] and found.has_title_inside()
 }
 
 test "no label covers another on a straight band, with any run or none, and any folds" {
   set_time_limit(120s)
   for seed in 0..300 {
     found = find_pieces(garments.straight_band(seed), seed % 4)[0]
-    expect (seed, found.overprinted()) == (seed, [])
+    expect (seed, found.labels_sharing_ink()) == (seed, [])
     outline = found.outline()
 
     // A name that's far wider than its band may have been moved in from the side of the sheet.
@@ -317,7 +291,7 @@ test "on any piece, the name and size are clear of the other labels, and inside 
     garment = garments.small_piece(seed)
     _ = pages.print(garment, "Gown", seed % 4) catch _ { continue }
     found = find_pieces(garment, seed % 4)[0]
-    expect (seed, found.overprinted(first: found.edges.size)) == (seed, [])
+    expect (seed, found.labels_sharing_ink(first: found.edges.size)) == (seed, [])
     cut = lines_of(found.marks, :cut)
     expect found.marks.words.last_items(2).all(words => words.ink().all(at => is_enclosed(cut, at)))
     checked += 1
@@ -342,7 +316,7 @@ test "a name and size that are clear in the middle of a piece stay there" {
     found = find_pieces(garment, 0)[0]
     (others, title) = (found.marks.words[..4], found.marks.words[4..])
     usual = [found.in_the_middle(title[0], 5.0, 0.6), found.in_the_middle(title[1], 4.0, -0.7)]
-    if usual.any(words => others.any(other => words.is_printed_over(other))) { continue }
+    if usual.any(words => others.any(other => words.ink_overlaps(other))) { continue }
     for i, words in title {
       expect (words.start - usual[i].start).length() < hair
       expect (words.height - usual[i].height).abs() < hair

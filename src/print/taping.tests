@@ -14,9 +14,14 @@ pub fn Words.end(self) -> Vec {
 
 pub fn Words.middle(self) -> Vec { @start.mix(@end(), 0.5) }
 
-// Whether any of a grid of places on this lettering is on the other. It reaches from its tails to a
-// whole height over its baseline.
-pub fn Words.covers(self, other: Words) -> Bool {
+// A label's room is its length in average letters, from its tails to a whole height over its
+// baseline. That's taller than its ink, so two whose rooms overlap are at least hard to tell apart.
+pub fn Words.room_overlaps(self, other: Words) -> Bool {
+  @reaches_into_room_of(other) or other.reaches_into_room_of(self)
+}
+
+// It tries a grid of places all over this one's room.
+fn Words.reaches_into_room_of(self, other: Words) -> Bool {
   steps = @text.char_count() * 4
   for step in 0..=steps {
     for rise in [-0.2, 0.1, 0.4, 0.7, 1.0] {
@@ -74,7 +79,7 @@ fn is_beyond_a_side(box: [Vec], other: [Vec]) -> Bool {
   })
 }
 
-pub fn Words.is_printed_over(self, other: Words) -> Bool {
+pub fn Words.ink_overlaps(self, other: Words) -> Bool {
   (one, another) = (@ink(), other.ink())
   not is_beyond_a_side(one, another) and not is_beyond_a_side(another, one)
 }
