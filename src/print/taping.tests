@@ -14,6 +14,9 @@ pub fn Words.end(self) -> Vec {
 
 pub fn Words.middle(self) -> Vec { @start.mix(@end(), 0.5) }
 
+// Half way up its capitals, over the middle of its baseline.
+pub fn Words.center(self) -> Vec { @middle() + @heading.perpendicular() * (@height * 0.35) }
+
 // A label's room is its length in average letters, from its tails to a whole height over its
 // baseline. That's taller than its ink, so two whose rooms overlap are at least hard to tell apart.
 pub fn Words.room_overlaps(self, other: Words) -> Bool {
@@ -86,6 +89,10 @@ pub fn Words.ink_overlaps(self, other: Words) -> Bool {
 
 // A page has marks of its own, and shows the part of a figure that's inside its window.
 pub data Page { paper: Vec, marks: Marks, window: Bounds, figure: Text, figure_frame: Frame }
+
+pub fn Page.warnings(self) -> List<Text> {
+  @marks.words.map(words => words.text).filter(text => text.starts_with("CHECK"))
+}
 
 // From a drawing's units to the paper.
 pub data Frame { scale: F64, origin: Vec }
