@@ -22,6 +22,12 @@ fn press(program: HostProcess, keys: Str, expected: Str) {
   expect becomes_true(2s, () => screen(program).contains(expected))
 }
 
+// The same, for a message that may wrap.
+fn press_and_read(program: HostProcess, keys: Str, expected: Str) {
+  program.type_text(keys)
+  expect becomes_true(2s, () => prose(screen(program)).contains(expected))
+}
+
 fn start() -> HostProcess { start_command("gown", has_terminal: true) }
 
 fn start_with_saved_gown() -> HostProcess {
@@ -146,6 +152,20 @@ test "a size that the disk has no room for isn't said to be written" with scenar
   })
 }
 
+test "a renamed size gets a PDF named by its letters and digits, and its old one is left alone"
+    with scenarios {
+  scenarios.run(main, autostart: false, () => {
+    program = start()
+    press_and_read(program, "eP", "Wrote size-2000-g.pdf")
+    before = printed_sizes()[2] else panic("it was written")
+    press_and_read(program, "R2½ lb\rP", "Wrote size-2-lb.pdf")
+    expect read_file("gown/size-2-lb.pdf") is not none
+    expect read_file("gown/size-1500-g.pdf") == before and not screen(program).contains("1500")
+
+    press_and_read(program, ")2 lb\r", "Another size has that name, or one with the same letters")
+  })
+}
+
 test "the pattern is saved before it's printed, which may take a while" with scenarios {
   scenarios.run(main, autostart: false, () => {
     program = start()
@@ -219,11 +239,6 @@ test "wherever a save fails, the disk ends up with the pattern on the screen" wi
     expect saved_gown() == twin.state.garment
     expect earlier_copy(1) == folder.to_json(example.gown()) and earlier_copy(2) is none
   })
-}
-
-fn press_and_read(program: HostProcess, keys: Str, expected: Str) {
-  program.type_text(keys)
-  expect becomes_true(2s, () => prose(screen(program)).contains(expected))
 }
 
 // The keys that draw two pairs of legs, and sew an inside leg of each.
@@ -347,6 +362,16 @@ test "a piece that's removed just before quitting is still in a copy of the file
     program.type_text("M8\rq")
     expect program.wait_for_exit(1s) == 0 and saved_gown()?.sewing.usual_margin == 8
     expect [1, 2, 3].map(number => earlier_copy(number)) == [yesterday, today, none]
+  })
+}
+
+test "an earlier copy's pages are headed with its number" with scenarios {
+  scenarios.run(main, autostart: false, () => {
+    visit("gown", "e")
+    visit("gown", "X")
+    visit("gown/earlier/1", "P")
+    pdf = read_file("gown/earlier/1/size-500-g.pdf") else panic("it was written")
+    expect pdf.contains(`(1 \267 500 g \267 page 1 of 3)`)
   })
 }
 

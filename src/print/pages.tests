@@ -135,6 +135,16 @@ test "a V neck may be short of margin where it meets its fold, even if that's be
   expect printed(garment, each(0..4)).pdf.count(`(A \267 6 mm)`) == 2
 }
 
+test "a seam that meets one fold is refused if another fold cuts it short" {
+  (height, length, reason): (Int, Int, Text) =
+    each((3, 70, "Quarter: a seam is too near its fold to have its margin"), (9, 68, ""))
+  var garment = Pattern.new()
+  garment.add_piece("Quarter", points("0 100; 100 100; 100 0; 60 0; 60 40; 0 {height}"))
+  for corner in [2, 5] { garment.place_on_fold(spot(0, corner)) }
+  sew_to_strip(edit garment, 4, length)
+  expect refusals(garment) == List.filled(4, reason)
+}
+
 // Each corner is graded as the same one of `steps` says.
 fn graded(name: Name, corners: Str, steps: Str) -> Pattern {
   var garment = Pattern.new()
@@ -167,6 +177,12 @@ test "a tab that's mirrored, or turned right around, is inside out" {
     graded("Tab", "0 0; 20 0; 20 10; 0 10", "0 0; 12 0; 12 6; 0 6"),
   )
   expect refusals(tab) == ["Tab: {inside_out}", "", "", ""]
+}
+
+test "the base is never inside out, so a mirrored base has the other sizes refused" {
+  var tab = graded("Tab", "0 0; 100 0; 100 10; 0 10", "0 0; 0 0; 0 6; 0 6")
+  tab.set_base(0)
+  expect refusals(tab) == ["", "Tab: {inside_out}", "Tab: {inside_out}", "Tab: {inside_out}"]
 }
 
 const inside_out = "grading has turned it inside out"

@@ -41,6 +41,18 @@ test "an unsewn tie's name and size are inside it, and clear of its other labels
   expect found.labels_sharing_ink() == [] and found.has_title_inside()
 }
 
+test "a name and size are turned to lie along an upright strip, if they won't fit level" {
+  width = each(12, 20)
+  var garment = Pattern.new()
+  garment.add_piece("Neck binding", points("0 0; {width} 0; {width} 150; 0 150"))
+  found = find_pieces(garment, each(0..4))[0]
+  [name, size] = found.marks.words.last_items(2) else panic("it has both")
+  heading = if width == 12 { vec(0.0, 1.0) } else { vec(1.0, 0.0) }
+  expect name.heading.abs() == heading and size.heading.abs() == heading
+  expect found.has_title_inside()
+  if width == 12 { expect (name.height - 1.8).abs() < 0.001 }
+}
+
 test "on any piece, the name and size are clear of the other labels, and inside the cutting line" {
   set_time_limit(120s)
   var checked = 0

@@ -4,8 +4,9 @@ import /src/draft { Draft }
 import /src/findings
 import /src/fixtures { points, sewn_panels, spot, two_panels }
 import /src/pattern { Pattern }
+import /src/print/pages
 import /src/units { Point }
-import ./desk { Desk, down, escape, left, right, squeezed_lines, up }
+import ./desk { Desk, down, drawing, escape, left, right, squeezed_lines, up }
 
 fn outline(user: Desk, size: Size) -> List<Point> {
   user.state.garment.pieces[user.state.spot.piece].corners.map(corner => corner.places[size])
@@ -60,6 +61,20 @@ test "the example only fills an empty pattern" {
   expect user.state.garment == two_panels()
   user.press("XXe")
   expect user.state.garment == example.gown()
+}
+
+test "the example brings its own sizes, paper and usual margin, and one undo takes them back" {
+  var user = Desk(Pattern.new())
+  user.press("w(400 g\rM1,200\r")
+  own = copy user.state.garment
+  expect own.sizes.size == 5 and own.paper == :letter and own.sewing.usual_margin == 1.2
+
+  user.press("e")
+  gown = copy user.state.garment
+  expect gown.sizes == ["500 g", "1000 g", "1500 g", "2000 g"]
+  expect gown.paper == :a4 and gown.sewing.usual_margin == 6
+  user.press("u")
+  expect user.state.garment == own
 }
 
 test "an edge is bent by both handles or by one, and made straight again" {
@@ -127,6 +142,24 @@ test "a corner between two folds is removed, and leaves one fold" {
   expect user.state.garment.sewing.folds.size == 2
   user.press("x")
   expect user.state.garment == example.gown()
+}
+
+test "a corner between two folds that aren't in line leaves one straight fold, which prints" {
+  var user = Desk(Pattern.new())
+  user.press(drawing("Bib", "0 0; 80 0; 80 50; 0 50") + "f\tfx")
+  bib = user.state.garment
+  expect outline(user, 0) == points("0 0; 80 50; 0 50")
+  expect bib.sewing.folds.keys() == [bib.edge_at(spot(0, 0))]
+  pdf = pages.print(bib, "Bib", each(0..4)).pdf
+  expect pdf.count("(PLACE ON FOLD)") == 1 and pdf.count("(6 mm)") == 2
+}
+
+test "a corner that can't be removed gives a seam as the reason first, and a fold last" {
+  var user = Desk(Pattern.new())
+  user.press(drawing("Gore", "0 0; 60 0; 30 70"))
+  expect user.screen("fx").contains("A piece needs at least three corners.")
+  expect user.screen("\ts\t\r\tx").contains("An edge at that corner is in a seam. Unpair it first.")
+  expect user.state.spot == spot(0, 0)
 }
 
 test "a mismatch is flagged as soon as it's made, and cleared when it's undone" {
