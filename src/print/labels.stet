@@ -7,6 +7,8 @@ import /src/polygon { Dot }
 import /src/seam_check
 import /src/sewing
 import /src/units { typed }
+import ./interior
+import ./patch { Patch }
 import ./pdf { Lettering }
 
 // Type shrinks to fit a small piece, down to this height.
@@ -44,7 +46,7 @@ fn lay_out(
 ) -> (List<Label>, Title) {
   var on_edges =
     drafted.edges.map(edge => edge_label(drafted, edge, edge_wording(garment, drafted, edge, size)))
-  (center, room) = roomiest_place(drafted.edges.flat_map(edge => edge.line))
+  (center, room) = interior.roomiest_place(drafted.edges.flat_map(edge => edge.line))
   (name, size_name) = (garment.pieces[index].name, garment.sizes[size])
   bands = drafted.edges.filter(edge => edge.parts.size > 1)
   usual = Title { name, size: size_name, center, width: room * 1.5 }
@@ -214,9 +216,6 @@ fn Label.half_size(self) -> Vec {
   vec(pdf.text_width(@text, height) / 2.0 + height * end_room, height * half_height)
 }
 
-// A rectangle at any slant.
-data Patch { center: Vec, heading: Vec, half_size: Vec }
-
 // The room that a label is given when it's placed.
 fn Label.room(self) -> Patch {
   Patch { center: @center, heading: @lettering.heading, half_size: @half_size() }
@@ -233,29 +232,6 @@ fn Label.ink(self) -> Patch {
 fn Label.covers_any(self, others: [Label]) -> Bool {
   ink = @ink().grown(-path.rounding_error)
   others.any(other => ink.overlaps(other.ink()))
-}
-
-// How far it reaches from its center, along a unit vector.
-fn Patch.reach(self, axis: Vec) -> F64 {
-  @half_size.dot(vec(@heading.dot(axis), @heading.cross(axis)).abs())
-}
-
-// Two rectangles are apart just if there's a gap between them along a side of one.
-fn Patch.overlaps(self, other: Patch) -> Bool {
-  [@heading, path.right_of(@heading), other.heading, path.right_of(other.heading)].all(axis => {
-    (other.center - @center).dot(axis).abs() < @reach(axis) + other.reach(axis)
-  })
-}
-
-fn Patch.grown(self, border: F64) -> Patch {
-  Patch { ..self, half_size: @half_size + vec(border, border) }
-}
-
-fn Patch.corners(self) -> List<Dot> {
-  (along, across) = (@heading * @half_size.x, path.right_of(@heading) * @half_size.y)
-  [along + across, along - across, -along - across, across - along].map(
-    at => Dot.near(@center + at)
-  )
 }
 
 fn inside(drafted: Draft, place: path.Station, depth: F64) -> Vec {
@@ -314,7 +290,7 @@ const least_title_gap = 0.25
 fn Title.find_room(self, moving: [Size], taken: [Label], drafted: Draft, sheet: Bounds) -> Title? {
   longest = drafted.edges.max_by(edge => path.length(edge.line)) else panic("a piece has edges")
   headings = [@heading, readable(path.station(longest.line, 0.5).heading)]
-  var places = places_near(@center, drafted.edges.flat_map(edge => edge.line))
+  var places = interior.places_near(@center, drafted.edges.flat_map(edge => edge.line))
   stitching = drafted.stitching_sides()
   roomy = taken.flat_map(label => [label.room(), label.ink().grown(title_gap - least_title_gap)])
   for heading in headings {
@@ -326,7 +302,7 @@ fn Title.find_room(self, moving: [Size], taken: [Label], drafted: Draft, sheet: 
 
   (cut, inks) = (drafted.cutting_lines(), taken.map(label => label.ink()))
   fabric = cut.flat_map(line => polygon.sides(line.map(at => Dot.near(at))))
-  places += places_near(@center, cut[0])
+  places += interior.places_near(@center, cut[0])
   for outline in [stitching[..], fabric[..], []] {
     for heading in headings {
       tried = Title { ..self, width: 0.0, heading }
@@ -361,54 +337,4 @@ fn Title.first_clear(
   }
 
   none
-}
-
-const label_rows = 41
-
-// The ends of each stretch of fabric along some level lines.
-fn level_spans(outline: [Vec]) -> List<(Vec, Vec)> {
-  box = Bounds.around(outline)
-  var spans = List<(Vec, Vec)>()
-  for row in 1..=label_rows {
-    y = box.low.y + box.size().y * F64(row) / F64(label_rows + 1)
-    for pair in crossings(outline, y).chunks(2) { spans.push((vec(pair[0], y), vec(pair[1], y))) }
-  }
-
-  spans
-}
-
-// A place inside an outline that's far from its edges, and how far. It tries the middle of each
-// span, so the name is still on the piece once it's cut out.
-fn roomiest_place(outline: [Vec]) -> (Vec, F64) {
-  box = Bounds.around(outline)
-  var best = (box.center(), 0.0), best_score = -F64.infinity()
-  for (left, right) in level_spans(outline) {
-    at = (left + right) * 0.5
-    room = path.distance_to(outline, at)
-
-    // Among places that are about as roomy, the one nearest the middle wins.
-    score = room - 0.3 * (at - box.center()).length()
-    if score > best_score { (best, best_score) = ((at, room), score) }
-  }
-
-  best
-}
-
-// Places all over the inside of an outline, nearest first.
-fn places_near(center: Vec, outline: [Vec]) -> List<Vec> {
-  shares = List.filled_by(label_rows, i => F64(i + 1) / F64(label_rows + 1))
-  places =
-    level_spans(outline).flat_map(((left, right)) => shares.map(share => left.mix(right, share)))
-  places.sorted_by(at => (at - center).length())
-}
-
-// Where a level line crosses an outline, from left to right. There's always an even number.
-fn crossings(outline: [Vec], y: F64) -> List<F64> {
-  var found = List<F64>()
-  for i, from in outline {
-    to = outline[(i + 1) % outline.size]
-    if (from.y > y) != (to.y > y) { found.push(from.mix(to, (y - from.y) / (to.y - from.y)).x) }
-  }
-
-  found.sorted_by(x => x)
 }
