@@ -4,12 +4,10 @@ import /src/draft { Draft, Edge, Part }
 import /src/path { Bounds, Vec, vec }
 import /src/pattern { Pattern }
 import /src/polygon { Dot }
-import /src/seam_check
-import /src/sewing
-import /src/units { typed }
 import ./interior
 import ./patch { Patch }
 import ./pdf { Lettering }
+import ./wording { Wording }
 
 // Type shrinks to fit a small piece, down to this height.
 const smallest_type = 1.8
@@ -44,8 +42,9 @@ fn lay_out(
   size: Size,
   sheet: Bounds,
 ) -> (List<Label>, Title) {
-  var on_edges =
-    drafted.edges.map(edge => edge_label(drafted, edge, edge_wording(garment, drafted, edge, size)))
+  var on_edges = drafted.edges.map(
+    edge => edge_label(drafted, edge, wording.of_edge(garment, drafted, edge, size))
+  )
   (center, room) = interior.roomiest_place(drafted.edges.flat_map(edge => edge.line))
   (name, size_name) = (garment.pieces[index].name, garment.sizes[size])
   bands = drafted.edges.filter(edge => edge.parts.size > 1)
@@ -60,7 +59,7 @@ fn lay_out(
   }
 
   for band in bands {
-    for i, partner in partner_names(garment, band) {
+    for i, partner in wording.partner_names(garment, band) {
       part_names += space.place(part_name_choices(drafted, band, band.parts[i], partner))
     }
   }
@@ -83,35 +82,8 @@ fn lay_out(
   (on_edges + part_names, titles[space.choose(titles.map(title => title.labels())) else 0])
 }
 
-fn partner_names(garment: Pattern, band: Edge) -> List<Text> {
-  seam = garment.sewing.seams[band.seam else panic("a band is in a seam")]
-  seam.run.map(edge => garment.pieces[garment.spot_of(edge).piece].name)
-}
-
 fn fitted(text: Str, width: F64, tallest: F64) -> F64 {
   (width / pdf.text_width(text, 1.0)).clamp(smallest_type, tallest)
-}
-
-data Wording { text: Text, font: pdf.Font = :regular }
-
-fn edge_wording(garment: Pattern, drafted: Draft, edge: Edge, size: Size) -> Wording {
-  if edge.is_fold { return Wording { text: "PLACE ON FOLD", font: :bold } }
-  if drafted.is_crowded(edge) { return Wording { text: "no room for margin" } }
-  if drafted.is_short_of_margin(edge) { return Wording { text: "margin stops at the fold" } }
-  margin = if edge.margin == 0 { "no margin" } else { "{typed(edge.margin)} mm" }
-  index = garment.sewing.seam_of(edge.id) else return Wording { text: margin }
-  seam = garment.sewing.seams[index]
-  compared = seam_check.compare(garment, seam, size)
-  percent = if edge.is_band and seam.percent != 100 { " · {seam.percent}%" } else { "" }
-  terms = "{sewing.letter(index)} · {margin}{percent}"
-  if not compared.is_flagged { return Wording { text: terms } }
-  if not edge.is_band and not seam.is_plain() {
-    return Wording { text: "{terms} · check the band!", font: :bold }
-  }
-
-  is_longer = (compared.band > compared.wanted) == edge.is_band
-  problem = "{typed(compared.mismatch())} mm too {if is_longer { "long" } else { "short" }}"
-  Wording { text: "{terms} · {problem}!", font: :bold }
 }
 
 // It's just inside the edge's middle.

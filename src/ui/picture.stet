@@ -88,7 +88,7 @@ fn edge_style(state: App, edge: Edge) -> Style {
   }
 
   if edge.is_fold { return styles.fold }
-  seam = state.garment.sewing.seam_of(edge.id) else return styles.plain
+  seam = edge.seam else return styles.plain
   if is_flagged(state, seam) { styles.wrong } else { styles.sewn }
 }
 
@@ -100,7 +100,7 @@ fn label_edge(state: App, drafted: Draft, edge: Edge, canvas: Plot, edit frame: 
   middle = path.station(edge.line, 0.5)
   inside = middle.at - drafted.outward(middle) * (canvas.cell_width() * 2.5)
   if edge.is_fold { canvas.label(edit frame, middle.at, "fold", style) }
-  if state.garment.sewing.seam_of(edge.id) is some(seam) {
+  if edge.seam is some(seam) {
     mark = if is_flagged(state, seam) { "!" } else { "" }
     canvas.label(edit frame, inside, "{sewing.letter(seam)}{mark}", style)
   }
