@@ -250,6 +250,9 @@ pub fn Draft.outward(self, place: Station) -> Vec {
   if @is_clockwise { -path.right_of(place.heading) } else { path.right_of(place.heading) }
 }
 
+// Where you get to by going straight into the piece from such a place.
+pub fn Draft.inside(self, place: Station, depth: F64) -> Vec { place.at - @outward(place) * depth }
+
 // In millimeters. Less than this rounds to nothing.
 const half_tenth = 0.05
 

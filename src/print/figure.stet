@@ -4,7 +4,8 @@ import /src/draft { Draft, Edge }
 import /src/path { Bounds, Station, Vec, vec }
 import /src/pattern { Pattern }
 import /src/polygon { Dot, Side }
-import ./labels { Label }
+import ./label { Label }
+import ./labels
 import ./pdf { Drawing }
 
 // A notch is a triangle outside the cutting line, since a snip could cut through so small a margin.

@@ -1,4 +1,4 @@
-// How much room Helvetica's letters take, in heights of the type.
+// What Helvetica's letters really cover, in heights of the type. It's only for `pdf.ink`.
 import ./pdf { Font }
 
 // In thousandths, for the characters from space to tilde.
@@ -19,7 +19,7 @@ const bold_widths: List<Int> = [
 ]
 
 // Most letters beyond ASCII are taken to be as wide as an O or an o.
-pub fn width(text: Str, font: Font) -> F64 {
+pub fn ink_width(text: Str, font: Font) -> F64 {
   widths = if font is :bold { bold_widths[..] } else { regular_widths[..] }
   var thousandths = 0
   for char in text.chars {

@@ -5,14 +5,10 @@ import /src/path { Bounds, Vec, vec }
 import /src/pattern { Pattern }
 import /src/polygon { Dot }
 import ./interior
+import ./label { Label, fitted, half_height, readable, smallest_type }
 import ./patch { Patch }
 import ./pdf { Lettering }
 import ./wording { Wording }
-
-// Type shrinks to fit a small piece, down to this height.
-const smallest_type = 1.8
-
-pub data Label { text: Text, center: Vec, lettering: Lettering }
 
 // One for each edge, in order, and then the names of any band's parts, the piece's name and its
 // size. `sheet` is where the piece's sheet is, as seen from the piece.
@@ -26,13 +22,6 @@ pub fn of_piece(
   (placed, title) = lay_out(garment, drafted, index, size, sheet)
   others = placed.map(label => label.kept_on(sheet))
   others + title.clear_of(others, drafted, sheet)
-}
-
-// Lettering may be longer than its edge or its piece, so it's moved in from the sides of the sheet.
-fn Label.kept_on(self, sheet: Bounds) -> Label {
-  reach = @lettering.heading.abs() * (pdf.text_width(@text, @lettering.height) / 2.0)
-    + vec(@lettering.height, @lettering.height)
-  Label { ..self, center: @center.max(sheet.low + reach).min(sheet.high - reach) }
 }
 
 fn lay_out(
@@ -72,7 +61,7 @@ fn lay_out(
 
   depth = room + names_depth / 2.0
   centers =
-    [center] + slides().map(share => inside(drafted, path.station(bands[0].line, share), depth))
+    [center] + slides().map(share => drafted.inside(path.station(bands[0].line, share), depth))
   titles = [usual.width, room, 0.0].flat_map(width => centers.map(at => Title {
     ..usual,
     center: at,
@@ -82,14 +71,10 @@ fn lay_out(
   (on_edges + part_names, titles[space.choose(titles.map(title => title.labels())) else 0])
 }
 
-fn fitted(text: Str, width: F64, tallest: F64) -> F64 {
-  (width / pdf.text_width(text, 1.0)).clamp(smallest_type, tallest)
-}
-
 // It's just inside the edge's middle.
 fn edge_label(drafted: Draft, edge: Edge, wording: Wording) -> Label {
   height = fitted(wording.text, path.length(edge.line) * 0.7, 3.0)
-  along(drafted, path.station(edge.line, 0.5), height + 0.5, wording, height)
+  Label.along(drafted, path.station(edge.line, 0.5), height + 0.5, wording, height)
 }
 
 const tallest_part_name = 2.5
@@ -108,7 +93,7 @@ fn part_name_choices(drafted: Draft, band: Edge, part: Part, name: Str) -> List<
     for middle in [0.5, 0.1 + share / 2.0, 0.9 - share / 2.0] {
       place = path.station(band.line, part.at(middle))
       for height in [fitted(text, length * share, tallest), smallest_type] {
-        choices.push([along(drafted, place, height * half_height, Wording { text }, height)])
+        choices.push([Label.along(drafted, place, height * half_height, Wording { text }, height)])
       }
     }
   }
@@ -119,8 +104,8 @@ fn part_name_choices(drafted: Draft, band: Edge, part: Part, name: Str) -> List<
 // As much of a name as fits in the smallest type, and never less than its first letter. The pages
 // can't print an ellipsis, so a period shows that there's more.
 fn shortened(name: Str, width: F64) -> Text {
-  if pdf.text_width(name, smallest_type) <= width { return name }
-  room = (width / pdf.text_width(".", smallest_type)).to_int() else panic("an edge is finite")
+  if pdf.nominal_width(name, smallest_type) <= width { return name }
+  room = (width / pdf.nominal_width(".", smallest_type)).to_int() else panic("an edge is finite")
   if room < 2 { return unicode.first_graphemes(name, 1) }
   "{unicode.first_graphemes(name, room - 1).trim_end()}."
 }
@@ -134,7 +119,7 @@ fn band_label_choices(drafted: Draft, band: Edge, usual: Label) -> List<List<Lab
     for height in [usual.lettering.height, smallest_type] {
       for gap in [0.1, 1.5, 3.0, 6.0] {
         depth = names_depth + gap + height * half_height
-        choices.push([along(drafted, place, depth, wording, height)])
+        choices.push([Label.along(drafted, place, depth, wording, height)])
       }
     }
   }
@@ -173,55 +158,9 @@ fn Space.is_clear(self, choice: [Label]) -> Bool {
 
 fn Space.holds(self, choice: [Label]) -> Bool {
   choice.all(label => {
-    half = label.lettering.heading * label.half_size().x
+    half = label.lettering.heading * label.room().half_size.x
     [label.center - half, label.center + half].all(end => polygon.covers(@outline, Dot.near(end)))
   })
-}
-
-// In heights of the type. These leave room for accents and tails, and for letters that are wider
-// than the estimate.
-const half_height = 0.65
-const end_room = 0.2
-
-fn Label.half_size(self) -> Vec {
-  height = @lettering.height
-  vec(pdf.text_width(@text, height) / 2.0 + height * end_room, height * half_height)
-}
-
-// The room that a label is given when it's placed.
-fn Label.room(self) -> Patch {
-  Patch { center: @center, heading: @lettering.heading, half_size: @half_size() }
-}
-
-// What its letters really cover. That's lower than its room, but capitals may run past the end.
-fn Label.ink(self) -> Patch {
-  (box, heading) = (pdf.ink(@text, @lettering), @lettering.heading)
-  center = @center + heading * box.center().x - path.right_of(heading) * box.center().y
-  Patch { center, heading, half_size: box.size() * 0.5 }
-}
-
-// Only touching one doesn't count.
-fn Label.covers_any(self, others: [Label]) -> Bool {
-  ink = @ink().grown(-path.rounding_error)
-  others.any(other => ink.overlaps(other.ink()))
-}
-
-fn inside(drafted: Draft, place: path.Station, depth: F64) -> Vec {
-  place.at - drafted.outward(place) * depth
-}
-
-// Lettering is never upside down.
-fn readable(heading: Vec) -> Vec {
-  if heading.x < 0.0 { -heading } else { heading }
-}
-
-// It runs along an edge, with its middle this far inside.
-fn along(drafted: Draft, place: path.Station, depth: F64, wording: Wording, height: F64) -> Label {
-  Label {
-    text: wording.text,
-    center: inside(drafted, place, depth),
-    lettering: Lettering { height, font: wording.font, heading: readable(place.heading) },
-  }
 }
 
 // The piece's name, over its size. Each is as large as `width` allows.

@@ -103,7 +103,7 @@ fn draw_join(edit page: Drawing, from: Vec, to: Vec, neighbor: Size) {
 
 fn write_header(edit page: Drawing, frame: Bounds, heading: Str, flagged: [Text]) {
   corner = vec(frame.low.x, frame.high.y)
-  height = min(4.0, window.x / pdf.text_width(heading, 1.0))
+  height = min(4.0, window.x / pdf.nominal_width(heading, 1.0))
   page.write(corner + vec(0.0, 9.5), heading, Lettering { height, font: :bold })
   if flagged.is_empty() { return }
   lettering = Lettering { height: warning_height, font: :bold }
@@ -114,7 +114,7 @@ const warning_height = 3.2
 
 fn warning(flagged: [Text]) -> Text {
   listed = "CHECK BEFORE CUTTING. These seams don't match in this size: {flagged.join(", ")}"
-  if pdf.text_width(listed, warning_height) <= window.x { return listed }
+  if pdf.nominal_width(listed, warning_height) <= window.x { return listed }
   "CHECK BEFORE CUTTING. {flagged.size} seams don't match in this size. Their edges say which."
 }
 

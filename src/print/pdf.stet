@@ -4,9 +4,6 @@ import ./helvetica
 
 const points_per_mm = 72.0 / 25.4
 
-// In heights of the type. Helvetica's letters vary, so centering by this is only approximate.
-const letter_width = 0.56
-
 pub table Pen | operators: Str {
   heavy       | "0.45 w [] 0 d"
   light       | "0.2 w [] 0 d"
@@ -44,7 +41,14 @@ pub fn Drawing.fill(edit self, ring: [Vec]) {
 // `heading` is the unit vector along the baseline.
 pub data Lettering { height: F64, font: Font = :regular, heading: Vec = path.vec(1.0, 0.0) }
 
-pub fn text_width(text: Str, height: F64) -> F64 { F64(text.char_count()) * height * letter_width }
+// In heights of the type. It's about the average of Helvetica's letters.
+const letter_width = 0.56
+
+// Text is fitted and centered as if its letters were all equally wide. `ink` has what it really
+// covers.
+pub fn nominal_width(text: Str, height: F64) -> F64 {
+  F64(text.char_count()) * height * letter_width
+}
 
 // Writes text whose baseline starts at this place.
 pub fn Drawing.write(edit self, at: Vec, text: Str, lettering: Lettering) {
@@ -57,16 +61,16 @@ pub fn Drawing.write(edit self, at: Vec, text: Str, lettering: Lettering) {
 const baseline_drop = 0.35
 
 pub fn Drawing.write_centered(edit self, center: Vec, text: Str, lettering: Lettering) {
-  back = lettering.heading * (text_width(text, lettering.height) / 2.0)
+  back = lettering.heading * (nominal_width(text, lettering.height) / 2.0)
   down = path.right_of(lettering.heading) * (lettering.height * baseline_drop)
   @write(center - back + down, text, lettering)
 }
 
 // What `write_centered` really covers, from its center, with x along the baseline.
 pub fn ink(text: Str, lettering: Lettering) -> Bounds {
-  start = path.vec(-text_width(text, 1.0) / 2.0, -baseline_drop)
+  start = path.vec(-nominal_width(text, 1.0) / 2.0, -baseline_drop)
   low = start - path.vec(0.0, helvetica.descent)
-  high = start + path.vec(helvetica.width(text, lettering.font), helvetica.ascent(text))
+  high = start + path.vec(helvetica.ink_width(text, lettering.font), helvetica.ascent(text))
   Bounds { low: low * lettering.height, high: high * lettering.height }
 }
 

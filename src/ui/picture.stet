@@ -98,7 +98,7 @@ fn label_edge(state: App, drafted: Draft, edge: Edge, canvas: Plot, edit frame: 
   for join in edge.joins { canvas.label(edit frame, join.at, "╋", style) }
 
   middle = path.station(edge.line, 0.5)
-  inside = middle.at - drafted.outward(middle) * (canvas.cell_width() * 2.5)
+  inside = drafted.inside(middle, canvas.cell_width() * 2.5)
   if edge.is_fold { canvas.label(edit frame, middle.at, "fold", style) }
   if edge.seam is some(seam) {
     mark = if is_flagged(state, seam) { "!" } else { "" }
