@@ -1,13 +1,14 @@
 // What's written on a printed piece, and where.
-import unicode
-import /src/draft { Draft, Edge, Part }
+import /src/draft { Draft, Edge }
 import /src/path { Bounds, Vec, vec }
 import /src/pattern { Pattern }
 import /src/polygon { Dot }
+import ./band_labels
 import ./interior
-import ./label { Label, fitted, half_height, readable, smallest_type }
+import ./label { Label, fitted, readable }
 import ./patch { Patch }
 import ./pdf { Lettering }
+import ./space { Space }
 import ./wording { Wording }
 
 // One for each edge, in order, and then the names of any band's parts, the piece's name and its
@@ -49,19 +50,19 @@ fn lay_out(
 
   for band in bands {
     for i, partner in wording.partner_names(garment, band) {
-      part_names += space.place(part_name_choices(drafted, band, band.parts[i], partner))
+      part_names.push(
+        space.place(band_labels.part_name_choices(drafted, band, band.parts[i], partner))
+      )
     }
   }
 
   for i, edge in drafted.edges {
     if edge.parts.size > 1 {
-      on_edges[i] = space.place(band_label_choices(drafted, edge, on_edges[i]))[0]
+      on_edges[i] = space.place(band_labels.own_label_choices(drafted, edge, on_edges[i]))
     }
   }
 
-  depth = room + names_depth / 2.0
-  centers =
-    [center] + slides().map(share => drafted.inside(path.station(bands[0].line, share), depth))
+  centers = [center] + band_labels.title_centers(drafted, bands[0], room)
   titles = [usual.width, room, 0.0].flat_map(width => centers.map(at => Title {
     ..usual,
     center: at,
@@ -75,92 +76,6 @@ fn lay_out(
 fn edge_label(drafted: Draft, edge: Edge, wording: Wording) -> Label {
   height = fitted(wording.text, path.length(edge.line) * 0.7, 3.0)
   Label.along(drafted, path.station(edge.line, 0.5), height + 0.5, wording, height)
-}
-
-const tallest_part_name = 2.5
-
-// How far inside the stitching line the parts' names may reach.
-const names_depth = tallest_part_name * 2.0 * half_height
-
-// It takes less and less of the part's length, at its middle or toward either end. It shrinks
-// before it's shortened.
-fn part_name_choices(drafted: Draft, band: Edge, part: Part, name: Str) -> List<List<Label>> {
-  length = path.length(band.line) * (part.to - part.from)
-  var choices = List<List<Label>>()
-  for share in [0.8, 0.6, 0.4, 0.2] {
-    text = shortened(name, length * share)
-    tallest = if text == name { tallest_part_name } else { smallest_type }
-    for middle in [0.5, 0.1 + share / 2.0, 0.9 - share / 2.0] {
-      place = path.station(band.line, part.at(middle))
-      for height in [fitted(text, length * share, tallest), smallest_type] {
-        choices.push([Label.along(drafted, place, height * half_height, Wording { text }, height)])
-      }
-    }
-  }
-
-  choices
-}
-
-// As much of a name as fits in the smallest type, and never less than its first letter. The pages
-// can't print an ellipsis, so a period shows that there's more.
-fn shortened(name: Str, width: F64) -> Text {
-  if pdf.nominal_width(name, smallest_type) <= width { return name }
-  room = (width / pdf.nominal_width(".", smallest_type)).to_int() else panic("an edge is finite")
-  if room < 2 { return unicode.first_graphemes(name, 1) }
-  "{unicode.first_graphemes(name, room - 1).trim_end()}."
-}
-
-// It's behind the parts' names. It may be smaller, further in or off the middle.
-fn band_label_choices(drafted: Draft, band: Edge, usual: Label) -> List<List<Label>> {
-  wording = Wording { text: usual.text, font: usual.lettering.font }
-  var choices = List<List<Label>>()
-  for share in slides() {
-    place = path.station(band.line, share)
-    for height in [usual.lettering.height, smallest_type] {
-      for gap in [0.1, 1.5, 3.0, 6.0] {
-        depth = names_depth + gap + height * half_height
-        choices.push([Label.along(drafted, place, depth, wording, height)])
-      }
-    }
-  }
-
-  choices
-}
-
-// Shares of a band's length, from its middle outward.
-fn slides() -> List<F64> {
-  List.filled_by(19, i => 0.5 + 0.05 * F64((i + 1) / 2) * if i % 2 == 0 { 1.0 } else { -1.0 })
-}
-
-// A piece's stitching line, and the labels that have been placed on it.
-type Space { outline: List<polygon.Side>, taken: List<Label> = [] }
-
-// The first choice that crowds no other label, preferring one that's wholly on the piece.
-fn Space.choose(self, choices: [List<Label>]) -> Size? {
-  choices.find_where(choice => @is_clear(choice) and @holds(choice))
-    else choices.find_where(choice => @is_clear(choice))
-}
-
-// If every choice crowds another label, it takes the first that doesn't cover one. If the piece is
-// too small even for that, it takes the first regardless.
-fn Space.place(edit self, choices: [List<Label>]) -> List<Label> {
-  best = @choose(choices)
-    else choices.find_where(choice => not choice.any(label => label.covers_any(@taken)))
-  chosen = choices[best else 0]
-  @taken += chosen
-  chosen
-}
-
-fn Space.is_clear(self, choice: [Label]) -> Bool {
-  not choice.any(label => @taken.any(other => label.room().overlaps(other.room())))
-    and not choice.any(label => label.covers_any(@taken))
-}
-
-fn Space.holds(self, choice: [Label]) -> Bool {
-  choice.all(label => {
-    half = label.lettering.heading * label.room().half_size.x
-    [label.center - half, label.center + half].all(end => polygon.covers(@outline, Dot.near(end)))
-  })
 }
 
 // The piece's name, over its size. Each is as large as `width` allows.
