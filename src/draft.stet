@@ -42,6 +42,8 @@ pub data Edge {
   joins: List<Station>,
 }
 
+pub fn Edge.has_several_parts(self) -> Bool { @parts.size > 1 }
+
 pub type Draft {
   // In the order of the piece's corners.
   pub readonly edges: List<Edge>,

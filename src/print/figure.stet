@@ -49,10 +49,10 @@ pub fn Figure.draw(self, garment: Pattern, shift: Vec, sheet: Vec, edit drawing:
     if not edge.is_fold { drawing.stroke(edge.line.map(at => at + shift), :dashed) }
     for notch in edge.notches { @draw_notch(edge, notch, stitching, shift, edit drawing) }
     for join in edge.joins { drawing.stroke(ring_around(join.at + shift), :light) }
-    write(edit drawing, shift, written[i])
+    write(edit drawing, shift, written.on_edges[i])
   }
 
-  for label in written[@drafted.edges.size..] { write(edit drawing, shift, label) }
+  for label in written.part_names + written.title { write(edit drawing, shift, label) }
 }
 
 fn write(edit drawing: Drawing, shift: Vec, label: Label) {

@@ -1,16 +1,16 @@
 // The space on one piece, as its labels take it up.
+import /src/path { Bounds }
 import /src/polygon { Dot, Side }
 import ./label { Label }
 
-// A piece's stitching line, and the labels that have been placed on it.
-pub data Space { outline: List<Side>, taken: List<Label> = [] }
+// A piece's stitching line, the sheet that it's on, and the labels that have been placed.
+pub data Space { outline: List<Side>, sheet: Bounds, taken: List<Label> = [] }
 
-// Each choice is some labels that go together. This finds the first whose labels are all clear,
-// preferring one that's wholly on the piece.
+// Each choice is some labels that go together. This finds the first that's clear, preferring one
+// that's wholly on the piece.
 pub fn Space.choose(self, choices: [List<Label>]) -> Size? {
-  choices.find_where(
-    choice => choice.all(each => @is_clear(each)) and choice.all(each => @holds(each))
-  ) else choices.find_where(choice => choice.all(each => @is_clear(each)))
+  choices.find_where(choice => @is_clear(choice) and @holds(choice))
+    else choices.find_where(choice => @is_clear(choice))
 }
 
 // Takes up one of these ways to write a label. If none is clear, it's the first whose ink covers no
@@ -23,15 +23,16 @@ pub fn Space.place(edit self, choices: [Label]) -> Label {
   chosen
 }
 
-// It shares neither room nor ink with any other.
-fn Space.is_clear(self, label: Label) -> Bool {
-  room = label.room()
-  not @taken.any(other => room.overlaps(other.room())) and not label.covers_any(@taken)
+// Its labels share neither room nor ink with any that have been placed.
+fn Space.is_clear(self, choice: [Label]) -> Bool {
+  not choice.any(label => @taken.any(other => label.room().overlaps(other.room())))
+    and not choice.any(label => label.covers_any(@taken))
 }
 
-// Both ends of its room are inside the stitching line.
-fn Space.holds(self, label: Label) -> Bool {
-  room = label.room()
-  half = room.heading * room.half_size.x
-  [room.center - half, room.center + half].all(end => polygon.covers(@outline, Dot.near(end)))
+// Both ends of each label's room are inside the stitching line.
+fn Space.holds(self, choice: [Label]) -> Bool {
+  choice.all(label => {
+    half = label.lettering.heading * label.room().half_size.x
+    [label.center - half, label.center + half].all(end => polygon.covers(@outline, Dot.near(end)))
+  })
 }
