@@ -1,5 +1,7 @@
 // One piece worked out in one size: its stitching line, its marks and its cutting line. The
-// screen and the pages both draw from this.
+// screen and the pages both draw from this. This file builds it, and its parts judge it.
+part faults, folds
+
 import ./curve { Bezier }
 import ./cut_line { Stretch }
 import ./path { Station, Vec }
@@ -8,15 +10,6 @@ import ./piece { EdgeId }
 import ./polygon { Dot, Side }
 import ./sewing { Seam, Sewing }
 import ./units { Length }
-
-// Why a piece can't be cut out in some size.
-pub table Fault  | message: Str {
-  crosses_itself | "its outline touches or crosses itself"
-  crosses_fold   | "part of it is beyond its fold"
-  inside_out     | "grading has turned it inside out"
-  seam_near_fold | "a seam is too near its fold to have its margin"
-  crowded_seam   | "a seam is in a gap too narrow for its margin"
-}
 
 // A stretch of an edge, whose ends are shares of the edge's length from its first corner.
 pub data Part { from: F64, to: F64 }
@@ -197,56 +190,6 @@ fn runs_clockwise(edges: [Edge]) -> Bool { polygon.area(ring(edges)) < 0.0 }
 
 fn Edge.chord(self) -> Vec { @line[@line.size - 1] - @line[0] }
 
-fn Draft.find_fault(self, base: [Edge]) -> Fault? {
-  dots = ring(@edges)
-  if @edges.any(edge => edge.chord().length() == 0.0) or not polygon.is_simple(dots) {
-    return :crosses_itself
-  }
-
-  if @is_inside_out(base) { return :inside_out }
-  for fold in stretches(@edges).filter(stretch => stretch.is_fold) {
-    if @passes_fold(dots, fold.side) { return :crosses_fold }
-  }
-
-  if @edges.any(edge => edge.seam is not none and @is_short_of_margin(edge)) {
-    return :seam_near_fold
-  }
-
-  if @edges.any(edge => edge.seam is not none and @is_crowded(edge)) { return :crowded_seam }
-  none
-}
-
-// In millimeters. Corners that pass this near each other have passed through each other.
-const near_miss = 1.0
-
-// Shrinking a piece past nothing can leave a tidy outline: the mirror of the one drawn, or that one
-// turned right around. But a short edge may swing backward in a sound piece.
-fn Draft.is_inside_out(self, base: [Edge]) -> Bool {
-  // As the corners move evenly, each edge's chord goes along a straight line. If it ends up
-  // backward, the nearest that line comes to nothing is on the way.
-  swings = List.filled_by(base.size, i => Side {
-    from: Dot.near(base[i].chord()),
-    to: Dot.near(@edges[i].chord()),
-  })
-
-  backward = swings.filter(swing => swing.from.dot(swing.to) < 0)
-  @is_clockwise != runs_clockwise(base)
-    or backward.size * 2 > swings.size
-    or backward.any(swing => swing.distance_left(Dot { x: 0, y: 0 }).abs() <= near_miss)
-}
-
-// Corners are rounded to a tenth, so the ones that were put on a slanted line are a little off it.
-// This many millimeters covers a fold that's split in four.
-const corner_slack = 0.5
-
-// A curve may go as far as the corners do, and no further.
-fn Draft.passes_fold(self, outline: [Dot], fold: Side) -> Bool {
-  outside_on_left = if @is_clockwise { fold } else { Side { from: fold.to, to: fold.from } }
-  corners = @edges.map(edge => outside_on_left.distance_left(Dot.near(edge.line[0])))
-  furthest = corners.max() else panic("a piece has corners")
-  furthest > corner_slack or outline.any(dot => outside_on_left.distance_left(dot) > furthest)
-}
-
 // The unit vector that points out of the piece from a place on one of its edges.
 pub fn Draft.outward(self, place: Station) -> Vec {
   if @is_clockwise { -path.right_of(place.heading) } else { path.right_of(place.heading) }
@@ -254,86 +197,6 @@ pub fn Draft.outward(self, place: Station) -> Vec {
 
 // Where you get to by going straight into the piece from such a place.
 pub fn Draft.inside(self, place: Station, depth: F64) -> Vec { place.at - @outward(place) * depth }
-
-// In millimeters. Less than this rounds to nothing.
-const half_tenth = 0.05
-
-// How far the margin reaches from a place on an edge, and the fold whose line stops it, if any
-// does.
-fn Draft.margin_stop(self, edge: Edge, place: Station) -> (F64, read Edge?) {
-  var reach = F64(edge.margin), stop: read Edge? = none
-  for fold in @edges {
-    if not fold.is_fold { continue }
-    middle = path.station(fold.line, 0.5)
-    approach = @outward(place).dot(@outward(middle))
-    room = max((middle.at - place.at).dot(@outward(middle)), 0.0)
-
-    // A margin may run right along the line, where rounded corners can tilt it over by a hair.
-    if approach * F64(edge.margin) >= half_tenth and room / approach < reach {
-      (reach, stop) = (room / approach, fold)
-    }
-  }
-
-  (reach, stop)
-}
-
-pub fn Draft.margin_at(self, edge: Edge, place: Station) -> F64 { @margin_stop(edge, place).0 }
-
-// The fold that cuts the margin short at a place, by enough to show in tenths.
-fn Draft.fold_in_the_way(self, edge: Edge, place: Station) -> read Edge? {
-  (reach, stop) = @margin_stop(edge, place)
-  if stop is not none and path.nearest_tenth(reach) < edge.margin { stop } else { none }
-}
-
-// Any edge that meets a fold at a blunt corner loses some margin to it at that end. One that's
-// short at its middle or beyond, or because of another fold, doesn't have the margin that it was
-// given.
-pub fn Draft.is_short_of_margin(self, edge: Edge) -> Bool {
-  if not @edges.any(each => each.is_fold) { return false }
-  if @fold_in_the_way(edge, path.station(edge.line, 0.5)) is not none { return true }
-
-  index = @edges.find_where(each => each.id == edge.id) else panic("it's an edge of this piece")
-  places = edge.shape.stations()
-  half = path.length(places.map(place => place.at)) / 2.0
-  var walked = 0.0
-  for i, place in places {
-    if i > 0 { walked += (place.at - places[i - 1].at).length() }
-    fold = @fold_in_the_way(edge, place) else continue
-    neighbor = @edges[(index + if walked < half { -1 } else { 1 }).floor_mod(@edges.size)]
-    if not (neighbor.is_fold and neighbor.is_in_line_with(fold)) { return true }
-  }
-
-  false
-}
-
-// The parts of a fold that has been split are still one fold.
-fn Edge.is_in_line_with(self, other: Edge) -> Bool {
-  ends =
-    [@shape.start, @shape.end, other.shape.start, other.shape.end].sorted_by(at => at.dot(@chord()))
-  ends.all(at => path.distance_to([ends[0], ends[3]], at) <= corner_slack)
-}
-
-// Whether the gap outside an edge's middle is no wider than the margins on its two sides. The sides
-// of a dart may share their gap, since they're sewn to each other, which two edges of a run aren't.
-pub fn Draft.is_crowded(self, edge: Edge) -> Bool {
-  middle = path.station(edge.line, 0.5)
-  distances = @edges.map(other => {
-    if other.id == edge.id { return F64.infinity() }
-    path.distance_ahead(other.line, middle.at, @outward(middle))
-  })
-
-  gap = (distances.min() else panic("a piece has edges")) + path.rounding_error
-  if gap == F64.infinity() { return false }
-
-  // If the edge faces a corner, both of that corner's edges come first.
-  for i, other in @edges {
-    is_dart = edge.seam is not none and edge.seam == other.seam and (edge.is_band or other.is_band)
-    if distances[i] > gap or is_dart { continue }
-    if path.nearest_tenth(gap) <= edge.margin + other.margin { return true }
-  }
-
-  false
-}
 
 pub fn Draft.stitching_sides(self) -> List<Side> { polygon.sides(ring(@edges)) }
 
