@@ -62,9 +62,9 @@ fn band_parts(garment: Pattern, seam: Seam, size: Size) -> List<Part> {
   })
 }
 
-// Notches divide each part evenly. So they meet their partners whichever way round an edge is laid
-// on its part, and any difference in length is shared out evenly between them.
-fn place_notches(line: [Vec], parts: [Part], count: Size) -> List<Station> {
+// A seam's notches divide each part evenly. So they meet their partners whichever way round an edge
+// is laid on its part, and any difference in length is shared out evenly between them.
+fn seam_notches(line: [Vec], parts: [Part], count: Size) -> List<Station> {
   claim result.size == parts.size * count
 
   List.filled_by(parts.size * count, i => {
@@ -91,7 +91,7 @@ fn draft_edge(garment: Pattern, index: Size, corner: Size, size: Size) -> Edge {
   notches = if seam is none {
     sewn.placed_on(id).map(percent => path.station(line, F64(percent) / 100.0))
   } else {
-    place_notches(line, parts, sewn.notch_count(id))
+    seam_notches(line, parts, sewn.notch_count(id))
   }
 
   joins = parts[1..].map(part => path.station(line, part.from))

@@ -9,6 +9,7 @@ pub table Fault  | message: Str {
   crowded_seam   | "a seam is in a gap too narrow for its margin"
 }
 
+// If several apply, it's the first that's tried here.
 fn Draft.find_fault(self, base: [Edge]) -> Fault? {
   dots = ring(@edges)
   if @edges.any(edge => edge.chord().length() == 0.0) or not polygon.is_simple(dots) {
@@ -16,10 +17,7 @@ fn Draft.find_fault(self, base: [Edge]) -> Fault? {
   }
 
   if @is_inside_out(base) { return :inside_out }
-  for fold in stretches(@edges).filter(stretch => stretch.is_fold) {
-    if @passes_fold(dots, fold.side) { return :crosses_fold }
-  }
-
+  if @passes_any_fold(dots) { return :crosses_fold }
   if @edges.any(edge => edge.seam is not none and @is_short_of_margin(edge)) {
     return :seam_near_fold
   }
@@ -28,23 +26,35 @@ fn Draft.find_fault(self, base: [Edge]) -> Fault? {
   none
 }
 
+// An edge from corner to corner, in the base size and in this one. It's on the grid, so that a
+// swing of just a right angle isn't left to rounding error.
+data Swing { was: Dot, now: Dot }
+
+fn Swing.is_backward(self) -> Bool { @was.dot(@now) < 0 }
+
+// How near a backward edge's corners come as they move evenly, in millimeters. Its chord goes along
+// a straight line, and since it ends up backward, the nearest that line comes to nothing is on the
+// way.
+fn Swing.closest_pass(self) -> F64 {
+  change = @now.minus(@was)
+  F64(@was.cross(@now).abs()) / F64(change.dot(change)).sqrt() / polygon.dots_per_mm
+}
+
 // In millimeters. Corners that pass this near each other have passed through each other.
 const near_miss = 1.0
 
 // Shrinking a piece past nothing can leave a tidy outline: the mirror of the one drawn, or that one
 // turned right around. But a short edge may swing backward in a sound piece.
 fn Draft.is_inside_out(self, base: [Edge]) -> Bool {
-  // As the corners move evenly, each edge's chord goes along a straight line. If it ends up
-  // backward, the nearest that line comes to nothing is on the way.
-  swings = List.filled_by(base.size, i => Side {
-    from: Dot.near(base[i].chord()),
-    to: Dot.near(@edges[i].chord()),
+  swings = List.filled_by(base.size, i => Swing {
+    was: Dot.near(base[i].chord()),
+    now: Dot.near(@edges[i].chord()),
   })
 
-  backward = swings.filter(swing => swing.from.dot(swing.to) < 0)
+  backward = swings.filter(swing => swing.is_backward())
   @is_clockwise != runs_clockwise(base)
     or backward.size * 2 > swings.size
-    or backward.any(swing => swing.distance_left(Dot { x: 0, y: 0 }).abs() <= near_miss)
+    or backward.any(swing => swing.closest_pass() <= near_miss)
 }
 
 // Whether the gap outside an edge's middle is no wider than the margins on its two sides. The sides

@@ -7,7 +7,7 @@ pub data Dot { x: Int, y: Int }
 // A closed outline. Its last dot joins its first.
 pub type Ring = List<Dot>
 
-const dots_per_mm = 1000.0
+pub const dots_per_mm = 1000.0
 
 // Coordinates are even, so that the middle of a side is on the grid too.
 pub fn Dot.near(at: Vec) -> Dot { Dot { x: even_dots(at.x), y: even_dots(at.y) } }
