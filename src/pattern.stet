@@ -286,18 +286,16 @@ pub fn Pattern.remove_corner(edit self, spot: Spot) {
   }
 
   claim sewing.keeps_all_but(old @sewing, @sewing, [old @edge_at(spot)])
-  claim if succeeds {
-    sewing.is_unsewn(old @sewing, old @edge_at(spot))
-      and sewing.is_unsewn(
-        old @sewing,
-        old @edge_at(Spot { ..spot, corner: @pieces[spot.piece].before(spot.corner) }),
-      )
-  }
 
+  // The two edges that meet at the corner.
   spec met = [
     old @edge_at(spot),
     old @edge_at(Spot { ..spot, corner: @pieces[spot.piece].before(spot.corner) }),
   ]
+  claim if succeeds {
+    every edge in met { sewing.is_unsewn(old @sewing, edge) }
+  }
+
   claim if succeeds {
     every edge in met { not @sewing.placed_notches.has(edge) }
   }
@@ -312,18 +310,20 @@ pub fn Pattern.remove_corner(edit self, spot: Spot) {
     every edge in met { (old @sewing).folds.has(edge) == @sewing.folds.has(left) }
   }
 
-  leaving = @edge_at(spot)
-  arriving = @edge_at(Spot { ..spot, corner: @pieces[spot.piece].before(spot.corner) })
+  drawn = @pieces[spot.piece]
+  (leaving, arriving) = (@edge_at(spot), drawn.corners[drawn.before(spot.corner)].edge)
+
+  // If several of these apply, the user is told the first.
   if (@sewing.seam_of(leaving) else @sewing.seam_of(arriving)) is not none {
     fail Refusal.corner_is_in_seam
   }
 
-  var changed = copy @pieces[spot.piece]
-  changed.remove_corner(spot.corner)
+  if drawn.corners.size == 3 { fail Refusal.too_few_corners }
   if @sewing.folds.has(leaving) != @sewing.folds.has(arriving) { fail Refusal.corner_ends_fold }
+
   @sewing.release(leaving)
   @sewing.take_off_notches(arriving)
-  @pieces[spot.piece] = changed
+  @pieces[spot.piece].remove_corner(spot.corner)
 }
 
 pub fn Pattern.pair(edit self, band: Spot, run: [Spot]) {

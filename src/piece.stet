@@ -178,7 +178,8 @@ pub fn Piece.split_edge(edit self, corner: Size, base: Size, new_edge: EdgeId) {
 
 // The edge before the corner becomes a straight line to the corner after it.
 pub fn Piece.remove_corner(edit self, corner: Size) {
-  if @corners.size == 3 { fail Refusal.too_few_corners }
+  require @corners.size > 3
+
   @corners[@before(corner)].curve = none
   _ = @corners.remove(corner)
 }
