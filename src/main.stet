@@ -30,6 +30,9 @@ type Failure { message: LogLine }
 // has failed, since that may have left either the old pattern or the new one.
 type State { editor: App, saved: Pattern?, history: folder.History }
 
+// Whether there's a change still to save, or a save to try again.
+fn State.is_behind(self) -> Bool { @saved != @editor.garment }
+
 // A pattern that couldn't be read, or that another window has open, is never written over.
 claim before folder.save(_, _, _) { io.lock returned _ and folder.load returned _ }
 claim never uses files except [files.read, lock, folder.save, folder.print_size]
@@ -75,8 +78,11 @@ fn save_changes(home: Path, edit state: State) {
 
   claim if fails { state.saved is none }
 
-  is_behind = replace(edit state.saved, none) != state.editor.garment
-  if is_behind or (state.history.has_saved() and not folder.holds(home, state.editor.garment)) {
+  was_behind = state.is_behind()
+
+  // It stays none if the file can't be read or saved, so that this is tried again.
+  state.saved = none
+  if was_behind or (state.history.has_saved() and not folder.holds(home, state.editor.garment)) {
     folder.save(home, state.editor.garment, edit state.history)
   }
 
@@ -89,12 +95,10 @@ fn arrival_message(place: Str) -> Text {
 
 // After a failure, the user is told and can carry on, and the save is tried again.
 fn autosave(home: Path, edit state: State) {
-  is_behind = state.editor.garment != state.saved
-
   // Printing a large pattern takes seconds, and a change can't wait that long. Nor should the PDFs
   // be of a pattern that's no longer in the folder.
   is_about_to_print = not state.editor.sizes_to_print.is_empty()
-  if is_about_to_print or (is_behind and ui.every("save", save_interval)) {
+  if is_about_to_print or (state.is_behind() and ui.every("save", save_interval)) {
     state.editor.save_failure = none
     save_changes(home, edit state) catch e { state.editor.save_failure = "{e}" }
     state.editor.arrival = state.history.arrivals.last().map(place => arrival_message(place))
