@@ -6,52 +6,76 @@ import /src/sewing { Seam }
 import /src/units
 import ./app { App, Sketch }
 
-pub table Question | title: Str           | hint: Str {
-  new_piece        | "New piece"          | "Its name, such as Front or Sleeve (cut 2)."
-  piece_name       | "Rename the piece"   | "Its new name."
-  pen_place        | "Next corner"        | "Where it is, in mm to the right and up, such as 75 120.5."
-  corner_place     | "Move the corner"    | "Where it goes in this size, in mm to the right and up, such as 75 120.5. It moves as far in the other sizes."
-  handles          | "Curve the edge"     | "How far each handle reaches from its own corner, right and up, such as 0 -15 12 0."
-  growth           | "Grade the corner"   | "How far it moves from each size to the next larger one, right and up, such as 5 12."
-  growth_at_step   | "Grade one step"     | "How far it moves at this step alone, right and up, such as 5 12."
-  smaller_size     | "New smallest size"  | "Its name, such as 400 g."
-  larger_size      | "New largest size"   | "Its name, such as Newborn."
-  size_name        | "Rename the size"    | "Its new name."
-  margin           | "Margin"             | "In mm, for this edge and its partner. Type u for the usual margin."
-  usual_margin     | "Usual margin"       | "In mm, for every edge that doesn't have its own."
-  allowed_mismatch | "Allowed mismatch"   | "How many mm this seam's two edges may differ by."
-  percent          | "Length of the band" | "How long it should be, as a whole percent of its run, from 50 to 300. Under 100 it's stretched, and over 100 it's gathered."
-  notches          | "Place notches"      | "Up to ten whole percents of the edge's length, from its first corner, such as 20 60. Type 0 to take them all off."
-}
+pub type Question =
+  | new_piece
+  | piece_name
+  | pen_place
+  | corner_place
+  | handles
+  | growth
+  | growth_at_step
+  | smaller_size
+  | larger_size
+  | size_name
+  | margin
+  | usual_margin
+  | allowed_mismatch
+  | percent
+  | notches
 
 // A question that's open. `problem` says why the last answer was refused.
 pub data Prompt { question: Question, answer: Text = "", problem: Text = "" }
 
 fn asked_seam(state: App) -> Seam { state.seam() else panic("it's only asked of a seam") }
 
-pub fn full_title(state: App, question: Question) -> Text {
-  if question is :percent {
-    return "{question.title}: {state.garment.edge_name(asked_seam(state).band)}"
+// A plain seam is just two edges of one length, and any other is spoken of as a band and its run.
+fn is_in_band_seam(state: App) -> Bool { state.seam() is some(seam) and not seam.is_plain() }
+
+pub data Words { title: Text, hint: Text }
+
+pub fn words(state: App, question: Question) -> Words {
+  (garment, sizes) = (state.garment, state.garment.sizes)
+  (title, hint): (Text, Text) = match question {
+    :new_piece => ("New piece", "Its name, such as Front or Sleeve (cut 2).")
+    :piece_name => ("Rename the piece", "Its new name.")
+    :pen_place => ("Next corner", "Where it is, in mm to the right and up, such as 75 120.5.")
+    :corner_place => (
+      "Move the corner",
+      "Where it goes in this size, in mm to the right and up, such as 75 120.5. It moves as far in the other sizes.",
+    )
+    :handles => (
+      "Curve the edge",
+      "How far each handle reaches from its own corner, right and up, such as 0 -15 12 0.",
+    )
+    :growth => (
+      "Grade the corner",
+      "How far it moves from each size to the next larger one, right and up, such as 5 12.",
+    )
+    :growth_at_step => (
+      "Grade one step: {sizes[state.size_step()]} to {sizes[state.size_step() + 1]}",
+      "How far it moves at this step alone, right and up, such as 5 12.",
+    )
+    :smaller_size => ("New smallest size", "Its name, such as 400 g.")
+    :larger_size => ("New largest size", "Its name, such as Newborn.")
+    :size_name => ("Rename the size", "Its new name.")
+    :margin if is_in_band_seam(state) =>
+      ("Margin", "In mm, for every edge of this seam. Type u for the usual margin.")
+    :margin => ("Margin", "In mm, for this edge and its partner. Type u for the usual margin.")
+    :usual_margin => ("Usual margin", "In mm, for every edge that doesn't have its own.")
+    :allowed_mismatch if is_in_band_seam(state) =>
+      ("Allowed mismatch", "How many mm the band may differ from its wanted length.")
+    :allowed_mismatch => ("Allowed mismatch", "How many mm this seam's two edges may differ by.")
+    :percent => (
+      "Length of the band: {garment.edge_name(asked_seam(state).band)}",
+      "How long it should be, as a whole percent of its run, from 50 to 300. Under 100 it's stretched, and over 100 it's gathered.",
+    )
+    :notches => (
+      "Place notches: {garment.edge_name(garment.edge_at(state.spot))}",
+      "Up to ten whole percents of the edge's length, from its first corner, such as 20 60. Type 0 to take them all off.",
+    )
   }
 
-  if question is :notches {
-    return "{question.title}: {state.garment.edge_name(state.garment.edge_at(state.spot))}"
-  }
-
-  if question is not :growth_at_step { return question.title }
-  sizes = state.garment.sizes
-  "{question.title}: {sizes[state.size_step()]} to {sizes[state.size_step() + 1]}"
-}
-
-// Two of the usual hints are only true of a plain seam.
-pub fn full_hint(state: App, question: Question) -> Text {
-  if question is not :margin | :allowed_mismatch { return question.hint }
-  if (state.seam() else return question.hint).is_plain() { return question.hint }
-  if question is :margin {
-    "In mm, for every edge of this seam. Type u for the usual margin."
-  } else {
-    "How many mm the band may differ from its wanted length."
-  }
+  Words { title, hint }
 }
 
 // What the answer would replace.

@@ -93,11 +93,11 @@ table key_hints(mode: Mode) -> Str {
 
 fn prompt_dialog(edit state: App) {
   question = state.prompt?.question else return
-  ui.dialog(question.name, questions.full_title(state, question), width: :fixed(60), () => {
+  words = questions.words(state, question)
+  ui.dialog(question.name, words.title, width: :fixed(60), () => {
     current = questions.current_value(state, question)
-    hint = questions.full_hint(state, question)
     edit prompt = state.prompt else return
-    ui.text(hint)
+    ui.text(words.hint)
     is_entered = ui.text_input("answer", edit prompt.answer, placeholder: current)
     if not prompt.problem.is_empty() { ui.text(prompt.problem, style: styles.wrong) }
     ui.label("Enter accepts, Esc cancels", style: styles.muted)
