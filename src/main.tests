@@ -298,6 +298,18 @@ fn visit(home: Str, keys: Str) {
   expect program.wait_for_exit(2s) == 0
 }
 
+test "README.md's hat matches only once its tip is graded, and prints in every size"
+    with scenarios {
+  scenarios.run(main, autostart: false, () => {
+    program = start()
+    drawn = "nHat\r t130 0\rt65 110\r\r"
+    press(program, "{drawn}\tg12 0\rs\t\r", "500 g ✗  1000 g ✗  1500 g (base)  2000 g ✗")
+    expect screen(program).contains("Seam A: Hat 2-3 to Hat 3-1")
+    press_and_read(program, "g6 8\rP", "Wrote size-2000-g.pdf (1 page).")
+    expect not screen(program).contains("✗") and not printed_sizes().has(none)
+  })
+}
+
 test "README.md's neckband is the same when it's opened again, and prints the same" with scenarios {
   scenarios.run(main, autostart: false, () => {
     band = "enBand\r t128 0\rt128 20\rt0 20\r\r"
